@@ -1,0 +1,9 @@
+// Why a command was refused. A game is sent the case's name, so these are part of the protocol.
+pub type Refusal =
+  | wrong_arguments
+  | bad_name
+  | bad_position
+  | name_in_use
+  | flat_room
+  | rooms_overlap
+  | too_many_rooms

@@ -1,0 +1,35 @@
+// Points and boxes. They're in whole millimeters, so that routes can be compared exactly.
+
+pub const max_coordinate = 100_000_000  // 100 km
+
+pub type Coordinate = Int where -max_coordinate <= it <= max_coordinate
+
+// x is east, y is north and z is up.
+pub data Point { x: Coordinate, y: Coordinate, z: Coordinate }
+
+// A box whose sides follow the axes.
+pub data Bounds { low: Point, high: Point }
+
+// Returns the box with these opposite corners, or none if it would be flat.
+pub fn Bounds.between(a: Point, b: Point) -> Bounds? {
+  if a.x == b.x or a.y == b.y or a.z == b.z { return none }
+  Bounds {
+    low: Point { x: min(a.x, b.x), y: min(a.y, b.y), z: min(a.z, b.z) },
+    high: Point { x: max(a.x, b.x), y: max(a.y, b.y), z: max(a.z, b.z) },
+  }
+}
+
+// A box holds the points on its sides too.
+pub fn Bounds.holds(self, point: Point) -> Bool {
+  @low.x <= point.x <= @high.x and @low.y <= point.y <= @high.y and @low.z <= point.z <= @high.z
+}
+
+// Boxes that only touch don't overlap.
+pub fn Bounds.overlaps(self, other: Bounds) -> Bool {
+  @low.x < other.high.x
+    and other.low.x < @high.x
+    and @low.y < other.high.y
+    and other.low.y < @high.y
+    and @low.z < other.high.z
+    and other.low.z < @high.z
+}
