@@ -1,5 +1,6 @@
 // Helpers that the tests of several modules share.
 import ./space { Bounds, Point }
+import ./world { Decibels, NewDoor }
 
 // A point, in meters.
 pub fn point(x: Int, y: Int, z: Int = 1) -> Point {
@@ -9,4 +10,8 @@ pub fn point(x: Int, y: Int, z: Int = 1) -> Point {
 // A room on the ground, 3 m high.
 pub fn box(west: Int, south: Int, east: Int, north: Int) -> Bounds {
   Bounds { low: point(west, south, 0), high: point(east, north, 3) }
+}
+
+pub fn new_door(name: Str, a: Str, b: Str, at: Point, closed_loss: Decibels = 20) -> NewDoor {
+  NewDoor { name, rooms: (a, b), at, closed_loss }
 }

@@ -31,6 +31,18 @@ test "a refused line is sent back with the reason, and the game carries on" with
   })
 }
 
+test "doors are added, opened and closed by name" with scenarios {
+  with_server(() => {
+    _ = send("game", ["room hall 0 0 0 4 4 3", "room den 4 0 0 8 4 3"])
+    expect send("game", ["door d hall den 4 2 1 121"])
+      == ["error bad_loss door d hall den 4 2 1 121"]
+    expect send("game", ["close d"]) == ["error unknown_door close d"]
+    expect send("game", ["door d hall den 4 2 1 20"]) == ["ok"]
+    expect send("game", ["close d", "open d 30", "open d"]) == ["ok", "ok", "ok"]
+    expect send("game", ["open d 101"]) == ["error bad_percent open d 101"]
+  })
+}
+
 test "a line that isn't a command closes the connection" with scenarios {
   with_server(() => {
     unknown = write_bytes("a", "hello\nroom hall 0 0 0 4 4 3\n", 1s)

@@ -1,6 +1,7 @@
 // Reads the arguments of each command, and checks every number's range.
 import ./refusal { Refusal }
 import ./space { Bounds, Coordinate, Point, max_coordinate }
+import ./world { Decibels, NewDoor, Percent }
 
 const max_name_size = 64
 
@@ -11,6 +12,39 @@ pub fn room(words: [Str]) -> NewRoom {
   [name, x1, y1, z1, x2, y2, z2] = words else fail Refusal.wrong_arguments
   bounds = Bounds.between(point(x1, y1, z1), point(x2, y2, z2)) else fail Refusal.flat_room
   NewRoom { name: new_name(name), bounds }
+}
+
+// door NAME ROOM ROOM X Y Z LOSS
+pub fn door(words: [Str]) -> NewDoor {
+  [name, a, b, x, y, z, loss] = words else fail Refusal.wrong_arguments
+  NewDoor { name: new_name(name), rooms: (a, b), at: point(x, y, z), closed_loss: decibels(loss) }
+}
+
+pub data Swing { door: Text, open: Percent }
+
+// open DOOR [PERCENT]
+pub fn open(words: [Str]) -> Swing {
+  match words {
+    [name] => Swing { door: name, open: 100 }
+    [name, amount] => Swing { door: name, open: percent(amount) }
+    else => fail Refusal.wrong_arguments
+  }
+}
+
+// close DOOR
+pub fn close(words: [Str]) -> Swing {
+  [name] = words else fail Refusal.wrong_arguments
+  Swing { door: name, open: 0 }
+}
+
+fn decibels(word: Str) -> Decibels {
+  number = word.to_int() else fail Refusal.bad_loss
+  Decibels.of(number) else fail Refusal.bad_loss
+}
+
+fn percent(word: Str) -> Percent {
+  number = word.to_int() else fail Refusal.bad_percent
+  Percent.of(number) else fail Refusal.bad_percent
 }
 
 fn new_name(word: Str) -> Text {

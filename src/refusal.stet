@@ -3,7 +3,13 @@ pub type Refusal =
   | wrong_arguments
   | bad_name
   | bad_position
+  | bad_loss
+  | bad_percent
   | name_in_use
   | flat_room
   | rooms_overlap
   | too_many_rooms
+  | unknown_room
+  | unknown_door
+  | door_not_between_rooms
+  | too_many_doors

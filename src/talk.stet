@@ -18,7 +18,7 @@ pub const options: listener.Options = listener.Options {
 // All that the server knows about a game. It's dropped when the connection ends.
 type Game { world: World = World() }
 
-type Command = room
+type Command = room | door | open | close
 
 pub fn handle_connection(edit connection: Connection) {
   var game = Game {}
@@ -41,9 +41,17 @@ fn Game.run(edit self, edit connection: Connection, command: Command, arguments:
     :room => {
       room = parse.room(arguments)
       @world.add_room(room.name, room.bounds)
-      connection.send("ok\n")
     }
+    :door => @world.add_door(parse.door(arguments))
+    :open => @swing_door(parse.open(arguments))
+    :close => @swing_door(parse.close(arguments))
   }
+
+  connection.send("ok\n")
+}
+
+fn Game.swing_door(edit self, swing: parse.Swing) {
+  @world.swing_door(@world.door_named(swing.door), swing.open)
 }
 
 // The listener calls this whenever a connection ends, unless handle_connection returned normally.

@@ -1,15 +1,40 @@
-// One game's rooms.
+// One game's rooms, and the doors between them.
 import ./refusal { Refusal }
 import ./space { Bounds, Point }
 
 pub const max_rooms = 1024
+pub const max_doors = 2048
+pub const max_doors_per_room = 64
 
-// A room's position in `World.rooms`.
+// A sound that has lost more decibels than this can't be heard.
+pub const hearing_range = 120
+
+// These are positions in `World.rooms` and `World.doors`.
 pub type RoomId = Size
+pub type DoorId = Size
 
-pub data Room { name: Text, bounds: Bounds }
+pub type Decibels = Int where 0 <= it <= hearing_range
+pub type Percent = Int where 0 <= it <= 100
 
-pub type World { pub readonly rooms: List<Room> = [] }
+pub data Room { name: Text, bounds: Bounds, doors: List<DoorId> = [] }
+
+// Any opening between two rooms, such as a doorway, a window or a stairwell.
+pub data Door {
+  name: Text,
+  rooms: (RoomId, RoomId),
+  at: Point,  // the middle of the opening
+  closed_loss: Decibels,
+  open: Percent = 100,
+}
+
+// What a sound loses by passing through the door as it stands now.
+pub fn Door.loss(self) -> Decibels { (@closed_loss * (100 - @open)).ceil_div(100) }
+
+pub fn Door.other_side(self, room: RoomId) -> RoomId {
+  if room == @rooms.0 { @rooms.1 } else { @rooms.0 }
+}
+
+pub type World { pub readonly rooms: List<Room> = [], pub readonly doors: List<Door> = [] }
 
 pub fn World.new() -> World { World {} }
 
@@ -18,6 +43,39 @@ pub fn World.add_room(edit self, name: Str, bounds: Bounds) {
   if @rooms.any(room => room.bounds.overlaps(bounds)) { fail Refusal.rooms_overlap }
   if @rooms.size >= max_rooms { fail Refusal.too_many_rooms }
   @rooms.push(Room { name, bounds })
+}
+
+pub data NewDoor { name: Text, rooms: (Text, Text), at: Point, closed_loss: Decibels }
+
+// Adds a door, which starts wide open.
+pub fn World.add_door(edit self, new: NewDoor) {
+  if @doors.any(door => door.name == new.name) { fail Refusal.name_in_use }
+  a = @room_named(new.rooms.0)
+  b = @room_named(new.rooms.1)
+  is_between = a != b and @rooms[a].bounds.holds(new.at) and @rooms[b].bounds.holds(new.at)
+  if not is_between { fail Refusal.door_not_between_rooms }
+
+  busiest = max(@rooms[a].doors.size, @rooms[b].doors.size)
+  if @doors.size >= max_doors or busiest >= max_doors_per_room { fail Refusal.too_many_doors }
+
+  id = @doors.size
+  @doors.push(Door { name: new.name, rooms: (a, b), at: new.at, closed_loss: new.closed_loss })
+  @rooms[a].doors.push(id)
+  @rooms[b].doors.push(id)
+}
+
+pub fn World.swing_door(edit self, id: DoorId, open: Percent) {
+  require id < @doors.size
+
+  @doors[id].open = open
+}
+
+fn World.room_named(self, name: Str) -> RoomId {
+  @rooms.find_where(room => room.name == name) else fail Refusal.unknown_room
+}
+
+pub fn World.door_named(self, name: Str) -> DoorId {
+  @doors.find_where(door => door.name == name) else fail Refusal.unknown_door
 }
 
 // A point, and the room that it's in.

@@ -1,4 +1,4 @@
-import ./fixtures { box, point }
+import ./fixtures { box, new_door, point }
 
 test "rooms may touch, but not overlap or share a name" {
   var world = World()
@@ -25,4 +25,40 @@ test "a world has a limited number of rooms" {
   var world = World()
   for i in 0..1024 { world.add_room("room{i}", box(i, 0, i + 1, 1)) }
   expect world.add_room("extra", box(0, 1, 1, 2)) fails :too_many_rooms
+}
+
+test "a door has to be where its two rooms touch" {
+  var world = World()
+  world.add_room("hall", box(0, 0, 4, 4))
+  world.add_room("den", box(4, 0, 8, 4))
+  expect world.add_door(
+    new_door("d", "hall", "den", point(each(3, 5), 2))
+  ) fails :door_not_between_rooms
+  expect world.add_door(new_door("d", "hall", "hall", point(4, 2))) fails :door_not_between_rooms
+  expect world.add_door(new_door("d", "hall", "shed", point(4, 2))) fails :unknown_room
+
+  world.add_door(new_door("d", "hall", "den", point(4, 2)))
+  expect world.add_door(new_door("d", "hall", "den", point(4, 3))) fails :name_in_use
+  expect world.rooms.all(room => room.doors == [0])
+}
+
+test "a door's loss grows as it closes" {
+  door = Door { name: "d", rooms: (0, 1), at: point(0, 0), closed_loss: 25 }
+  expect [100, 99, 50, 0].map(open => Door { ..door, open }.loss()) == [0, 1, 13, 25]
+}
+
+test "a room and a world each have a limited number of doors" {
+  var world = World()
+  for i in 0..66 { world.add_room("r{i}", box(i, 0, i + 1, 64)) }
+  for i in 0..64 by 2 {
+    for y in 0..64 {
+      world.add_door(new_door("d{i}.{y}", "r{i}", "r{i + 1}", point(i + 1, y)))
+    }
+
+    expect world.add_door(
+      new_door("x", "r{i + 2}", "r{i + 1}", point(i + 2, 0))
+    ) fails :too_many_doors
+  }
+
+  expect world.add_door(new_door("x", "r64", "r65", point(65, 0))) fails :too_many_doors
 }
