@@ -7,6 +7,13 @@ pub type Coordinate = Int where -max_coordinate <= it <= max_coordinate
 // x is east, y is north and z is up.
 pub data Point { x: Coordinate, y: Coordinate, z: Coordinate }
 
+// This rounds up, since rounding down could make a detour shorter than the straight line.
+pub fn Point.distance_to(self, other: Point) -> Size {
+  (east, north, up) = (other.x - @x, other.y - @y, other.z - @z)
+  squared = east * east + north * north + up * up
+  if squared == 0 { 0 } else { (squared - 1).isqrt() + 1 }
+}
+
 // A box whose sides follow the axes.
 pub data Bounds { low: Point, high: Point }
 

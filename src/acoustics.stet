@@ -1,0 +1,32 @@
+// What distance and doors do to a sound.
+import ./world { hearing_range }
+
+const millimeters_per_ms = 343.0  // the speed of sound
+const decibels_to_halve_clarity = 12.0
+
+// The lengths, in millimeters, at which a sound fades by another tenth of a decibel. This is a
+// table and not a logarithm so that a longer route is provably never louder.
+const fading_steps: List<Int> = List.filled_by(hearing_range * 10 + 1, step => fading_step(step))
+
+fn fading_step(step: Int) -> Int {
+  length = 1000.0 * F64(10).pow((F64(step) + 0.5) / 200.0)
+  length.ceil().to_int() else panic("the last step is at about 1,000 km")
+}
+
+// How much quieter a sound is than at 1 m, in tenths of a decibel, after `length` millimeters and
+// `door_loss` decibels of doors. It fades by 6 dB each time that the length doubles. Beyond the
+// range of hearing, length makes no more difference.
+pub fn attenuation(length: Size, door_loss: Size) -> Int {
+  fading_steps.partition_point(step => step <= length) + door_loss * 10
+}
+
+pub fn is_audible(attenuation: Int) -> Bool { attenuation <= hearing_range * 10 }
+
+pub fn delay_ms(length: Size) -> F64 { F64(length) / millimeters_per_ms }
+
+// From 0 for a clear sound to 1 for one with no treble left. Going around corners takes away up to
+// half of the clarity, by how much longer the route is than a straight line, and doors take more.
+pub fn muffling(length: Size, straight_length: Size, door_loss: Size) -> F64 {
+  directness = if length == 0 { 1.0 } else { F64(straight_length) / F64(length) }
+  1.0 - (0.5 + 0.5 * directness) * F64(0.5).pow(F64(door_loss) / decibels_to_halve_clarity)
+}
