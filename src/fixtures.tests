@@ -1,6 +1,6 @@
 // Helpers that the tests of several modules share.
 import ./space { Bounds, Point }
-import ./world { Decibels, NewDoor }
+import ./world { Decibels, NewDoor, Percent, Place, World }
 
 // A point, in meters.
 pub fn point(x: Int, y: Int, z: Int = 1) -> Point {
@@ -14,4 +14,42 @@ pub fn box(west: Int, south: Int, east: Int, north: Int) -> Bounds {
 
 pub fn new_door(name: Str, a: Str, b: Str, at: Point, closed_loss: Decibels = 20) -> NewDoor {
   NewDoor { name, rooms: (a, b), at, closed_loss }
+}
+
+// Generated houses have two rows of three rooms, and each room is 10 m square:
+//     3 4 5
+//     0 1 2
+pub type Offset = Int where 0 <= it <= 10
+pub type RoomNumber = Int where 0 <= it < 6
+pub type WallNumber = Int where 0 <= it < 7
+
+const walls = [(0, 1), (1, 2), (3, 4), (4, 5), (0, 3), (1, 4), (2, 5)]
+
+pub data Spot { room: RoomNumber, x: Offset, y: Offset }
+pub data Gap { wall: WallNumber, along: Offset, closed_loss: Decibels, open: Percent }
+
+pub fn Spot.place(self) -> Place {
+  Place { room: @room, at: point(@room % 3 * 10 + @x, @room / 3 * 10 + @y) }
+}
+
+pub fn house(gaps: [Gap]) -> World {
+  var world = World()
+  for n in 0..6 {
+    (x, y) = (n % 3 * 10, n / 3 * 10)
+    world.add_room("r{n}", box(x, y, x + 10, y + 10))
+  }
+
+  for id, gap in gaps {
+    (a, b) = walls[gap.wall]
+    spot = if b == a + 1 {
+      Spot { room: b, x: 0, y: gap.along }
+    } else {
+      Spot { room: b, x: gap.along, y: 0 }
+    }
+
+    world.add_door(new_door("d{id}", "r{a}", "r{b}", spot.place().at, gap.closed_loss))
+    world.swing_door(id, gap.open)
+  }
+
+  world
 }
