@@ -16,6 +16,19 @@ pub fn new_door(name: Str, a: Str, b: Str, at: Point, closed_loss: Decibels = 20
   NewDoor { name, rooms: (a, b), at, closed_loss }
 }
 
+// A row of 10 m rooms that runs east, with doors along the line where y is 5.
+pub fn corridor(room_count: Int) -> World {
+  var world = World()
+  for n in 0..room_count {
+    world.add_room("r{n}", box(n * 10, 0, n * 10 + 10, 10))
+    if n > 0 {
+      world.add_door(new_door("d{n - 1}", "r{n - 1}", "r{n}", point(n * 10, 5)))
+    }
+  }
+
+  world
+}
+
 // Generated houses have two rows of three rooms, and each room is 10 m square:
 //     3 4 5
 //     0 1 2

@@ -1,0 +1,71 @@
+// Spends one frame's time on its calls, navigation cues first. The caller supplies the time at each
+// step, and sends the replies.
+import ./route { Route }
+import ./search { Search }
+import ./space { Point }
+import ./world { Place, World }
+
+// How many leads are followed between two looks at the clock.
+const leads_per_step = 8
+
+// The search for a background sound stops this long before its deadline, to leave time to reply.
+const time_to_reply = 250us
+
+pub type Importance = navigation | background
+
+// A game's question about one source.
+pub data Call { name: Text, importance: Importance, deadline: MonotonicTime, at: Point }
+
+// What was worked out for a source. It has no route if it can't be heard.
+pub data Answer { listener: Place, source: Place, route: Route? }
+
+pub type Outcome =
+  | fresh(answer: Answer, is_late: Bool)
+  | missed   // There was no time for it.
+  | outside  // The source isn't in any room.
+
+pub type Step = replied(call: Call, outcome: Outcome) | searched | finished
+
+pub type Frame {
+  search: Search,
+  calls: List<Call>,  // in the order that they're answered
+  answered: Size = 0,
+}
+
+pub fn Frame.new(world: World, listener: Place, take calls: List<Call>) -> Frame {
+  calls.sort_by(call => (call.importance is :background, call.deadline))
+  Frame { search: Search(world, listener), calls }
+}
+
+// Replies to the next call, or else searches a little further for it.
+pub fn Frame.step(edit self, now: MonotonicTime) -> Step {
+  call = @calls.get(@answered) else return :finished
+  outcome = @outcome(call, now) else {
+    for _ in 0..leads_per_step { @search.advance() }
+    return :searched
+  }
+
+  @answered += 1
+  :replied(call, outcome)
+}
+
+// Returns none if the call needs more searching, and may have it. An answer that the search has
+// already reached is given even after its deadline, since that costs nothing more.
+fn Frame.outcome(self, call: Call, now: MonotonicTime) -> Outcome? {
+  source = @search.world.locate(call.at) else return :outside
+  route: Route? = match @search.find(source) {
+    :heard(loudest) => loudest
+    :silent => none
+    :unknown if call.may_search(now) => return none
+    :unknown => return :missed
+  }
+
+  :fresh(Answer { listener: @search.listener, source, route }, now >= call.deadline)
+}
+
+fn Call.may_search(self, now: MonotonicTime) -> Bool {
+  match @importance {
+    :navigation => true
+    :background => @deadline - now > time_to_reply
+  }
+}
