@@ -37,6 +37,8 @@ pub fn Frame.new(world: World, listener: Place, take calls: List<Call>) -> Frame
   Frame { search: Search(world, listener), calls }
 }
 
+pub fn Frame.has_cue_waiting(self) -> Bool { @calls.get(@answered)?.importance == :navigation }
+
 // Replies to the next call, or else searches a little further for it.
 pub fn Frame.step(edit self, now: MonotonicTime) -> Step {
   call = @calls.get(@answered) else return :finished

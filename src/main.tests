@@ -1,4 +1,5 @@
 // These tests run the real main on a simulated network and clock.
+import tasks
 import server/scenarios { checkpoint, send_sigterm, write_bytes }
 
 fn with_server(scenario: fn()) {
@@ -40,6 +41,102 @@ test "doors are added, opened and closed by name" with scenarios {
     expect send("game", ["door d hall den 4 2 1 20"]) == ["ok"]
     expect send("game", ["close d", "open d 30", "open d"]) == ["ok", "ok", "ok"]
     expect send("game", ["open d 101"]) == ["error bad_percent open d 101"]
+  })
+}
+
+// The kitchen is east of the hall, and a gallery runs along the north of both.
+const home: List<Str> = [
+  "room hall 0 0 0 4 6 3",
+  "room kitchen 4 0 0 10 6 3",
+  "room gallery 0 6 0 10 8 3",
+  "door kitchen_door hall kitchen 4 3 1.5 25",
+  "door west_arch hall gallery 1 6 1.5 20",
+  "door east_arch kitchen gallery 8 6 1.5 20",
+]
+
+const listen_for_kettle: List<Str> = ["ask kettle navigation 2 8 1 1.5", "frame 2 1 1.5 0"]
+
+const kettle_by_the_door = "heard kettle azimuth=45.0 elevation=0.0 loudness=-17.3 delay=21.3 muffling=0.09 door=kitchen_door"
+
+const kettle_by_the_arch =
+  "heard kettle azimuth=-11.3 elevation=0.0 loudness=-24.7 delay=49.9 muffling=0.32 door=west_arch"
+
+test "a sound points to its doorway, and moves to another as doors close" with scenarios {
+  with_server(() => {
+    _ = send("game", home)
+    expect send("game", listen_for_kettle) == ["{kettle_by_the_door} status=fresh", "done"]
+
+    _ = send("game", ["close kitchen_door"])
+    expect send("game", listen_for_kettle) == ["{kettle_by_the_arch} status=fresh", "done"]
+
+    _ = send("game", ["close east_arch"])
+    expect send("game", listen_for_kettle)[0]
+      == "heard kettle azimuth=45.0 elevation=0.0 loudness=-42.3 delay=21.3 muffling=0.79 door=kitchen_door status=fresh"
+  })
+}
+
+test "a listener in a doorway hears the sound from beyond it" with scenarios {
+  with_server(() => {
+    _ = send("game", home + ["close kitchen_door"])
+    expect send("game", ["ask kettle navigation 2 8 1 1.5", "frame 1 6 1.5 0"])[0]
+      .starts_with("heard kettle azimuth=90.0 elevation=0.0 ")
+  })
+}
+
+test "each call gets its own kind of reply" with scenarios {
+  with_server(() => {
+    _ = send("game", home + ["room vault 20 0 0 24 4 3"])
+    replies = send("game", [
+      "ask crow background 2 50 50 9",
+      "ask clock background 3 2 4 1.5",
+      "ask typo background soon 2 4 1.5",
+      "ask coins navigation 2 22 2 1",
+      "ask kettle navigation 0 8 1 1.5",
+      "ask kettle background 9 8 1 1.5",
+      "frame 2 1 1.5 0",
+    ])
+    expect replies == [
+      "error bad_deadline ask typo background soon 2 4 1.5",
+      "error name_in_use ask kettle background 9 8 1 1.5",
+      "{kettle_by_the_door} status=late",
+      "silent coins status=fresh",
+      "outside crow",
+      "heard clock azimuth=0.0 elevation=0.0 loudness=-9.5 delay=8.7 muffling=0.00 status=fresh",
+      "done",
+    ]
+  })
+}
+
+test "a refused frame drops its calls, and still says that it's done" with scenarios {
+  with_server(() => {
+    _ = send("game", home)
+    (frame, reason) =
+      each(("frame 50 1 1 0", "listener_outside"), ("frame NaN 1 1 0", "bad_position"))
+    expect send("game", ["ask kettle navigation 2 8 1 1.5", frame])
+      == ["error {reason} {frame}", "done"]
+    expect send("game", ["frame 2 1 1.5 0"]) == ["done"]
+  })
+}
+
+test "a frame has a limited number of calls" with scenarios {
+  with_server(() => {
+    asks = List.filled_by(1025, n => "ask s{n} background 1 1 1 1").join("\n")
+    expect send("game", [asks]) == ["error too_many_calls ask s1024 background 1 1 1 1"]
+  })
+}
+
+test "games that play at once each hear their own world" with scenarios {
+  with_server(() => {
+    replies = simulate(only: [], () => tasks.map_index(3, n => {
+      swing = if n == 1 { "close kitchen_door" } else { "open kitchen_door" }
+
+      // The deadline is long because a simulation resumes tasks a little late.
+      send("game-{n}", home + [swing, "ask kettle navigation 900 8 1 1.5", "frame 2 1 1.5 0"])[7]
+    }))
+
+    expect replies == [kettle_by_the_door, kettle_by_the_arch, kettle_by_the_door].map(
+      heard => "{heard} status=fresh"
+    )
   })
 }
 

@@ -1,6 +1,7 @@
 // Reads the arguments of each command, and checks every number's range.
+import ./frame { Call, Importance }
 import ./refusal { Refusal }
-import ./space { Bounds, Coordinate, Point, max_coordinate }
+import ./space { Bounds, Coordinate, Point, Pose, max_coordinate }
 import ./world { Decibels, NewDoor, Percent }
 
 const max_name_size = 64
@@ -35,6 +36,26 @@ pub fn open(words: [Str]) -> Swing {
 pub fn close(words: [Str]) -> Swing {
   [name] = words else fail Refusal.wrong_arguments
   Swing { door: name, open: 0 }
+}
+
+// ask NAME IMPORTANCE DEADLINE X Y Z
+pub fn ask(words: [Str], now: MonotonicTime) -> Call {
+  [name, importance, ms, x, y, z] = words else fail Refusal.wrong_arguments
+  micros = thousandths(ms, 0, Int.max_value()) else fail Refusal.bad_deadline
+  Call {
+    name: new_name(name),
+    importance: Importance.from_name(importance) else fail Refusal.bad_importance,
+    deadline: now + micros * 1us,
+    at: point(x, y, z),
+  }
+}
+
+// frame X Y Z FACING
+pub fn pose(words: [Str]) -> Pose {
+  [x, y, z, degrees] = words else fail Refusal.wrong_arguments
+  facing = degrees.to_float() else fail Refusal.bad_facing
+  if not facing.is_finite() { fail Refusal.bad_facing }
+  Pose { at: point(x, y, z), facing }
 }
 
 fn decibels(word: Str) -> Decibels {

@@ -17,3 +17,18 @@ test "a name is up to 64 plain characters" {
 test "a room's corners may come in any order" {
   expect room(["a", "4", "0", "3", "0", "5", "0"]) == room(["a", "0", "0", "0", "4", "5", "3"])
 }
+
+test "a deadline is some milliseconds from now" {
+  now = Clock.monotonic()
+  expect ask(["a", "navigation", "1.5", "0", "0", "0"], now).deadline == now + 1500us
+  expect ask(["a", "navigation", "9e15", "0", "0", "0"], now).deadline > now + 24h
+  expect ask(
+    ["a", "navigation", each("-1", "NaN", "1e300"), "0", "0", "0"],
+    now,
+  ) fails :bad_deadline
+  expect ask(["a", "urgent", "1", "0", "0", "0"], now) fails :bad_importance
+}
+
+test "a facing has to be a number" {
+  expect pose(["0", "0", "0", each("north", "NaN", "inf", "1e999")]) fails :bad_facing
+}

@@ -5,6 +5,9 @@ pub type Refusal =
   | bad_position
   | bad_loss
   | bad_percent
+  | bad_importance
+  | bad_deadline
+  | bad_facing
   | name_in_use
   | flat_room
   | rooms_overlap
@@ -13,3 +16,5 @@ pub type Refusal =
   | unknown_door
   | door_not_between_rooms
   | too_many_doors
+  | too_many_calls
+  | listener_outside

@@ -56,6 +56,13 @@ fn Opening.continued_to(self, next: Point) -> Opening {
   if @beyond == @at { Opening { ..self, beyond: next } } else { self }
 }
 
+// Where a sound on this route seems to be. A listener who stands in the very middle of the opening
+// hears it from beyond.
+pub fn Route.apparent_position(self, listener: Point, source: Point) -> Point {
+  opening = @opening else return source
+  if listener == opening.at { opening.beyond } else { opening.at }
+}
+
 pub fn Route.is_audible(self) -> Bool { acoustics.is_audible(@attenuation) }
 
 // The listener hears the louder of two routes, or if they're equally loud, the one that arrives

@@ -14,6 +14,24 @@ pub fn Point.distance_to(self, other: Point) -> Size {
   if squared == 0 { 0 } else { (squared - 1).isqrt() + 1 }
 }
 
+// Where a listener's head is. `facing` is a compass bearing, in degrees clockwise from north.
+pub data Pose { at: Point, facing: F64 }
+
+// In degrees from straight ahead. Right and up are positive.
+pub data Direction { azimuth: F64, elevation: F64 }
+
+pub fn Pose.direction_to(self, target: Point) -> Direction {
+  (east, north, up) = (F64(target.x - @at.x), F64(target.y - @at.y), F64(target.z - @at.z))
+  across = east.hypot(north)
+
+  // A point that's straight above or below has no bearing, and counts as being ahead.
+  turn = if across == 0.0 { 0.0 } else { east.atan2(north).to_degrees() - @facing % 360.0 }
+  Direction {
+    azimuth: turn - 360.0 * ((turn - 180.0) / 360.0).ceil(),
+    elevation: up.atan2(across).to_degrees(),
+  }
+}
+
 // A box whose sides follow the axes.
 pub data Bounds { low: Point, high: Point }
 

@@ -2,11 +2,14 @@
 import net
 import tasks
 import server/listener { Connection }
+import ./frame { Call, Frame }
 import ./parse
 import ./refusal { Refusal }
+import ./report
 import ./world { World }
 
 const max_line_size = 512
+const max_calls_per_frame = 1024
 
 pub const options: listener.Options = listener.Options {
   shutdown_timeout: 4s,
@@ -16,9 +19,12 @@ pub const options: listener.Options = listener.Options {
 }
 
 // All that the server knows about a game. It's dropped when the connection ends.
-type Game { world: World = World() }
+type Game {
+  world: World = World(),
+  calls: Map<Text, Call> = Map(),  // by name, waiting for the next frame
+}
 
-type Command = room | door | open | close
+type Command = room | door | open | close | ask | frame
 
 pub fn handle_connection(edit connection: Connection) {
   var game = Game {}
@@ -33,6 +39,9 @@ pub fn handle_connection(edit connection: Connection) {
     game.run(edit connection, command, words[1..]) catch Refusal(refusal) {
       connection.send("error {refusal.name} {words.join(" ")}\n")
     }
+
+    // Even a refused frame ends this way, so that a game can always read up to `done`.
+    if command is :frame { connection.send("done\n") }
   }
 }
 
@@ -45,6 +54,8 @@ fn Game.run(edit self, edit connection: Connection, command: Command, arguments:
     :door => @world.add_door(parse.door(arguments))
     :open => @swing_door(parse.open(arguments))
     :close => @swing_door(parse.close(arguments))
+    :ask => return @add_call(parse.ask(arguments, Clock.monotonic()))
+    :frame => return @run_frame(edit connection, arguments)
   }
 
   connection.send("ok\n")
@@ -52,6 +63,40 @@ fn Game.run(edit self, edit connection: Connection, command: Command, arguments:
 
 fn Game.swing_door(edit self, swing: parse.Swing) {
   @world.swing_door(@world.door_named(swing.door), swing.open)
+}
+
+fn Game.add_call(edit self, call: Call) {
+  if @calls.has(call.name) { fail Refusal.name_in_use }
+  if @calls.size >= max_calls_per_frame { fail Refusal.too_many_calls }
+  @calls.put(call.name, call)
+}
+
+fn Game.run_frame(edit self, edit connection: Connection, arguments: [Str]) {
+  calls = replace(edit @calls, Map()).values()  // A refused frame drops its calls too.
+  pose = parse.pose(arguments)
+  place = @world.locate(pose.at) else fail Refusal.listener_outside
+
+  // Replies are sent in batches, but none waits for a search, and no cue for a background sound.
+  var frame = Frame(@world, place, calls), replies = ""
+  loop {
+    match frame.step(Clock.monotonic()) {
+      :replied(call, outcome) => {
+        replies.add(report.line(@world, pose, call, outcome))
+        was_last_cue = call.importance is :navigation and not frame.has_cue_waiting()
+        if was_last_cue { send_now(edit connection, edit replies) }
+      }
+      :searched => send_now(edit connection, edit replies)
+      :finished => return connection.send(replies)
+    }
+
+    if not tasks.yield_now() { fail listener.EndReason.aborted }
+  }
+}
+
+fn send_now(edit connection: Connection, edit replies: Text) {
+  if replies.is_empty() { return }
+  connection.send(replace(edit replies, ""))
+  connection.flush()
 }
 
 // The listener calls this whenever a connection ends, unless handle_connection returned normally.
