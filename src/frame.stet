@@ -17,11 +17,15 @@ pub type Importance = navigation | background
 pub data Call { name: Text, importance: Importance, deadline: MonotonicTime, at: Point }
 
 // What was worked out for a source. It has no route if it can't be heard.
-pub data Answer { listener: Place, source: Place, route: Route? }
+pub data Answer { listener: Place, source: Place, route: Route?, made: MonotonicTime }
+
+// The latest answer for each sound, by its name.
+pub type Answers = Map<Text, Answer>
 
 pub type Outcome =
   | fresh(answer: Answer, is_late: Bool)
-  | missed   // There was no time for it.
+  | earlier(answer: Answer, age: Duration)
+  | missed   // There was no time for it, and no earlier answer fits.
   | outside  // The source isn't in any room.
 
 pub type Step = replied(call: Call, outcome: Outcome) | searched | finished
@@ -30,12 +34,22 @@ pub type Frame {
   search: Search,
   calls: List<Call>,  // in the order that they're answered
   answered: Size = 0,
+  earlier: Answers,  // what the last frame gave
+  given: Answers = Map(),
 }
 
-pub fn Frame.new(world: World, listener: Place, take calls: List<Call>) -> Frame {
+pub fn Frame.new(
+  world: World,
+  listener: Place,
+  take calls: List<Call>,
+  take earlier: Answers,
+) -> Frame {
   calls.sort_by(call => (call.importance is :background, call.deadline))
-  Frame { search: Search(world, listener), calls }
+  Frame { search: Search(world, listener), calls, earlier }
 }
+
+// Returns what the next frame may reuse. A sound that this frame didn't answer is forgotten.
+pub fn Frame.into_answers(take self) -> Answers { @given }
 
 pub fn Frame.has_cue_waiting(self) -> Bool { @calls.get(@answered)?.importance == :navigation }
 
@@ -47,6 +61,7 @@ pub fn Frame.step(edit self, now: MonotonicTime) -> Step {
     return :searched
   }
 
+  if outcome is :fresh(answer, _) | :earlier(answer, _) { @given.put(call.name, answer) }
   @answered += 1
   :replied(call, outcome)
 }
@@ -59,10 +74,17 @@ fn Frame.outcome(self, call: Call, now: MonotonicTime) -> Outcome? {
     :heard(loudest) => loudest
     :silent => none
     :unknown if call.may_search(now) => return none
-    :unknown => return :missed
+    :unknown => return @fall_back(call.name, source, now)
   }
 
-  :fresh(Answer { listener: @search.listener, source, route }, now >= call.deadline)
+  :fresh(Answer { listener: @search.listener, source, route, made: now }, now >= call.deadline)
+}
+
+// Once the listener or the source has changed rooms, an earlier answer would name the wrong door.
+fn Frame.fall_back(self, name: Str, source: Place, now: MonotonicTime) -> Outcome {
+  answer = @earlier.get(name) else return :missed
+  fits = answer.listener.room == @search.listener.room and answer.source.room == source.room
+  if fits { :earlier(answer, now - answer.made) } else { :missed }
 }
 
 fn Call.may_search(self, now: MonotonicTime) -> Bool {

@@ -27,15 +27,24 @@ fn run(edit frame: Frame, start_ms: Int = 0) -> List<Reply> {
 fn summary(replies: [Reply]) -> List<Text> {
   replies.map(reply => match reply.outcome {
     :fresh(_, is_late) => "{reply.call.name} {if is_late { "late" } else { "fresh" }}"
+    :earlier(_, age) => "{reply.call.name} {age.ms()} ms old"
     :missed => "{reply.call.name} missed"
     :outside => "{reply.call.name} outside"
   })
 }
 
+data Game { world: World = corridor(40), answers: Answers = Map() }
+
+fn Game.play(edit self, calls: [Call], start_ms: Int = 0, listener: Place = ear) -> List<Reply> {
+  var frame = Frame(@world, listener, copy calls, @answers)
+  replies = run(edit frame, start_ms)
+  @answers = frame.into_answers()
+  replies
+}
+
 fn first_frame(calls: [Call]) -> List<Reply> {
-  world = corridor(40)
-  var frame = Frame(world, ear, copy calls)
-  run(edit frame)
+  var game = Game {}
+  game.play(calls)
 }
 
 test "navigation cues go first, and then the earliest deadline" {
@@ -80,4 +89,45 @@ test "every call gets one reply, and navigation cues come first and fresh" (
   expect replies[..cue_count].all(
     reply => reply.call.importance is :navigation and reply.outcome is :fresh(_, _)
   )
+}
+
+test "an earlier answer goes on aging until there's time for a new one" {
+  var game = Game {}
+  _ = game.play([ask("rain", :background, 5, 2)])  // This takes one step.
+  expect summary(game.play([ask("rain", :background, 0, 2)], 17)) == ["rain 16 ms old"]
+  expect summary(game.play([ask("rain", :background, 0, 2)], 33)) == ["rain 32 ms old"]
+  expect summary(game.play([ask("rain", :background, 55, 2)], 49)) == ["rain fresh"]
+  expect summary(game.play([ask("rain", :background, 0, 2)], 65)) == ["rain 15 ms old"]
+}
+
+test "a navigation cue hears a door close at once, even with no time" {
+  var game = Game {}
+  before = game.play([ask("exit", each(Importance.all), 5, 2)])
+  game.world.swing_door(1, 0)
+  after = game.play([ask("exit", :navigation, 0, 2)], 16)
+  expect before[0].outcome is :fresh(answer, false) and answer.route?.door_loss == 0
+  expect after[0].outcome is :fresh(answer, true) and answer.route?.door_loss == 20
+}
+
+test "a louder answer from before a door closed doesn't come back" {
+  var game = Game {}
+  _ = game.play([ask("rain", :background, 5, 2)])
+  game.world.swing_door(1, 0)
+  _ = game.play([ask("rain", each(Importance.all), 21, 2)], 16)
+  replies = game.play([ask("rain", :background, 0, 2)], 32)
+  expect replies[0].outcome is :earlier(answer, _) and answer.route?.door_loss == 20
+}
+
+test "an answer isn't reused once the listener or the source has changed rooms" {
+  var game = Game {}
+  _ = game.play([ask("rain", :background, 5, 4)])
+  (listener, room) = each((ear, 5), (Place { room: 1, at: point(15, 5) }, 4))
+  expect summary(game.play([ask("rain", :background, 0, room)], 16, listener)) == ["rain missed"]
+}
+
+test "a sound that a frame leaves out is forgotten" {
+  var game = Game {}
+  _ = game.play([ask("rain", :background, 5, 2), ask("bang", :background, 5, 2)])
+  _ = game.play([ask("rain", :background, 0, 2)], 16)
+  expect game.answers.keys() == ["rain"]
 }

@@ -1,6 +1,6 @@
 // These tests run the real main on a simulated network and clock.
 import tasks
-import server/scenarios { checkpoint, send_sigterm, write_bytes }
+import server/scenarios { checkpoint, send_sigterm, wait, write_bytes }
 
 fn with_server(scenario: fn()) {
   scenarios.run(main, settings: ["--listen", "127.0.0.1:8090"], scenario)
@@ -104,6 +104,28 @@ test "each call gets its own kind of reply" with scenarios {
       "heard clock azimuth=0.0 elevation=0.0 loudness=-9.5 delay=8.7 muffling=0.00 status=fresh",
       "done",
     ]
+  })
+}
+
+test "an earlier answer says its age, and still points to its door as the listener turns"
+    with scenarios {
+  with_server(() => {
+    _ = send("game", home)
+    since = checkpoint()
+    _ = send("game", listen_for_kettle)
+    wait(5s)
+
+    replies = send("game", [
+      "ask kettle background 0 8 1 1.5",
+      "ask tap background 0 9 1 1",
+      "frame 2 3 1.5 180",
+    ])
+    (heard, age) = replies[0].cut_text(" age=")
+    expect heard == "{kettle_by_the_door.replace("=45.0", "=-90.0")} status=earlier"
+    expect replies[1..] == ["missed tap", "done"]
+
+    // A send takes some time of its own, so the exact ages are in frame.tests and report.tests.
+    expect age?.to_float() is some(ms) and 5000.0 <= ms <= F64(checkpoint().at - since.at)
   })
 }
 

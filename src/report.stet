@@ -10,11 +10,16 @@ pub fn line(world: World, pose: Pose, call: Call, outcome: Outcome) -> Text {
       status = if is_late { "late" } else { "fresh" }
       "{describe(world, pose, call, answer)} status={status}\n"
     }
+    :earlier(answer, age) => {
+      age_ms = fixed(age.float_seconds() * 1000.0, 1)
+      "{describe(world, pose, call, answer)} status=earlier age={age_ms}\n"
+    }
     :missed => "missed {call.name}\n"
     :outside => "outside {call.name}\n"
   }
 }
 
+// The direction is always from where the listener is now, even if the answer is an earlier one.
 fn describe(world: World, pose: Pose, call: Call, answer: Answer) -> Text {
   route = answer.route else return "silent {call.name}"
   direction = pose.direction_to(route.apparent_position(pose.at, call.at))

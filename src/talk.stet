@@ -2,7 +2,7 @@
 import net
 import tasks
 import server/listener { Connection }
-import ./frame { Call, Frame }
+import ./frame { Answers, Call, Frame }
 import ./parse
 import ./refusal { Refusal }
 import ./report
@@ -22,6 +22,7 @@ pub const options: listener.Options = listener.Options {
 type Game {
   world: World = World(),
   calls: Map<Text, Call> = Map(),  // by name, waiting for the next frame
+  answers: Answers = Map(),        // from the last frame
 }
 
 type Command = room | door | open | close | ask | frame
@@ -77,7 +78,7 @@ fn Game.run_frame(edit self, edit connection: Connection, arguments: [Str]) {
   place = @world.locate(pose.at) else fail Refusal.listener_outside
 
   // Replies are sent in batches, but none waits for a search, and no cue for a background sound.
-  var frame = Frame(@world, place, calls), replies = ""
+  var frame = Frame(@world, place, calls, replace(edit @answers, Map())), replies = ""
   loop {
     match frame.step(Clock.monotonic()) {
       :replied(call, outcome) => {
@@ -86,11 +87,14 @@ fn Game.run_frame(edit self, edit connection: Connection, arguments: [Str]) {
         if was_last_cue { send_now(edit connection, edit replies) }
       }
       :searched => send_now(edit connection, edit replies)
-      :finished => return connection.send(replies)
+      :finished => break
     }
 
     if not tasks.yield_now() { fail listener.EndReason.aborted }
   }
+
+  @answers = frame.into_answers()
+  connection.send(replies)
 }
 
 fn send_now(edit connection: Connection, edit replies: Text) {
