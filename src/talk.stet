@@ -11,11 +11,13 @@ import ./world { World }
 const max_line_size = 512
 const max_calls_per_frame = 1024
 
+// Nearly all of a game's memory is its search. That's about 2 MB for the largest ordinary world,
+// and about 70 MB for one that's built to keep a route for every loss at every door.
 pub const options: listener.Options = listener.Options {
   shutdown_timeout: 4s,
   files_per_connection: 0,
-  memory_per_connection: 4 << 20,
-  limits: tasks.Limits { cpu: :per_slice(10s), memory: 4 << 20 },
+  memory_per_connection: 16 << 20,
+  limits: tasks.Limits { cpu: :per_slice(10s), memory: 256 << 20 },
 }
 
 // All that the server knows about a game. It's dropped when the connection ends.

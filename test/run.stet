@@ -1,7 +1,109 @@
-// Checks that the built server starts, answers many games on real sockets, and stops cleanly.
+// Runs the built server on real sockets and a real clock, with the largest worlds and frames.
 import exec
 import net
 import settings
+import server/listener
+
+fn check(holds: Bool, what: Str) {
+  if not holds { panic("expected that {what}") }
+}
+
+// Reads the replies to a frame, without the `ok` lines before them or the `done` after.
+fn read_frame(game: net.Conn) -> List<Text> {
+  var connection = listener.wrap_outgoing(game.id(), 5m), replies = List<Text>()
+  loop {
+    line = connection.read_line(1000).utf8_lossy()
+    if line == "done" { return replies }
+    if line.starts_with("error") { panic("{line}") }
+    if line != "ok" { replies.push(line) }
+  }
+}
+
+fn play(game: net.Conn, lines: Str) -> List<Text> {
+  game.add(lines.bytes)
+  read_frame(game)
+}
+
+// A square of 10 m rooms, with an open door in every wall between two of them.
+fn grid(side: Int) -> Text {
+  var lines = ""
+  for x in 0..side * 10 by 10 {
+    for y in 0..side * 10 by 10 {
+      lines.add("room r{x}.{y} {x} {y} 0 {x + 10} {y + 10} 3\n")
+      if x > 0 {
+        lines.add("door w{x}.{y} r{x}.{y} r{x - 10}.{y} {x} {y + 3} 1 20\n")
+      }
+
+      if y > 0 {
+        lines.add("door s{x}.{y} r{x}.{y} r{x}.{y - 10} {x + 6} {y} 1 20\n")
+      }
+    }
+  }
+
+  lines
+}
+
+// A frame with a sound in each room of the largest grid. Those asked for last are navigation cues.
+fn full_frame(deadline_ms: Int) -> Text {
+  var lines = ""
+  for n in reverse 0..1024 {
+    call = if n < 8 { "cue{n} navigation" } else { "hum{n} background" }
+    lines.add("ask {call} {deadline_ms} {n / 32 * 10 + 5} {n % 32 * 10 + 5} 1\n")
+  }
+
+  lines + "frame 1 1 1 0\n"
+}
+
+fn check_largest_frames(port: net.Port) {
+  game = net.connect("127.0.0.1", port)
+  relaxed = play(game, grid(32) + full_frame(60_000))
+  check(relaxed.size == 1024, "every call is answered")
+  check(relaxed.all(line => line.starts_with("heard") and line.ends_with("fresh")), "all are heard")
+
+  hurried = play(game, full_frame(0))
+  check(hurried.size == 1024, "every hurried call is answered")
+  check(hurried[..8].all(line => line.contains(" cue") and line.ends_with("late")), "cues go first")
+  check(hurried[8].contains("status=earlier age="), "the farthest sound gets its earlier answer")
+}
+
+// The slowest world that we know of. It has the most doors, and detours that trade length for loss,
+// so that each door keeps a route for every loss. A cue in a sealed vault has to rule them all out.
+fn maze() -> Text {
+  var lines = "room vault 50 0 0 51 1 1\n"
+  for n in 0..=64 { lines.add("room r{n} {n}e-3 -1 0 {n + 1}e-3 1 3\n") }
+  for n in 0..64 {
+    for detour in 0..32 {
+      y = if n % 2 == 0 { detour } else { -detour }
+      loss = if n < 4 { 31 - detour } else { 0 }
+      lines.add("door d{n}.{detour} r{n} r{n + 1} {n + 1}e-3 {y}e-3 1 {loss}\n")
+      lines.add("close d{n}.{detour}\n")
+    }
+  }
+
+  lines
+}
+
+fn check_slow_game_holds_up_no_other(port: net.Port) {
+  slow = net.connect("127.0.0.1", port)
+  _ = play(slow, maze() + "frame 0 0 1 0\n")
+  start = Clock.monotonic()
+  slow.add("ask coins navigation 1 50.5 0.5 0.5\nframe 0 0 1 0\n".bytes)
+
+  var games = List<net.Conn>()
+  for _ in 0..20 { games.push(net.connect("127.0.0.1", port)) }
+  for game in games {
+    game.add("{grid(3)}ask exit navigation 5 25 5 1\nframe 1 1 1 0\n".bytes)
+  }
+
+  for game in games {
+    check(read_frame(game)[0].contains("door=w10.0"), "the exit is to the east")
+  }
+
+  others_took = Clock.monotonic() - start
+
+  check(read_frame(slow) == ["silent coins status=late"], "the slow game is answered in the end")
+  check(others_took * 2 < Clock.monotonic() - start, "the other games didn't wait for it")
+}
 
 fn main() {
   program = Env.get("PROGRAM") else panic("PROGRAM isn't set")
@@ -9,14 +111,9 @@ fn main() {
   command = exec.any_program(program, ["--listen", "127.0.0.1:{port}"])
   :started(server) = exec.start(command, exec.Start { output: :pipe, error: :inherit })
     else panic("the server didn't start")
-  if Exec.stream(server, :output)?.next() is none { panic("the server didn't start") }
+  check(Exec.stream(server, :output)?.next() is not none, "the server starts")
 
-  var games = List<net.Conn>()
-  for _ in 0..100 { games.push(net.connect("127.0.0.1", port)) }
-  for game in games { game.add("room hall 0 0 0 4 4 3\n".bytes) }
-  for game in games {
-    if (game.next() else []).utf8_lossy() != "ok\n" { panic("a game's room was refused") }
-  }
-
-  if exec.stop(server, :term, 10s) is not :exited(0) { panic("the server didn't stop cleanly") }
+  check_largest_frames(port)
+  check_slow_game_holds_up_no_other(port)
+  check(exec.stop(server, :term, 10s) is :exited(0), "the server stops cleanly")
 }
