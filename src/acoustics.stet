@@ -13,11 +13,36 @@ fn fading_step(step: Int) -> Int {
   length.ceil().to_int() else panic("the last step is at about 1,000 km")
 }
 
+pub spec fn fading(length: Int) -> Int {
+  opaque
+  fading_steps.count(step => step <= length)
+}
+
+pub proof fn longer_is_never_louder(short: Int, long: Int) {
+  about fading(short), fading(long)
+  claim if short <= long { fading(short) <= fading(long) }
+}
+
+const are_steps_sorted: Bool = fading_steps.is_sorted()
+
 // How much quieter a sound is than at 1 m, in tenths of a decibel, after `length` millimeters and
 // `door_loss` decibels of doors. It fades by 6 dB each time that the length doubles. Beyond the
 // range of hearing, length makes no more difference.
 pub fn attenuation(length: Size, door_loss: Size) -> Int {
-  fading_steps.partition_point(step => step <= length) + door_loss * 10
+  claim result == fading(length) + door_loss * 10
+
+  prove are_steps_sorted
+  count_reached(fading_steps, length) + door_loss * 10
+}
+
+fn count_reached(steps: [Int], length: Int) -> Size {
+  proved require steps.is_sorted()
+  claim result == steps.count(step => step <= length)
+
+  count = steps.partition_point(step => step <= length)
+  prove steps[..count].count(step => step <= length) == count
+  prove steps[count..].count(step => step <= length) == 0
+  count
 }
 
 pub fn is_audible(attenuation: Int) -> Bool { attenuation <= hearing_range * 10 }

@@ -1,6 +1,7 @@
 // A way for sound to reach the listener, in straight lines from door to door. It's traced backward,
 // from the listener outward, so that every source in a frame can share the same routes.
 import ./acoustics
+import ./paths { Walk }
 import ./space { Point }
 import ./world { Door, DoorId, Place }
 
@@ -18,8 +19,16 @@ pub type Route {
   pub readonly attenuation: Int,
   pub readonly opening: Opening?,
 }
+  claim @attenuation == acoustics.fading(@length) + @door_loss * 10
+
+pub spec fn Route.walk(self) -> Walk {
+  opening: (DoorId, Point)? = if @opening is some(first) { (first.door, first.at) } else { none }
+  Walk { end: @end, length: @length, loss: @door_loss, opening }
+}
 
 pub fn Route.start(listener: Place) -> Route {
+  claim result.walk() == paths.start(listener)
+
   Route {
     end: listener,
     length: 0,
@@ -31,11 +40,15 @@ pub fn Route.start(listener: Place) -> Route {
 
 // Continues to a point in the room where the route ends.
 pub fn Route.to(self, point: Point) -> Route {
+  claim result.walk() == @walk().to(point)
+
   @extended(Place { room: @end.room, at: point }, 0, @opening)
 }
 
 // Continues through a door of the room where the route ends.
 pub fn Route.through(self, id: DoorId, door: Door) -> Route {
+  claim result.walk() == @walk().through(id, door)
+
   opening = @opening else Opening { door: id, at: door.at, beyond: door.at }
   @extended(Place { room: door.other_side(@end.room), at: door.at }, door.loss(), opening)
 }

@@ -30,11 +30,21 @@ pub data Door {
 // What a sound loses by passing through the door as it stands now.
 pub fn Door.loss(self) -> Decibels { (@closed_loss * (100 - @open)).ceil_div(100) }
 
+pub spec fn Door.joins(self, room: Int) -> Bool { room == @rooms.0 or room == @rooms.1 }
+
 pub fn Door.other_side(self, room: RoomId) -> RoomId {
   if room == @rooms.0 { @rooms.1 } else { @rooms.0 }
 }
 
 pub type World { pub readonly rooms: List<Room> = [], pub readonly doors: List<Door> = [] }
+  claim every door in @doors { door.rooms.0 < @rooms.size and door.rooms.1 < @rooms.size }
+  // Each room lists exactly the doors that join it.
+  claim every id, room in @rooms {
+    every door in room.doors { door < @doors.size and @doors[door].joins(id) }
+  }
+  claim every id, door in @doors {
+    @rooms[door.rooms.0].doors.has(id) and @rooms[door.rooms.1].doors.has(id)
+  }
 
 pub fn World.new() -> World { World {} }
 
@@ -66,6 +76,8 @@ pub fn World.add_door(edit self, new: NewDoor) {
 
 pub fn World.swing_door(edit self, id: DoorId, open: Percent) {
   require id < @doors.size
+
+  claim @doors == (old @doors).with_item_at(id, Door { ..old @doors[id], open })
 
   @doors[id].open = open
 }

@@ -1,0 +1,139 @@
+// What "the loudest way from a source to the listener" means, in terms of every possible sequence
+// of doors. The search's claims are stated in these terms, and none of this is ever run.
+import ./acoustics
+import ./space { Point }
+import ./world { Door, DoorId, Place, World, hearing_range }
+
+// The doors that a sound passes through, starting with the one nearest the listener.
+pub spec data DoorPath { doors: List<DoorId> }
+
+// Where a path has got to, and what that cost. `opening` is its first door, and where that is.
+pub spec data Walk { end: Place, length: Int, loss: Int, opening: (DoorId, Point)? }
+
+pub spec fn start(listener: Place) -> Walk {
+  Walk { end: listener, length: 0, loss: 0, opening: none }
+}
+
+pub spec fn Walk.to(self, point: Point) -> Walk {
+  Walk {
+    ..self,
+    end: Place { room: @end.room, at: point },
+    length: @length + @end.at.distance_to(point),
+  }
+}
+
+pub spec fn Walk.through(self, id: DoorId, door: Door) -> Walk {
+  Walk {
+    end: Place { room: door.other_side(@end.room), at: door.at },
+    length: @length + @end.at.distance_to(door.at),
+    loss: @loss + door.loss(),
+    opening: @opening else (id, door.at),
+  }
+}
+
+pub spec fn Walk.attenuation(self) -> Int { acoustics.fading(@length) + @loss * 10 }
+
+pub spec fn Walk.is_audible(self) -> Bool { @attenuation() <= hearing_range * 10 }
+
+// This is none unless each door leads on from the room that the one before it led to.
+pub spec fn walk(world: World, listener: Place, doors: [DoorId]) -> Walk? {
+  id = doors.last() else return start(listener)
+  before = try walk(world, listener, doors[..doors.size - 1])
+  door = try world.doors.get(id)
+  if door.joins(before.end.room) { before.through(id, door) } else { none }
+}
+
+// The whole way to the source, or none if the path doesn't lead to its room.
+pub spec fn arrival(world: World, listener: Place, path: DoorPath, source: Place) -> Walk? {
+  last = try walk(world, listener, path.doors)
+  if last.end.room == source.room { last.to(source.at) } else { none }
+}
+
+// True if some path gives `heard` and none is louder, or if `heard` is none and no path is audible.
+pub spec fn is_loudest(world: World, listener: Place, source: Place, heard: Walk?) -> Bool {
+  is_real = if heard is some(best) {
+    best.is_audible() and any path: DoorPath { arrival(world, listener, path, source) == best }
+  } else {
+    true
+  }
+
+  is_real and every path: DoorPath {
+    if arrival(world, listener, path, source) is some(other) and other.is_audible() {
+      heard is some(best) and best.attenuation() <= other.attenuation()
+    }
+  }
+}
+
+// True if the worlds differ only in that some doors are less open `after`.
+pub spec fn only_closes(before: World, after: World) -> Bool {
+  after.doors.size == before.doors.size and every id, door in before.doors {
+    after.doors[id].open <= door.open
+      and after.doors[id] == Door { ..door, open: after.doors[id].open }
+  }
+}
+
+// Whatever is heard after doors close was heard before, and at least as loudly.
+pub proof fn closing_is_never_louder(
+  before: World,
+  after: World,
+  listener: Place,
+  source: Place,
+  was: Walk?,
+  now: Walk,
+) {
+  require only_closes(before, after)
+  require is_loudest(before, listener, source, was), is_loudest(after, listener, source, now)
+  claim was is some(heard) and heard.attenuation() <= now.attenuation()
+
+  prove every path: DoorPath {
+    if arrival(after, listener, path, source) is some(closed) {
+      arrival(before, listener, path, source) is some(open)
+        and open.attenuation() <= closed.attenuation()
+    }
+  } by {
+    closing_only_adds_loss(before, after, listener, path.doors)
+  }
+}
+
+proof fn closing_only_adds_loss(before: World, after: World, listener: Place, doors: [DoorId]) {
+  require only_closes(before, after)
+  claim if walk(after, listener, doors) is some(closed) {
+    walk(before, listener, doors) is some(open)
+      and open.end == closed.end
+      and open.length == closed.length
+      and open.loss <= closed.loss
+  }
+
+  if doors.size > 0 {
+    closing_only_adds_loss(before, after, listener, doors[..doors.size - 1])
+  }
+}
+
+// A sound from another room has an opening, which is a door of the listener's room.
+pub proof fn arrives_through_a_door(world: World, listener: Place, source: Place, heard: Walk) {
+  require is_loudest(world, listener, source, heard), source.room != listener.room
+  claim enters_by_door(world, listener, heard)
+
+  prove every path: DoorPath {
+    if arrival(world, listener, path, source) is some(whole) {
+      enters_by_door(world, listener, whole)
+    }
+  } by {
+    keeps_its_opening(world, listener, path.doors)
+  }
+}
+
+pub spec fn enters_by_door(world: World, listener: Place, heard: Walk) -> Bool {
+  heard.opening is some((id, at))
+    and world.doors.get(id) is some(door)
+    and door.joins(listener.room)
+    and door.at == at
+}
+
+proof fn keeps_its_opening(world: World, listener: Place, doors: [DoorId]) {
+  claim if walk(world, listener, doors) is some(last) {
+    last == start(listener) or enters_by_door(world, listener, last)
+  }
+
+  if doors.size > 0 { keeps_its_opening(world, listener, doors[..doors.size - 1]) }
+}
