@@ -3,6 +3,9 @@
 // One search serves a whole frame. It spreads outward a step at a time, loudest route first, so it
 // only goes as far as the faintest sound that there's time for. Unlike a search for a shortest
 // path, it has to keep several routes for each door (see `Route.dominates`).
+part proofs/search
+
+import ./paths { DoorPath, Walk }
 import ./route { Route }
 import ./world { DoorId, Place, World }
 
@@ -17,41 +20,75 @@ type Progress {
   // The routes that haven't been followed any further yet.
   leads: Heap<Lead> = Heap(),
 }
+  claim is_heap(@leads.items(), is_ahead)
 
 fn Progress.offer(edit self, door: DoorId, route: Route) {
+  proved require door < @found.size
+  claim covers(@found[door], route.walk())
+  claim @only_gained(old self, Lead { door, route })
+
   if not route.is_audible() or @found[door].any(known => known.dominates(route)) { return }
   @found[door].retain(known => not route.dominates(known))
   @found[door].push(route)
   @leads.push(Lead { door, route }, is_ahead)
 }
 
-fn Progress.follow(edit self, world: World, route: Route) {
-  for door in world.rooms[route.end.room].doors {
+fn Progress.follow(edit self, world: World, listener: ProofOnly<Place>, route: Route) {
+  proved require @found.size == world.doors.size, is_real(world, listener, route.walk())
+  claim @grew_from(old self, world, listener)
+  claim is_followed(@found, world, route.walk())
+
+  doors = world.rooms[route.end.room].doors
+  for at, door in doors {
+    invariant @grew_from(old self, world, listener)
+    invariant every id in doors[..at] {
+      covers(@found[id], route.walk().through(id, world.doors[id]))
+    }
+
+    proof step_is_real(world, listener, route.walk(), door)
     @offer(door, route.through(door, world.doors[door]))
   }
 }
 
 // A search borrows its world, so no door can change while it exists.
 pub type Search { pub readonly world: read World, pub readonly listener: Place, progress: Progress }
+  claim @progress.is_valid(@world, @listener, none)
 
 pub fn Search.new(world: World, listener: Place) -> Search {
   var progress = Progress { found: List.filled(world.doors.size, List<Route>()) }
-  progress.follow(world, Route.start(listener))
+  proof start_is_real(world, listener)
+  progress.follow(world, proof_only(listener), Route.start(listener))
   Search { world, listener, progress }
 }
 
 // Follows the loudest lead into the next room.
 pub fn Search.advance(edit self) {
   lead = @progress.leads.pop(is_ahead) else return
+  prove @progress.is_valid(@world, @listener, lead)
   is_still_kept = @progress.found[lead.door].has(lead.route)
-  if is_still_kept { @progress.follow(@world, lead.route) }
+  if not is_still_kept { return }
+
+  spec before = @progress
+  @progress.follow(@world, proof_only(@listener), lead.route)
+  proof following_restores(before, @progress, @world, @listener, lead)
 }
 
 // It's `unknown` while a lead might still turn into a better route.
 pub type Finding = heard(Route) | silent | unknown
 
+pub spec fn Search.is_loudest(self, source: Place, route: Route?) -> Bool {
+  heard: Walk? = if route is some(best) { best.walk() } else { none }
+  paths.is_loudest(@world, @listener, source, heard)
+}
+
 pub fn Search.find(self, source: Place) -> Finding {
-  best = @best_so_far(source) else {
+  claim if result is :heard(route) { @is_loudest(source, route) }
+  claim if result is :silent { @is_loudest(source, none) }
+
+  candidate = @best_so_far(source)
+  proof heap_root_is_minimum(@progress.leads.items(), is_ahead)
+  proof settled_is_loudest(self, source, candidate)
+  best = candidate else {
     return if @progress.leads.is_empty() { :silent } else { :unknown }
   }
 
@@ -61,9 +98,28 @@ pub fn Search.find(self, source: Place) -> Finding {
 }
 
 fn Search.best_so_far(self, source: Place) -> Route? {
+  claim @reaches(result, source), @is_best_so_far(result, source)
+
+  proof start_is_real(@world, @listener)
   var best = better(none, Route.start(@listener), source)
-  for door in @world.rooms[source.room].doors {
-    for route in @progress.found[door] { best = better(best, route, source) }
+  doors = @world.rooms[source.room].doors
+  for at, door in doors {
+    invariant @reaches(best, source), matches(best, paths.start(@listener), source)
+    invariant every id in doors[..at] {
+      every route in @progress.found[id] { matches(best, route.walk(), source) }
+    }
+
+    spec before = best
+    for count, route in @progress.found[door] {
+      invariant @reaches(best, source)
+      invariant if before is some(first) {
+        best is some(now) and now.attenuation <= first.attenuation
+      }
+
+      invariant every seen in @progress.found[door][..count] { matches(best, seen.walk(), source) }
+
+      best = better(best, route, source)
+    }
   }
 
   best

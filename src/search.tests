@@ -12,27 +12,27 @@ fn meters(a: Point, b: Point) -> F64 {
   (F64(a.x - b.x).powi(2) + F64(a.y - b.y).powi(2) + F64(a.z - b.z).powi(2)).sqrt() / 1000.0
 }
 
-data Walk { rooms: List<Size>, at: Point, meters: F64 = 0.0, loss: F64 = 0.0, door: DoorId? = none }
+data Trip { rooms: List<Size>, at: Point, meters: F64 = 0.0, loss: F64 = 0.0, door: DoorId? = none }
 data Arrival { loudness: F64, door: DoorId? }
 
 // The model, which shares no code with the search. It goes the way that sound does, from the
 // source, along every route that doesn't visit a room twice.
-fn arrivals(world: World, walk: Walk, listener: Place) -> List<Arrival> {
-  here = walk.rooms[walk.rooms.size - 1]
+fn arrivals(world: World, trip: Trip, listener: Place) -> List<Arrival> {
+  here = trip.rooms[trip.rooms.size - 1]
   if here == listener.room {
-    length = walk.meters + meters(walk.at, listener.at)
-    return [Arrival { loudness: -20.0 * max(length, 1.0).log10() - walk.loss, door: walk.door }]
+    length = trip.meters + meters(trip.at, listener.at)
+    return [Arrival { loudness: -20.0 * max(length, 1.0).log10() - trip.loss, door: trip.door }]
   }
 
   var all = List<Arrival>()
   for id, door in world.doors {
     for (near, far) in [door.rooms, (door.rooms.1, door.rooms.0)] {
-      if near != here or walk.rooms.has(far) { continue }
-      next = Walk {
-        rooms: walk.rooms + [far],
+      if near != here or trip.rooms.has(far) { continue }
+      next = Trip {
+        rooms: trip.rooms + [far],
         at: door.at,
-        meters: walk.meters + meters(walk.at, door.at),
-        loss: walk.loss + (F64(door.closed_loss * (100 - door.open)) / 100.0).ceil(),
+        meters: trip.meters + meters(trip.at, door.at),
+        loss: trip.loss + (F64(door.closed_loss * (100 - door.open)) / 100.0).ceil(),
         door: id,
       }
 
@@ -52,7 +52,7 @@ test "the search finds the loudest route, and the door that it arrives through" 
   sound: Spot,
 ) {
   world = house(gaps)
-  all = arrivals(world, Walk { rooms: [sound.room], at: sound.place().at }, ear.place())
+  all = arrivals(world, Trip { rooms: [sound.room], at: sound.place().at }, ear.place())
   route = loudest(world, ear.place(), sound.place()) else {
     expect all.all(arrival => arrival.loudness < -120.0)
     return
