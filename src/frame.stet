@@ -37,6 +37,12 @@ pub type Frame {
   earlier: Answers,  // what the last frame gave
   given: Answers = Map(),
 }
+  claim @answered <= @calls.size
+  claim every later, call in @calls {
+    if call.importance is :navigation {
+      every sooner in 0..later { @calls[sooner].importance is :navigation }
+    }
+  }
 
 pub fn Frame.new(
   world: World,
@@ -44,6 +50,9 @@ pub fn Frame.new(
   take calls: List<Call>,
   take earlier: Answers,
 ) -> Frame {
+  claim is_permutation(result.calls, old calls) and result.answered == 0
+  claim identical(result.search.world, world) and result.search.listener == listener
+
   calls.sort_by(call => (call.importance is :background, call.deadline))
   Frame { search: Search(world, listener), calls, earlier }
 }
@@ -53,8 +62,45 @@ pub fn Frame.into_answers(take self) -> Answers { @given }
 
 pub fn Frame.has_cue_waiting(self) -> Bool { @calls.get(@answered)?.importance == :navigation }
 
+// What each outcome promises. A navigation cue in any room can only get a fresh answer.
+spec fn Frame.is_fair(self, call: Call, outcome: Outcome, now: MonotonicTime) -> Bool {
+  rooms = @search.world.rooms
+  may_go_without = call.importance is :background and call.deadline - now <= 250us
+  match outcome {
+    :fresh(answer, _) => {
+      answer.made == now
+        and answer.listener == @search.listener
+        and answer.source.at == call.at
+        and rooms.get(answer.source.room) is some(room)
+        and room.bounds.holds(call.at)
+        and @search.is_loudest(answer.source, answer.route)
+    }
+    :earlier(answer, age) => {
+      may_go_without and @earlier.get(call.name) == answer and age == now - answer.made
+    }
+    :missed => may_go_without
+    :outside => not rooms.any(room => room.bounds.holds(call.at))
+  }
+}
+
 // Replies to the next call, or else searches a little further for it.
 pub fn Frame.step(edit self, now: MonotonicTime) -> Step {
+  // The calls are replied to in turn, once each, and the frame doesn't finish until they all are.
+  claim @calls == old @calls
+  claim match result {
+    :replied(call, _) => call == @calls[old @answered] and @answered == old @answered + 1
+    :searched => @answered == old @answered
+    :finished => @answered == old @answered and @answered == @calls.size
+  }
+
+  // No step is spent on a background sound while a navigation cue is waiting.
+  claim if @calls.get(old @answered)?.importance == :background {
+    every call in @calls[old @answered..] { call.importance is :background }
+  }
+
+  claim if result is :replied(call, outcome) { @is_fair(call, outcome, now) }
+  claim identical(@search.world, old @search.world) and @search.listener == old @search.listener
+
   call = @calls.get(@answered) else return :finished
   outcome = @outcome(call, now) else {
     for _ in 0..leads_per_step { @search.advance() }
@@ -69,6 +115,8 @@ pub fn Frame.step(edit self, now: MonotonicTime) -> Step {
 // Returns none if the call needs more searching, and may have it. An answer that the search has
 // already reached is given even after its deadline, since that costs nothing more.
 fn Frame.outcome(self, call: Call, now: MonotonicTime) -> Outcome? {
+  claim if result is some(outcome) { @is_fair(call, outcome, now) }
+
   source = @search.world.locate(call.at) else return :outside
   route: Route? = match @search.find(source) {
     :heard(loudest) => loudest

@@ -72,6 +72,8 @@ fn Opening.continued_to(self, next: Point) -> Opening {
 // Where a sound on this route seems to be. A listener who stands in the very middle of the opening
 // hears it from beyond.
 pub fn Route.apparent_position(self, listener: Point, source: Point) -> Point {
+  claim if @walk().opening is some((_, door)) and listener != door { result == door }
+
   opening = @opening else return source
   if listener == opening.at { opening.beyond } else { opening.at }
 }

@@ -96,6 +96,11 @@ pub data Place { room: RoomId, at: Point }
 // A point where rooms touch is in the one with the highest floor, so that footsteps belong to the
 // room that they're walked in. On a wall between level rooms, it's in the one that was added first.
 pub fn World.locate(self, at: Point) -> Place? {
+  claim match result {
+    some(place) => place.at == at and @rooms[place.room].bounds.holds(at)
+    none => not @rooms.any(room => room.bounds.holds(at))
+  }
+
   var found: RoomId? = none
   for id, room in @rooms {
     if not room.bounds.holds(at) { continue }
