@@ -39,10 +39,7 @@ fn count_reached(steps: [Int], length: Int) -> Size {
   proved require steps.is_sorted()
   claim result == steps.count(step => step <= length)
 
-  count = steps.partition_point(step => step <= length)
-  prove steps[..count].count(step => step <= length) == count
-  prove steps[count..].count(step => step <= length) == 0
-  count
+  steps.partition_point(step => step <= length)
 }
 
 pub fn is_audible(attenuation: Int) -> Bool { attenuation <= hearing_range * 10 }

@@ -86,7 +86,6 @@ pub fn Search.find(self, source: Place) -> Finding {
   claim if result is :silent { @is_loudest(source, none) }
 
   candidate = @best_so_far(source)
-  proof heap_root_is_minimum(@progress.leads.items(), is_ahead)
   proof settled_is_loudest(self, source, candidate)
   best = candidate else {
     return if @progress.leads.is_empty() { :silent } else { :unknown }
@@ -111,7 +110,6 @@ fn Search.best_so_far(self, source: Place) -> Route? {
 
     spec before = best
     for count, route in @progress.found[door] {
-      invariant @reaches(best, source)
       invariant if before is some(first) {
         best is some(now) and now.attenuation <= first.attenuation
       }

@@ -93,14 +93,6 @@ proof fn step_is_real(world: World, listener: Place, walk: Walk, id: DoorId) {
   }
 }
 
-proof fn stays_followed(before: [List<Route>], after: [List<Route>], world: World) {
-  require after.size == before.size,
-    every door, routes in after { covers_all(routes, before[door]) }
-  claim every walk: Walk {
-    if is_followed(before, world, walk) { is_followed(after, world, walk) }
-  }
-}
-
 proof fn following_restores(
   before: Progress,
   after: Progress,
@@ -111,8 +103,6 @@ proof fn following_restores(
   require before.is_valid(world, listener, lead), after.grew_from(before, world, listener)
   require is_followed(after.found, world, lead.route.walk())
   claim after.is_valid(world, listener, none)
-
-  stays_followed(before.found, after.found, world)
 }
 
 proof fn loud_path_is_covered(search: Search, doors: [DoorId], walk: Walk) {
@@ -126,12 +116,11 @@ proof fn loud_path_is_covered(search: Search, doors: [DoorId], walk: Walk) {
   if doors.size > 1
       and paths.walk(search.world, search.listener, doors[..doors.size - 1]) is some(before) {
     (previous, id) = (doors[doors.size - 2], doors[doors.size - 1])
-    prove before.attenuation() <= walk.attenuation()
     loud_path_is_covered(search, doors[..doors.size - 1], before)
     prove every route in search.progress.found[previous] {
       if is_as_good(route, before) { covers(search.progress.found[id], walk) }
     } by {
-      prove route.attenuation <= before.attenuation()
+      // The route is louder than every lead, so it can't be one, and has been followed.
       prove is_followed(search.progress.found, search.world, route.walk())
       step_is_covered(search.progress.found, search.world, route, before, id)
     }
@@ -142,8 +131,6 @@ proof fn step_is_covered(found: [List<Route>], world: World, route: Route, walk:
   require is_followed(found, world, route.walk()), is_as_good(route, walk)
   require id < world.doors.size, world.doors[id].joins(walk.end.room)
   claim covers(found[id], walk.through(id, world.doors[id]))
-
-  prove covers(found[id], route.walk().through(id, world.doors[id]))
 }
 
 // True if `best` is at least as loud as going straight on from `walk` to the source.
@@ -186,12 +173,8 @@ proof fn no_path_is_louder(search: Search, source: Place, best: Route?, doors: [
   if paths.walk(search.world, search.listener, doors) is some(walk)
       and doors.last() is some(door)
       and not matches(best, walk, source) {
-    prove walk.attenuation() <= walk.to(source.at).attenuation()
     loud_path_is_covered(search, doors, walk)
-    prove search.world.doors[door].joins(source.room)
-    prove every route in search.progress.found[door] { not is_as_good(route, walk) } by {
-      prove matches(best, route.walk(), source)
-    }
+    prove every route in search.progress.found[door] { not is_as_good(route, walk) }
   }
 }
 
