@@ -72,6 +72,12 @@ test "a background sound stops searching in time to reply by its deadline" {
   expect rain.may_search(time(5) - 251us) and not rain.may_search(time(5) - 250us)
 }
 
+test "a sound in the listener's own room is never missed" {
+  // It's farther than the door.
+  clock = Call { ..ask("clock", :background, 0, 0), at: point(0, 0) }
+  expect summary(first_frame([clock])) == ["clock late"]
+}
+
 type Small = Int where 0 <= it <= 12
 
 test "every call gets one reply, and navigation cues come first and fresh" (

@@ -137,3 +137,30 @@ proof fn keeps_its_opening(world: World, listener: Place, doors: [DoorId]) {
 
   if doors.size > 0 { keeps_its_opening(world, listener, doors[..doors.size - 1]) }
 }
+
+pub proof fn straight_is_loudest(world: World, listener: Place, source: Place) {
+  require source.room == listener.room
+
+  spec straight = start(listener).to(source.at)
+  claim is_loudest(world, listener, source, if straight.is_audible() { straight } else { none })
+
+  prove arrival(world, listener, DoorPath { doors: [] }, source) == straight
+  prove every path: DoorPath {
+    if walk(world, listener, path.doors) is some(last) {
+      straight.attenuation() <= last.to(source.at).attenuation()
+    }
+  } by {
+    is_no_shortcut(world, listener, path.doors, source.at)
+  }
+}
+
+proof fn is_no_shortcut(world: World, listener: Place, doors: [DoorId], point: Point) {
+  claim if walk(world, listener, doors) is some(last) {
+    last.loss >= 0 and listener.at.distance_to(point) <= last.to(point).length
+  }
+
+  if doors.size > 0 and walk(world, listener, doors) is some(last) {
+    is_no_shortcut(world, listener, doors[..doors.size - 1], last.end.at)
+    space.detour_is_no_shorter(listener.at, last.end.at, point)
+  }
+}

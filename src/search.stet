@@ -85,6 +85,13 @@ pub fn Search.find(self, source: Place) -> Finding {
   claim if result is :heard(route) { @is_loudest(source, route) }
   claim if result is :silent { @is_loudest(source, none) }
 
+  // Nothing beats a straight line, so a sound in the listener's room takes no searching.
+  if source.room == @listener.room {
+    direct = better(none, Route.start(@listener), source)
+    proof paths.straight_is_loudest(@world, @listener, source)
+    return if direct is some(route) { :heard(route) } else { :silent }
+  }
+
   candidate = @best_so_far(source)
   proof settled_is_loudest(self, source, candidate)
   best = candidate else {

@@ -1,4 +1,5 @@
 // Points and boxes. They're in whole millimeters, so that routes can be compared exactly.
+part proofs/space
 
 pub const max_coordinate = 100_000_000  // 100 km
 
