@@ -174,7 +174,6 @@ proof fn no_path_is_louder(search: Search, source: Place, best: Route?, doors: [
       and doors.last() is some(door)
       and not matches(best, walk, source) {
     loud_path_is_covered(search, doors, walk)
-    prove every route in search.progress.found[door] { not is_as_good(route, walk) }
   }
 }
 

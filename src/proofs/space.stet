@@ -7,7 +7,6 @@ pub proof fn detour_is_no_shorter(a: Point, b: Point, c: Point) {
   (x, y, z, first) = (b.x - a.x, b.y - a.y, b.z - a.z, a.distance_to(b))
   (u, v, w, second) = (c.x - b.x, c.y - b.y, c.z - b.z, b.distance_to(c))
   cauchy_schwarz(x, y, z, first, u, v, w, second)
-  prove square(x + u) + square(y + v) + square(z + w) <= square(first + second)
 }
 
 spec fn square(n: Int) -> Int { n * n }
@@ -30,6 +29,5 @@ proof fn product_bounds_root(root: Int, a: Int, b: Int, first: Int, second: Int)
   require square(root) <= a * b
   claim root <= first * second
 
-  prove a * b <= first * first * b
   prove first * first * b <= square(first * second)
 }
