@@ -83,6 +83,20 @@ fn maze() -> Text {
   lines
 }
 
+fn check_cue_leaves_before_background_search(port: net.Port) {
+  game = net.connect("127.0.0.1", port)
+  _ = play(game, maze() + "frame 0 0 1 0\n")
+  start = Clock.monotonic()
+  game.add(
+    "ask coins background 1000 50.5 0.5 0.5\nask exit navigation 5000 0 1 1\nframe 0 0 1 0\n".bytes
+  )
+
+  var connection = listener.wrap_outgoing(game.id(), 5m)
+  check(connection.read_line(1000).starts_with("heard exit"), "the cue comes first")
+  check(Clock.monotonic() - start < 1s, "the cue didn't wait for the background sound")
+  check(connection.read_line(1000) == "missed coins", "the search stops at its deadline")
+}
+
 fn check_slow_game_holds_up_no_other(port: net.Port) {
   slow = net.connect("127.0.0.1", port)
   _ = play(slow, maze() + "frame 0 0 1 0\n")
@@ -114,6 +128,7 @@ fn main() {
   check(Exec.stream(server, :output)?.next() is not none, "the server starts")
 
   check_largest_frames(port)
+  check_cue_leaves_before_background_search(port)
   check_slow_game_holds_up_no_other(port)
   check(exec.stop(server, :term, 10s) is :exited(0), "the server stops cleanly")
 }
