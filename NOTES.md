@@ -16,3 +16,21 @@
 4. A navigation cue never tells me how things were before a door changed.
 5. If I'm given an earlier answer, I'm told how old it is.
 6. Every sound that I ask about in a frame gets one reply.
+
+## Other rules
+- A sound has one route, the loudest. Of two that are equal to a tenth of a decibel, the shorter wins.
+- A sound fades by 6 dB each time that its route doubles in length, beyond the first meter.
+- A door's loss is in proportion to how far it's closed, rounded up to a whole decibel.
+- A point on a floor between two rooms is in the upper one. On a wall, it's in the room with the
+  higher floor, or else the one that was sent first.
+- A listener who stands on a door's very point hears a sound from where its route goes next.
+- A sound that's straight above or below the listener, or at the same point, has an azimuth of 0.
+- A frame hears the doors as they are at its `frame` line, even if one changed after an `ask`.
+- A name can be asked about once in a frame. The second call is refused.
+- Calls with the same importance and deadline are answered in the order that they were sent.
+- A background sound that's out of time still gets a new answer if it needs no more searching, as in
+  the listener's own room. One that's always too faint for its deadline stays old, or `missed`.
+- An earlier answer is reused only if the last frame gave it, and the listener and the source are each
+  still in the same room. It may be from before a door changed, and has no greatest age.
+- An earlier answer keeps its door, but its direction is from where the listener is and faces now.
+- Rooms and doors can't be moved or removed. A game connects again for a new level.
