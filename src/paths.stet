@@ -51,6 +51,7 @@ pub spec fn arrival(world: World, listener: Place, path: DoorPath, source: Place
 
 // True if some path gives `heard` and none is louder, or if `heard` is none and no path is audible.
 pub spec fn is_loudest(world: World, listener: Place, source: Place, heard: Walk?) -> Bool {
+  opaque
   is_real = if heard is some(best) {
     best.is_audible() and any path: DoorPath { arrival(world, listener, path, source) == best }
   } else {

@@ -27,6 +27,7 @@ spec fn is_followed(found: [List<Route>], world: World, walk: Walk) -> Bool {
 
 // `taken` is a lead that has left the heap, and is about to be followed.
 spec fn Progress.is_valid(self, world: World, listener: Place, taken: Lead?) -> Bool {
+  opaque
   @found.size == world.doors.size
     and is_followed(@found, world, paths.start(listener))
     and every door, routes in @found {
