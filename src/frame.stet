@@ -118,6 +118,9 @@ fn Frame.outcome(self, call: Call, now: MonotonicTime) -> Outcome? {
   claim if result is some(outcome) { @is_fair(call, outcome, now) }
 
   source = @search.world.locate(call.at) else return :outside
+
+  // Without this step, the proof needs a long search.
+  prove source.room < @search.world.rooms.size
   route: Route? = match @search.find(source) {
     :heard(loudest) => loudest
     :silent => none

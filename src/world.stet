@@ -97,7 +97,8 @@ pub data Place { room: RoomId, at: Point }
 // room that they're walked in. On a wall between level rooms, it's in the one that was added first.
 pub fn World.locate(self, at: Point) -> Place? {
   claim match result {
-    some(place) => place.at == at and @rooms[place.room].bounds.holds(at)
+    some(place) =>
+      place.at == at and place.room < @rooms.size and @rooms[place.room].bounds.holds(at)
     none => not @rooms.any(room => room.bounds.holds(at))
   }
 
