@@ -9,6 +9,10 @@ import ./paths { DoorPath, Walk }
 import ./route { Route }
 import ./world { DoorId, Place, World }
 
+// A door keeps at most 242 routes, one for each side and each loss. So once there are more leads
+// than this for each door, some have been beaten while they waited, and are worth dropping.
+const max_leads_per_door = 250
+
 // A route that has just passed through `door`.
 data Lead { door: DoorId, route: Route }
 
@@ -50,6 +54,10 @@ fn Progress.follow(edit self, world: World, listener: ProofOnly<Place>, route: R
   }
 }
 
+fn is_kept(found: [List<Route>], lead: Lead) -> Bool { found[lead.door].has(lead.route) }
+
+fn Progress.drop_beaten_leads(edit self) { @leads.retain(lead => is_kept(@found, lead), is_ahead) }
+
 // A search borrows its world, so no door can change while it exists.
 pub type Search { pub readonly world: read World, pub readonly listener: Place, progress: Progress }
   claim @progress.is_valid(@world, @listener, none)
@@ -65,12 +73,12 @@ pub fn Search.new(world: World, listener: Place) -> Search {
 pub fn Search.advance(edit self) {
   lead = @progress.leads.pop(is_ahead) else return
   prove @progress.is_valid(@world, @listener, lead)
-  is_still_kept = @progress.found[lead.door].has(lead.route)
-  if not is_still_kept { return }
+  if not is_kept(@progress.found, lead) { return }
 
   spec before = @progress
   @progress.follow(@world, proof_only(@listener), lead.route)
   proof following_restores(before, @progress, @world, @listener, lead)
+  if @progress.leads.size > max_leads_per_door * @world.doors.size { @progress.drop_beaten_leads() }
 }
 
 // It's `unknown` while a lead might still turn into a better route.

@@ -91,6 +91,24 @@ test "searching further never changes an answer" (gaps: [Gap; 12], ear: Spot, so
   }
 }
 
+test "dropping beaten leads leaves the others, and changes no loudness" (
+  gaps: [Gap; 12],
+  ear: Spot,
+  sound: Spot,
+) {
+  world = house(gaps)
+  var search = Search(world, ear.place())
+  while search.find(sound.place()) is :unknown {
+    search.advance()
+    kept = search.progress.leads.unordered().count(lead => is_kept(search.progress.found, lead))
+    search.progress.drop_beaten_leads()
+    expect search.progress.leads.size == kept
+  }
+
+  heard: Int? = if search.find(sound.place()) is :heard(route) { route.attenuation } else { none }
+  expect heard == loudest(world, ear.place(), sound.place())?.attenuation
+}
+
 test "a player who follows a sound through open doorways reaches it" (
   gaps: [Gap; 12],
   ear: Spot,

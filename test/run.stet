@@ -1,47 +1,7 @@
 // Runs the built server on real sockets and a real clock, with the largest worlds and frames.
-import exec
 import net
-import settings
 import server/listener
-
-fn check(holds: Bool, what: Str) {
-  if not holds { panic("expected that {what}") }
-}
-
-// Reads the replies to a frame, without the `ok` lines before them or the `done` after.
-fn read_frame(game: net.Conn) -> List<Text> {
-  var connection = listener.wrap_outgoing(game.id(), 5m), replies = List<Text>()
-  loop {
-    line = connection.read_line(1000).utf8_lossy()
-    if line == "done" { return replies }
-    if line.starts_with("error") { panic("{line}") }
-    if line != "ok" { replies.push(line) }
-  }
-}
-
-fn play(game: net.Conn, lines: Str) -> List<Text> {
-  game.add(lines.bytes)
-  read_frame(game)
-}
-
-// A square of 10 m rooms, with an open door in every wall between two of them.
-fn grid(side: Int) -> Text {
-  var lines = ""
-  for x in 0..side * 10 by 10 {
-    for y in 0..side * 10 by 10 {
-      lines.add("room r{x}.{y} {x} {y} 0 {x + 10} {y + 10} 3\n")
-      if x > 0 {
-        lines.add("door w{x}.{y} r{x}.{y} r{x - 10}.{y} {x} {y + 3} 1 20\n")
-      }
-
-      if y > 0 {
-        lines.add("door s{x}.{y} r{x}.{y} r{x}.{y - 10} {x + 6} {y} 1 20\n")
-      }
-    }
-  }
-
-  lines
-}
+import ./games { check, grid, play, read_frame }
 
 // A frame with a sound in each room of the largest grid. Those asked for last are navigation cues.
 fn full_frame(deadline_ms: Int) -> Text {
@@ -120,15 +80,9 @@ fn check_slow_game_holds_up_no_other(port: net.Port) {
 }
 
 fn main() {
-  program = Env.get("PROGRAM") else panic("PROGRAM isn't set")
-  port = settings.port("PORT") else panic("PORT isn't set")
-  command = exec.any_program(program, ["--listen", "127.0.0.1:{port}"])
-  :started(server) = exec.start(command, exec.Start { output: :pipe, error: :inherit })
-    else panic("the server didn't start")
-  check(Exec.stream(server, :output)?.next() is not none, "the server starts")
-
+  (server, port) = games.start_server()
   check_largest_frames(port)
   check_cue_leaves_before_background_search(port)
   check_slow_game_holds_up_no_other(port)
-  check(exec.stop(server, :term, 10s) is :exited(0), "the server stops cleanly")
+  games.stop_server(server)
 }

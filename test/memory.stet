@@ -1,0 +1,56 @@
+// Runs the built server on worlds that are built to use up its memory.
+import net
+import ./games { check, play }
+
+fn closed_door(name: Str, a: Str, b: Str, x: Int, y: Int, z: Int, loss: Int) -> Text {
+  "door {name} {a} {b} {x}e-3 {y}e-3 {z}e-3 {loss}\nclose {name}\n"
+}
+
+// The hungriest world that we know of, measured in millimeters. Six forks trade length for loss,
+// which gives 64 routes. Each cell then takes them in by 32 doors, of which each is a little better
+// for reaching its 31 lossy side doors. So nearly every lead is beaten before its turn comes.
+fn funnel(cell_count: Int) -> Text {
+  var lines = "room vault 50 0 0 51 1 1\n"
+  for n in -12..cell_count {
+    lines.add("room hall{n} {n * 100}e-3 0 1 {n * 100 + 100}e-3 9 2\n")
+  }
+
+  for fork in 0..6 {
+    n = fork * 2 - 12
+    (a, b, c, x) = ("hall{n}", "hall{n + 1}", "hall{n + 2}", n * 100 + 100)
+    lines.add(closed_door("short{fork}", a, b, x, 0, 1000, 1 << fork))
+    lines.add(closed_door("long{fork}", a, b, x, 100 + (45 << fork), 1000, 0))
+    lines.add(closed_door("join{fork}", b, c, x + 100, 0, 1000, 0))
+  }
+
+  for n in 0..cell_count {
+    (cell, x) = ("cell{n}", n * 100 + 100)
+    lines.add("room {cell} {x - 50}e-3 0 0 {x + 50}e-3 1 1\n")
+    for k in 0..32 {
+      lines.add(closed_door("in{n}.{k}", "hall{n}", cell, x, k * 3, 1000, 0))
+    }
+
+    if n + 1 < cell_count {
+      lines.add(closed_door("out{n}", cell, "hall{n + 1}", x, 0, 1000, 0))
+    }
+
+    if n % 2 == 0 { continue }
+    for k in 0..31 {
+      lines.add(closed_door("side{n}.{k}", "cell{n - 1}", cell, x - 50, 1000, 1000 - k, 48))
+    }
+  }
+
+  lines
+}
+
+// A cue in the sealed vault has to rule out every route.
+const listen_for_coins = "ask coins navigation 0 50.5 0.5 0.5\nframe -1.2 0 1 0\n"
+
+fn check_hungriest_world_is_answered() {
+  (server, port) = games.start_server()
+  replies = play(net.connect("127.0.0.1", port), funnel(41) + listen_for_coins)
+  check(replies == ["silent coins status=late"], "the hungriest world is answered")
+  games.stop_server(server)
+}
+
+fn main() { check_hungriest_world_is_answered() }
