@@ -28,7 +28,11 @@ pub type Outcome =
   | missed   // There was no time for it, and no earlier answer fits.
   | outside  // The source isn't in any room.
 
-pub type Step = replied(call: Call, outcome: Outcome) | searched | finished
+pub type Step =
+  | replied(call: Call, outcome: Outcome)
+  | searched
+  | needs_memory  // The search is too large to go on with, unless it's allowed more routes.
+  | finished
 
 pub type Frame {
   search: Search,
@@ -83,13 +87,14 @@ spec fn Frame.is_fair(self, call: Call, outcome: Outcome, now: MonotonicTime) ->
   }
 }
 
-// Replies to the next call, or else searches a little further for it.
-pub fn Frame.step(edit self, now: MonotonicTime) -> Step {
+// Replies to the next call, or else searches a little further for it. Given `max_routes`, it only
+// searches if it has kept fewer routes than that.
+pub fn Frame.step(edit self, now: MonotonicTime, max_routes: Size? = none) -> Step {
   // The calls are replied to in turn, once each, and the frame doesn't finish until they all are.
   claim @calls == old @calls
   claim match result {
     :replied(call, _) => call == @calls[old @answered] and @answered == old @answered + 1
-    :searched => @answered == old @answered
+    :searched | :needs_memory => @answered == old @answered
     :finished => @answered == old @answered and @answered == @calls.size
   }
 
@@ -103,6 +108,7 @@ pub fn Frame.step(edit self, now: MonotonicTime) -> Step {
 
   call = @calls.get(@answered) else return :finished
   outcome = @outcome(call, now) else {
+    if max_routes is some(limit) and @search.route_count() >= limit { return :needs_memory }
     for _ in 0..leads_per_step { @search.advance() }
     return :searched
   }

@@ -19,6 +19,7 @@ fn run(edit frame: Frame, start_ms: Int = 0) -> List<Reply> {
     match frame.step(time(ms)) {
       :replied(call, outcome) => replies.push(Reply { call, outcome })
       :searched => ms += 1
+      :needs_memory => panic("this frame has no limit")
       :finished => return replies
     }
   }
@@ -76,6 +77,18 @@ test "a sound in the listener's own room is never missed" {
   // It's farther than the door.
   clock = Call { ..ask("clock", :background, 0, 0), at: point(0, 0) }
   expect summary(first_frame([clock])) == ["clock late"]
+}
+
+test "a search that's too large waits, and background sounds still get their replies in time" {
+  world = corridor(40)
+  calls: List<Call> = [ask("exit", :navigation, 1, 20), ask("wind", :background, 50, 39)]
+  var frame = Frame(world, ear, calls, Map())
+  expect frame.step(time(0), 2) is :searched
+  expect frame.step(time(1), 2) is :needs_memory and frame.step(time(20), 2) is :needs_memory
+
+  while frame.has_cue_waiting() { _ = frame.step(time(30)) }
+  expect frame.step(time(49), 2) is :needs_memory
+  expect frame.step(time(50), 2) is :replied(_, :missed)
 }
 
 type Small = Int where 0 <= it <= 12

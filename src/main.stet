@@ -5,8 +5,10 @@
 import cli
 import cores
 import net
+import runtime
 import tasks
 import server/listener
+import ./line { LargeSearches }
 import ./talk
 
 data Options is cli.Cli {
@@ -17,16 +19,20 @@ data Options is cli.Cli {
 fn main() {
   Options { listen: address } = cli.read<Options>("sounds")
 
-  // Games share nothing, so each core serves its own.
-  cores.each(cores.count(), _ => {
-    has_listened = listener.serve(
-      address.host,
-      address.port,
-      talk.options,
-      port => Console.line("listening on {address.line_with_port(port)}"),
-      connection => talk.handle_connection(edit connection),
-      talk.send_goodbye,
-    )
-    if not has_listened { tasks.quit(1) }
-  })
+  memory_limit = runtime.read(:memory_limit) else Size.max_items()
+
+  // Games share nothing but memory, so each core serves its own.
+  with LargeSearches = talk.line_for_large_searches(memory_limit) {
+    cores.each(cores.count(), _ => {
+      has_listened = listener.serve(
+        address.host,
+        address.port,
+        talk.options,
+        port => Console.line("listening on {address.line_with_port(port)}"),
+        connection => talk.handle_connection(edit connection),
+        talk.send_goodbye,
+      )
+      if not has_listened { tasks.quit(1) }
+    })
+  }
 }

@@ -23,6 +23,8 @@ type Progress {
   found: List<List<Route>>,
   // The routes that haven't been followed any further yet.
   leads: Heap<Lead> = Heap(),
+  // How many routes have ever been kept, which is what the search's memory depends on.
+  route_count: Size = 0,
 }
   claim is_heap(@leads.items(), is_ahead)
 
@@ -35,6 +37,7 @@ fn Progress.offer(edit self, door: DoorId, route: Route) {
   @found[door].retain(known => not route.dominates(known))
   @found[door].push(route)
   @leads.push(Lead { door, route }, is_ahead)
+  @route_count += 1
 }
 
 fn Progress.follow(edit self, world: World, listener: ProofOnly<Place>, route: Route) {
@@ -68,6 +71,8 @@ pub fn Search.new(world: World, listener: Place) -> Search {
   progress.follow(world, proof_only(listener), Route.start(listener))
   Search { world, listener, progress }
 }
+
+pub fn Search.route_count(self) -> Size { @progress.route_count }
 
 // Follows the loudest lead into the next room.
 pub fn Search.advance(edit self) {

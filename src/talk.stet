@@ -3,6 +3,7 @@ import net
 import tasks
 import server/listener { Connection }
 import ./frame { Answers, Call, Frame }
+import ./line { LargeSearches, Line, Ticket }
 import ./parse
 import ./refusal { Refusal }
 import ./report
@@ -11,13 +12,23 @@ import ./world { World }
 const max_line_size = 512
 const max_calls_per_frame = 1024
 
-// Nearly all of a game's memory is its search. That's about 2 MB for the largest ordinary world,
-// and about 70 MB for one that's built to keep a route for every loss at every door.
+// Nearly all of a game's memory is its search. A small search fits in what the listener counts for
+// each game. A larger one may need up to a game's whole limit, and has to wait in line for that.
+const small_search_routes = 32_000
+const small_game_memory = 16 << 20
+const large_game_memory = 256 << 20
+
 pub const options: listener.Options = listener.Options {
   shutdown_timeout: 4s,
   files_per_connection: 0,
-  memory_per_connection: 16 << 20,
-  limits: tasks.Limits { cpu: :per_slice(10s), memory: 256 << 20 },
+  memory_per_connection: small_game_memory,
+  limits: tasks.Limits { cpu: :per_slice(10s), memory: large_game_memory },
+}
+
+// The listener gives games half of the memory, and the runtime starts to stop them at about two
+// thirds. So large searches get an eighth.
+pub fn line_for_large_searches(memory_limit: Size) -> Line {
+  Line(memory_limit / 8 / large_game_memory)
 }
 
 // All that the server knows about a game. It's dropped when the connection ends.
@@ -81,14 +92,19 @@ fn Game.run_frame(edit self, edit connection: Connection, arguments: [Str]) {
 
   // Replies are sent in batches, but none waits for a search, and no cue for a background sound.
   var frame = Frame(@world, place, calls, replace(edit @answers, Map())), replies = ""
+  var max_routes: Size? = small_search_routes, ticket: Ticket? = none
   loop {
-    match frame.step(Clock.monotonic()) {
+    match frame.step(Clock.monotonic(), max_routes) {
       :replied(call, outcome) => {
         replies.add(report.line(@world, pose, call, outcome))
         was_last_cue = call.importance is :navigation and not frame.has_cue_waiting()
         if was_last_cue { send_now(edit connection, edit replies) }
       }
       :searched => send_now(edit connection, edit replies)
+      :needs_memory => {
+        send_now(edit connection, edit replies)
+        if wait_in_line(edit ticket) { max_routes = none }
+      }
       :finished => break
     }
 
@@ -97,6 +113,15 @@ fn Game.run_frame(edit self, edit connection: Connection, arguments: [Str]) {
 
   @answers = frame.into_answers()
   connection.send(replies)
+}
+
+// Returns true if it's this game's turn. Otherwise it only waits a moment, since the frame still
+// has to reply to each background sound whose time runs out.
+fn wait_in_line(edit ticket: Ticket?) -> Bool {
+  if ticket is none { ticket = LargeSearches.join() }
+  if ticket is some(held) and LargeSearches.is_admitted(held.number) { return true }
+  _ = tasks.sleep(1ms)
+  false
 }
 
 fn send_now(edit connection: Connection, edit replies: Text) {

@@ -43,12 +43,12 @@ pub fn grid(side: Int) -> Text {
   lines
 }
 
-pub fn start_server() -> (exec.Child, net.Port) {
+pub fn start_server(take variables: List<exec.EnvVar> = []) -> (exec.Child, net.Port) {
   program = Env.get("PROGRAM") else panic("PROGRAM isn't set")
   port = settings.port("PORT") else panic("PORT isn't set")
   command = exec.any_program(program, ["--listen", "127.0.0.1:{port}"])
-  :started(server) = exec.start(command, exec.Start { output: :pipe, error: :inherit })
-    else panic("the server didn't start")
+  start = exec.Start { output: :pipe, error: :inherit, settings: variables }
+  :started(server) = exec.start(command, start) else panic("the server didn't start")
   check(Exec.stream(server, :output)?.next() is not none, "the server starts")
   (server, port)
 }

@@ -1,6 +1,8 @@
 // Runs the built server on worlds that are built to use up its memory.
+import exec
 import net
-import ./games { check, play }
+import tasks
+import ./games { check, grid, play, read_frame }
 
 fn closed_door(name: Str, a: Str, b: Str, x: Int, y: Int, z: Int, loss: Int) -> Text {
   "door {name} {a} {b} {x}e-3 {y}e-3 {z}e-3 {loss}\nclose {name}\n"
@@ -53,4 +55,38 @@ fn check_hungriest_world_is_answered() {
   games.stop_server(server)
 }
 
-fn main() { check_hungriest_world_is_answered() }
+// Each of these searches takes about 50 MB, so the server can't run them all at once.
+fn check_heavy_games_end_no_other() {
+  (server, port) = games.start_server([
+    exec.EnvVar { name: "STET_MEMORY", value: "256M" },
+    exec.EnvVar { name: "STET_CORES", value: "2" },
+  ])
+  ordinary = net.connect("127.0.0.1", port)
+  _ = play(ordinary, grid(32) + "frame 1 1 1 0\n")
+
+  var heavy = List<net.Conn>()
+  for _ in 0..6 { heavy.push(net.connect("127.0.0.1", port)) }
+  for game in heavy { _ = play(game, funnel(16) + "frame -1.2 0 1 0\n") }
+  start = Clock.monotonic()
+  for game in heavy { game.add(listen_for_coins.bytes) }
+
+  for _ in 0..10 {
+    replies = play(ordinary, "ask exit navigation 5 315 315 1\nframe 1 1 1 0\n")
+    check(replies[0].starts_with("heard exit"), "the ordinary game plays on")
+    _ = tasks.sleep(16ms)
+  }
+
+  ordinary_took = Clock.monotonic() - start
+  for game in heavy {
+    check(read_frame(game) == ["silent coins status=late"], "each heavy game is answered")
+  }
+
+  check(ordinary_took * 2 < Clock.monotonic() - start, "the ordinary game didn't wait in line")
+  check(play(ordinary, "frame 1 1 1 0\n").is_empty(), "the ordinary game is still connected")
+  games.stop_server(server)
+}
+
+fn main() {
+  check_hungriest_world_is_answered()
+  check_heavy_games_end_no_other()
+}
