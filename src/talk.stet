@@ -54,8 +54,12 @@ pub fn handle_connection(edit connection: Connection) {
       connection.send("error {refusal.name} {words.join(" ")}\n")
     }
 
-    // Even a refused frame ends this way, so that a game can always read up to `done`.
-    if command is :frame { connection.send("done\n") }
+    // Even a refused frame ends this way, so that a game can always read up to `done`. If the next
+    // frame has already arrived, `send` alone would hold these replies back during its search.
+    if command is :frame {
+      connection.send("done\n")
+      connection.flush()
+    }
   }
 }
 

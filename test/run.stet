@@ -57,6 +57,17 @@ fn check_cue_leaves_before_background_search(port: net.Port) {
   check(connection.read_line(1000) == "missed coins", "the search stops at its deadline")
 }
 
+fn check_frame_ends_before_the_next_is_searched(port: net.Port) {
+  game = net.connect("127.0.0.1", port)
+  _ = play(game, maze() + "frame 0 0 1 0\n")
+  start = Clock.monotonic()
+  quick = "ask hum background 5000 0 1 1\nframe 0 0 1 0\n"
+  slow = "ask coins background 1000 50.5 0.5 0.5\nframe 0 0 1 0\n"
+  check(play(game, quick + slow).size == 1, "the first frame is answered")
+  check(Clock.monotonic() - start < 900ms, "its replies didn't wait for the next frame")
+  check(read_frame(game) == ["missed coins"], "the second frame is answered")
+}
+
 fn check_slow_game_holds_up_no_other(port: net.Port) {
   slow = net.connect("127.0.0.1", port)
   _ = play(slow, maze() + "frame 0 0 1 0\n")
@@ -83,6 +94,7 @@ fn main() {
   (server, port) = games.start_server()
   check_largest_frames(port)
   check_cue_leaves_before_background_search(port)
+  check_frame_ends_before_the_next_is_searched(port)
   check_slow_game_holds_up_no_other(port)
   games.stop_server(server)
 }
