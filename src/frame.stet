@@ -1,5 +1,6 @@
 // Spends one frame's time on its calls, navigation cues first. The caller supplies the time at each
 // step, and sends the replies.
+import ./paths { Walk }
 import ./route { Route }
 import ./search { Search }
 import ./space { Point }
@@ -28,6 +29,10 @@ pub type Outcome =
   | missed   // There was no time for it, and no earlier answer fits.
   | outside  // The source isn't in any room.
 
+pub spec fn Outcome.answer(self) -> Answer? {
+  if self is :fresh(answer, _) | :earlier(answer, _) { answer } else { none }
+}
+
 pub type Step =
   | replied(call: Call, outcome: Outcome)
   | searched
@@ -43,10 +48,17 @@ pub type Frame {
 }
   claim @answered <= @calls.size
   claim every later, call in @calls {
+    every sooner in 0..later { not goes_before(call, @calls[sooner]) }
+  }
+  claim every later, call in @calls {
     if call.importance is :navigation {
       every sooner in 0..later { @calls[sooner].importance is :navigation }
     }
   }
+
+spec fn goes_before(a: Call, b: Call) -> Bool {
+  if a.importance == b.importance { a.deadline < b.deadline } else { a.importance is :navigation }
+}
 
 pub fn Frame.new(
   world: World,
@@ -56,35 +68,65 @@ pub fn Frame.new(
 ) -> Frame {
   claim is_permutation(result.calls, old calls) and result.answered == 0
   claim identical(result.search.world, world) and result.search.listener == listener
+  claim keeps_ties(result.calls, old calls, goes_before)
+  claim identical(result.earlier, old earlier) and result.given.is_empty()
 
   calls.sort_by(call => (call.importance is :background, call.deadline))
   Frame { search: Search(world, listener), calls, earlier }
 }
 
 // Returns what the next frame may reuse. A sound that this frame didn't answer is forgotten.
-pub fn Frame.into_answers(take self) -> Answers { @given }
+pub fn Frame.into_answers(take self) -> Answers {
+  claim identical(result, old @given)
+
+  @given
+}
 
 pub fn Frame.has_cue_waiting(self) -> Bool { @calls.get(@answered)?.importance == :navigation }
 
-// What each outcome promises. A navigation cue in any room can only get a fresh answer.
-spec fn Frame.is_fair(self, call: Call, outcome: Outcome, now: MonotonicTime) -> Bool {
-  rooms = @search.world.rooms
+// What each outcome promises, where `earlier` is what the last frame gave. A navigation cue in any
+// room can only get a fresh answer.
+pub spec fn is_fair(
+  world: World,
+  listener: Place,
+  earlier: Answers,
+  call: Call,
+  outcome: Outcome,
+  now: MonotonicTime,
+) -> Bool {
   may_go_without = call.importance is :background and call.deadline - now <= 250us
   match outcome {
-    :fresh(answer, _) => {
+    :fresh(answer, is_late) => {
       answer.made == now
-        and answer.listener == @search.listener
+        and is_late == (call.deadline <= now)
+        and answer.listener == listener
         and answer.source.at == call.at
-        and rooms.get(answer.source.room) is some(room)
-        and room.bounds.holds(call.at)
-        and @search.is_loudest(answer.source, answer.route)
+        and answer.is_right(world)
     }
     :earlier(answer, age) => {
-      may_go_without and @earlier.get(call.name) == answer and age == now - answer.made
+      may_go_without
+        and earlier.get(call.name) == answer
+        and answer.has_rooms_of(world, listener, call)
+        and age == now - answer.made
     }
-    :missed => may_go_without
-    :outside => not rooms.any(room => room.bounds.holds(call.at))
+    :missed => {
+      may_go_without
+        and world.rooms.any(room => room.bounds.holds(call.at))
+        and not (earlier.get(call.name) is some(answer)
+          and answer.has_rooms_of(world, listener, call))
+    }
+    :outside => not world.rooms.any(room => room.bounds.holds(call.at))
   }
+}
+
+pub spec fn Answer.is_right(self, world: World) -> Bool {
+  heard: Walk? = if @route is some(route) { route.walk() } else { none }
+  world.is_located(@source) and paths.is_loudest(world, @listener, @source, heard)
+}
+
+// True if the listener and the source are in the rooms that this was worked out for.
+pub spec fn Answer.has_rooms_of(self, world: World, listener: Place, call: Call) -> Bool {
+  @listener.room == listener.room and world.is_located(Place { room: @source.room, at: call.at })
 }
 
 // Replies to the next call, or else searches a little further for it. Given `max_routes`, it only
@@ -103,7 +145,21 @@ pub fn Frame.step(edit self, now: MonotonicTime, max_routes: Size? = none) -> St
     every call in @calls[old @answered..] { call.importance is :background }
   }
 
-  claim if result is :replied(call, outcome) { @is_fair(call, outcome, now) }
+  claim if result is :replied(call, outcome) {
+    is_fair(@search.world, @search.listener, @earlier, call, outcome, now)
+  }
+
+  // What's kept for the next frame is exactly the answers that were replied with.
+  claim every name: Text {
+    @given.get(name)
+      == if result is :replied(call, outcome) and call.name == name {
+        outcome.answer() else (old @given).get(name)
+      } else {
+        (old @given).get(name)
+      }
+  }
+
+  claim identical(@earlier, old @earlier)
   claim identical(@search.world, old @search.world) and @search.listener == old @search.listener
 
   call = @calls.get(@answered) else return :finished
@@ -121,7 +177,9 @@ pub fn Frame.step(edit self, now: MonotonicTime, max_routes: Size? = none) -> St
 // Returns none if the call needs more searching, and may have it. An answer that the search has
 // already reached is given even after its deadline, since that costs nothing more.
 fn Frame.outcome(self, call: Call, now: MonotonicTime) -> Outcome? {
-  claim if result is some(outcome) { @is_fair(call, outcome, now) }
+  claim if result is some(outcome) {
+    is_fair(@search.world, @search.listener, @earlier, call, outcome, now)
+  }
 
   source = @search.world.locate(call.at) else return :outside
 

@@ -58,6 +58,12 @@ test "navigation cues go first, and then the earliest deadline" {
   expect summary(replies) == ["key fresh", "exit fresh", "fan outside", "rain fresh"]
 }
 
+test "calls with the same deadline are answered in the order that they were sent" {
+  importance = each(Importance.all)
+  calls = List.filled_by(40, n => ask("s{n * 7 % 40}", importance, 5, 0))
+  expect first_frame(calls).map(reply => reply.call) == calls
+}
+
 test "a navigation cue is worked out past its deadline, and a background sound is not" {
   // The search passes the fan on its way to the exit, and has no time left to reach the wind.
   replies = first_frame([

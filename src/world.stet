@@ -95,10 +95,19 @@ pub data Place { room: RoomId, at: Point }
 
 // A point where rooms touch is in the one with the highest floor, so that footsteps belong to the
 // room that they're walked in. On a wall between level rooms, it's in the one that was added first.
+pub spec fn World.is_located(self, place: Place) -> Bool {
+  room = @rooms.get(place.room) else return false
+  floor = room.bounds.low.z
+  room.bounds.holds(place.at) and every id, other in @rooms {
+    if other.bounds.holds(place.at) {
+      other.bounds.low.z < floor or (other.bounds.low.z == floor and id >= place.room)
+    }
+  }
+}
+
 pub fn World.locate(self, at: Point) -> Place? {
   claim match result {
-    some(place) =>
-      place.at == at and place.room < @rooms.size and @rooms[place.room].bounds.holds(at)
+    some(place) => place.at == at and place.room < @rooms.size and @is_located(place)
     none => not @rooms.any(room => room.bounds.holds(at))
   }
 
