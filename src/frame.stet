@@ -68,6 +68,7 @@ pub fn Frame.new(
 ) -> Frame {
   claim is_permutation(result.calls, old calls) and result.answered == 0
   claim identical(result.search.world, world) and result.search.listener == listener
+  claim result.search.work_left() <= 32_000_000
   claim keeps_ties(result.calls, old calls, goes_before)
   claim identical(result.earlier, old earlier) and result.given.is_empty()
 
@@ -140,6 +141,11 @@ pub fn Frame.step(edit self, now: MonotonicTime, max_routes: Size? = none) -> St
     :finished => @answered == old @answered and @answered == @calls.size
   }
 
+  // Each step ends, and there can only be so many that search.
+  claim terminates
+  claim @search.work_left() <= old @search.work_left() - Int(result is :searched)
+  claim if result is :needs_memory { max_routes is some(limit) and limit <= @search.route_count() }
+
   // No step is spent on a background sound while a navigation cue is waiting.
   claim if @calls.get(old @answered)?.importance == :background {
     every call in @calls[old @answered..] { call.importance is :background }
@@ -165,7 +171,13 @@ pub fn Frame.step(edit self, now: MonotonicTime, max_routes: Size? = none) -> St
   call = @calls.get(@answered) else return :finished
   outcome = @outcome(call, now) else {
     if max_routes is some(limit) and @search.route_count() >= limit { return :needs_memory }
-    for _ in 0..leads_per_step { @search.advance() }
+    for count in 0..leads_per_step {
+      invariant @search.work_left() <= old @search.work_left() - Int(count > 0)
+      invariant count > 0 or @search.has_leads()
+
+      @search.advance()
+    }
+
     return :searched
   }
 
@@ -180,6 +192,8 @@ fn Frame.outcome(self, call: Call, now: MonotonicTime) -> Outcome? {
   claim if result is some(outcome) {
     is_fair(@search.world, @search.listener, @earlier, call, outcome, now)
   }
+
+  claim if result is none { @search.has_leads() }
 
   source = @search.world.locate(call.at) else return :outside
 

@@ -3,11 +3,11 @@
 // One search serves a whole frame. It spreads outward a step at a time, loudest route first, so it
 // only goes as far as the faintest sound that there's time for. Unlike a search for a shortest
 // path, it has to keep several routes for each door (see `Route.dominates`).
-part proofs/search
+part proofs/search, proofs/ending
 
 import ./paths { DoorPath, Walk }
 import ./route { Route }
-import ./world { DoorId, Place, World }
+import ./world { Door, DoorId, Place, World }
 
 // A door keeps at most 242 routes, one for each side and each loss. So once there are more leads
 // than this for each door, some have been beaten while they waited, and are worth dropping.
@@ -25,11 +25,14 @@ type Progress {
   leads: Heap<Lead> = Heap(),
   // How many routes have ever been kept, which is what the search's memory depends on.
   route_count: Size = 0,
+  followed: ProofOnly<List<Lead>> = proof_only([]),
 }
   claim is_heap(@leads.items(), is_ahead)
+  claim has_no_repeats(@found, @leads.items()), has_closed_slots(@found, @leads.items(), @followed)
 
 fn Progress.offer(edit self, door: DoorId, route: Route) {
-  proved require door < @found.size
+  proved require door < @found.size, comes_after(route, @followed)
+  claim @leads.size <= old @leads.size + 1 and @followed == old @followed
   claim covers(@found[door], route.walk())
   claim @only_gained(old self, Lead { door, route })
 
@@ -42,11 +45,16 @@ fn Progress.offer(edit self, door: DoorId, route: Route) {
 
 fn Progress.follow(edit self, world: World, listener: ProofOnly<Place>, route: Route) {
   proved require @found.size == world.doors.size, is_real(world, listener, route.walk())
+  proved require comes_after(route, @followed), end_at_their_doors(@found, world)
+  claim @leads.size <= old @leads.size + 64 and @followed == old @followed
+  claim end_at_their_doors(@found, world)
   claim @grew_from(old self, world, listener)
   claim is_followed(@found, world, route.walk())
 
   doors = world.rooms[route.end.room].doors
   for at, door in doors {
+    invariant @leads.size <= old @leads.size + at and @followed == old @followed
+    invariant end_at_their_doors(@found, world)
     invariant @grew_from(old self, world, listener)
     invariant every id in doors[..at] {
       covers(@found[id], route.walk().through(id, world.doors[id]))
@@ -64,8 +72,24 @@ fn Progress.drop_beaten_leads(edit self) { @leads.retain(lead => is_kept(@found,
 // A search borrows its world, so no door can change while it exists.
 pub type Search { pub readonly world: read World, pub readonly listener: Place, progress: Progress }
   claim @progress.is_valid(@world, @listener, none)
+  claim end_at_their_doors(@progress.found, @world),
+    take_different_slots(@world, @progress.followed)
+  claim @progress.leads.size <= 250 * @world.doors.size
+
+pub spec fn Search.has_leads(self) -> Bool { @progress.leads.size > 0 }
+
+// The most times that `advance` can still have anything to do.
+pub spec fn Search.work_left(self) -> Int {
+  claim result >= @progress.leads.size by { slots_run_out(@world, @progress.followed) }
+
+  @progress.leads.size + 64 * (242 * @world.doors.size - @progress.followed.size)
+}
 
 pub fn Search.new(world: World, listener: Place) -> Search {
+  claim terminates
+  claim result.work_left() <= 64 + 64 * 242 * world.doors.size
+  claim identical(result.world, world) and result.listener == listener
+
   var progress = Progress { found: List.filled(world.doors.size, List<Route>()) }
   proof start_is_real(world, listener)
   progress.follow(world, proof_only(listener), Route.start(listener))
@@ -76,14 +100,30 @@ pub fn Search.route_count(self) -> Size { @progress.route_count }
 
 // Follows the loudest lead into the next room.
 pub fn Search.advance(edit self) {
+  claim terminates
+  claim @work_left() <= old @work_left() - Int(old @has_leads())
+  claim identical(@world, old @world) and @listener == old @listener
+
   lead = @progress.leads.pop(is_ahead) else return
+  proof taking_closes_a_slot(
+    @world,
+    @progress.found,
+    old @progress.leads.items(),
+    @progress.leads.items(),
+    @progress.followed,
+    lead,
+  )
   prove @progress.is_valid(@world, @listener, lead)
   if not is_kept(@progress.found, lead) { return }
 
+  @progress.followed = proof_only(@progress.followed + [lead])
   spec before = @progress
   @progress.follow(@world, proof_only(@listener), lead.route)
   proof following_restores(before, @progress, @world, @listener, lead)
-  if @progress.leads.size > max_leads_per_door * @world.doors.size { @progress.drop_beaten_leads() }
+  if @progress.leads.size > max_leads_per_door * @world.doors.size {
+    @progress.drop_beaten_leads()
+    proof kept_leads_are_few(@world, @progress.found, @progress.leads.items())
+  }
 }
 
 // It's `unknown` while a lead might still turn into a better route.
@@ -97,6 +137,7 @@ pub spec fn Search.is_loudest(self, source: Place, route: Route?) -> Bool {
 pub fn Search.find(self, source: Place) -> Finding {
   claim if result is :heard(route) { @is_loudest(source, route) }
   claim if result is :silent { @is_loudest(source, none) }
+  claim if result is :unknown { @has_leads() and source.room != @listener.room }
 
   // Nothing beats a straight line, so a sound in the listener's room takes no searching.
   if source.room == @listener.room {

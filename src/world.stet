@@ -38,6 +38,7 @@ pub fn Door.other_side(self, room: RoomId) -> RoomId {
 
 pub type World { pub readonly rooms: List<Room> = [], pub readonly doors: List<Door> = [] }
   claim every door in @doors { door.rooms.0 < @rooms.size and door.rooms.1 < @rooms.size }
+  claim @doors.size <= 2048 and every room in @rooms { room.doors.size <= 64 }
   // Each room lists exactly the doors that join it.
   claim every id, room in @rooms {
     every door in room.doors { door < @doors.size and @doors[door].joins(id) }
