@@ -122,7 +122,9 @@ pub spec fn is_fair(
 
 pub spec fn Answer.is_right(self, world: World) -> Bool {
   heard: Walk? = if @route is some(route) { route.walk() } else { none }
-  world.is_located(@source) and paths.is_loudest(world, @listener, @source, heard)
+  world.is_located(@source)
+    and paths.is_loudest(world, @listener, @source, heard)
+    and (@source.room != @listener.room or @route?.opening is none)
 }
 
 // True if the listener and the source are in the rooms that this was worked out for.

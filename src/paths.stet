@@ -7,8 +7,14 @@ import ./world { Door, DoorId, Place, World, hearing_range }
 // The doors that a sound passes through, starting with the one nearest the listener.
 pub spec data DoorPath { doors: List<DoorId> }
 
-// Where a path has got to, and what that cost. `opening` is its first door, and where that is.
-pub spec data Walk { end: Place, length: Int, loss: Int, opening: (DoorId, Point)? }
+// Where a path has got to, and what that cost. `opening` is its first door, where that is, and the
+// first other point that the path goes on to, which is the door's own until there is one.
+pub spec data Walk { end: Place, length: Int, loss: Int, opening: (DoorId, Point, Point)? }
+
+spec fn Walk.opening_on_to(self, next: Point) -> (DoorId, Point, Point)? {
+  (id, at, beyond) = try @opening
+  (id, at, if beyond == at { next } else { beyond })
+}
 
 pub spec fn start(listener: Place) -> Walk {
   Walk { end: listener, length: 0, loss: 0, opening: none }
@@ -16,9 +22,10 @@ pub spec fn start(listener: Place) -> Walk {
 
 pub spec fn Walk.to(self, point: Point) -> Walk {
   Walk {
-    ..self,
     end: Place { room: @end.room, at: point },
     length: @length + @end.at.distance_to(point),
+    loss: @loss,
+    opening: @opening_on_to(point),
   }
 }
 
@@ -27,7 +34,7 @@ pub spec fn Walk.through(self, id: DoorId, door: Door) -> Walk {
     end: Place { room: door.other_side(@end.room), at: door.at },
     length: @length + @end.at.distance_to(door.at),
     loss: @loss + door.loss(),
-    opening: @opening else (id, door.at),
+    opening: @opening_on_to(door.at) else (id, door.at, door.at),
   }
 }
 
@@ -125,7 +132,7 @@ pub proof fn arrives_through_a_door(world: World, listener: Place, source: Place
 }
 
 pub spec fn enters_by_door(world: World, listener: Place, heard: Walk) -> Bool {
-  heard.opening is some((id, at))
+  heard.opening is some((id, at, _))
     and world.doors.get(id) is some(door)
     and door.joins(listener.room)
     and door.at == at
@@ -137,6 +144,60 @@ proof fn keeps_its_opening(world: World, listener: Place, doors: [DoorId]) {
   }
 
   if doors.size > 0 { keeps_its_opening(world, listener, doors[..doors.size - 1]) }
+}
+
+// The first of a path's doors that the listener isn't standing on.
+spec fn first_stop(world: World, ear: Point, doors: [DoorId]) -> Point? {
+  door = try world.doors.get(try doors.last())
+  if first_stop(world, ear, doors[..doors.size - 1]) is some(stop) { return stop }
+  if door.at != ear { door.at } else { none }
+}
+
+// True if a player who wants to follow `heard` back to its source has to walk to `target` first.
+pub spec fn leads_to(
+  world: World,
+  listener: Place,
+  source: Place,
+  heard: Walk,
+  target: Point,
+) -> Bool {
+  opaque
+  any path: DoorPath {
+    arrival(world, listener, path, source) == heard
+      and target == (first_stop(world, listener.at, path.doors) else source.at)
+  }
+}
+
+// A listener on the very point of a sound's opening hears it from where its path goes next.
+pub proof fn beyond_is_the_next_stop(world: World, listener: Place, source: Place, heard: Walk) {
+  require is_loudest(world, listener, source, heard)
+  claim if heard.opening is some((_, at, beyond)) and at == listener.at {
+    leads_to(world, listener, source, heard, beyond)
+  }
+
+  prove every path: DoorPath {
+    if arrival(world, listener, path, source) == heard
+        and heard.opening is some((_, at, beyond))
+        and at == listener.at {
+      leads_to(world, listener, source, heard, beyond)
+    }
+  } by {
+    keeps_its_first_stop(world, listener, path.doors)
+  }
+}
+
+proof fn keeps_its_first_stop(world: World, listener: Place, doors: [DoorId]) {
+  claim if walk(world, listener, doors) is some(last) {
+    stop = first_stop(world, listener.at, doors)
+    match last.opening {
+      none => doors.size == 0
+      some((_, at, beyond)) => at != listener.at or (stop != at and beyond == (stop else at))
+    }
+  }
+
+  if doors.size > 0 {
+    keeps_its_first_stop(world, listener, doors[..doors.size - 1])
+  }
 }
 
 pub proof fn straight_is_loudest(world: World, listener: Place, source: Place) {

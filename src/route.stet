@@ -22,7 +22,7 @@ pub type Route {
   claim @attenuation == acoustics.fading(@length) + @door_loss * 10
 
 pub spec fn Route.walk(self) -> Walk {
-  opening: (DoorId, Point)? = if @opening is some(first) { (first.door, first.at) } else { none }
+  opening = @opening.map(first => (first.door, first.at, first.beyond))
   Walk { end: @end, length: @length, loss: @door_loss, opening }
 }
 
@@ -72,7 +72,10 @@ fn Opening.continued_to(self, next: Point) -> Opening {
 // Where a sound on this route seems to be. A listener who stands in the very middle of the opening
 // hears it from beyond.
 pub fn Route.apparent_position(self, listener: Point, source: Point) -> Point {
-  claim if @walk().opening is some((_, door)) and listener != door { result == door }
+  claim result == match @walk().opening {
+    some((_, door, beyond)) => if listener != door { door } else { beyond }
+    none => source
+  }
 
   opening = @opening else return source
   if listener == opening.at { opening.beyond } else { opening.at }

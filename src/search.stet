@@ -136,6 +136,7 @@ pub spec fn Search.is_loudest(self, source: Place, route: Route?) -> Bool {
 
 pub fn Search.find(self, source: Place) -> Finding {
   claim if result is :heard(route) { @is_loudest(source, route) }
+  claim if result is :heard(route) and source.room == @listener.room { route.opening is none }
   claim if result is :silent { @is_loudest(source, none) }
   claim if result is :unknown { @has_leads() and source.room != @listener.room }
 
