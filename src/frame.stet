@@ -127,6 +127,26 @@ pub spec fn Answer.is_right(self, world: World) -> Bool {
     and (@source.room != @listener.room or @route?.opening is none)
 }
 
+// True if a sound from another room has a door of the listener's room as its opening, and no other
+// sound has one. Unlike `is_right`, this stays true as the world changes.
+pub spec fn Answer.has_real_opening(self, world: World) -> Bool {
+  route = @route else return true
+  if @source.room == @listener.room {
+    route.opening is none
+  } else {
+    paths.enters_by_door(world, @listener, route.walk())
+  }
+}
+
+pub proof fn right_answer_has_real_opening(world: World, answer: Answer) {
+  require answer.is_right(world)
+  claim answer.has_real_opening(world)
+
+  if answer.route is some(route) and answer.source.room != answer.listener.room {
+    paths.arrives_through_a_door(world, answer.listener, answer.source, route.walk())
+  }
+}
+
 // True if the listener and the source are in the rooms that this was worked out for.
 pub spec fn Answer.has_rooms_of(self, world: World, listener: Place, call: Call) -> Bool {
   @listener.room == listener.room and world.is_located(Place { room: @source.room, at: call.at })

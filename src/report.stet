@@ -1,10 +1,35 @@
 // Words the reply to a call.
 import ./acoustics
 import ./frame { Answer, Call, Outcome }
-import ./space { Pose }
+import ./route { Route }
+import ./space { Point, Pose }
 import ./world { World }
 
+pub type Loudness = Decimal(1)  // in decibels
+
 pub fn line(world: World, pose: Pose, call: Call, outcome: Outcome) -> Text {
+  // A sound is sent with the direction of the door that it names, and with its route's loudness.
+  claim if outcome.answer() is some(answer) and answer.has_real_opening(world) {
+    if answer.route is some(route) {
+      direction = pose.direction_to(aim(world, pose.at, call.at, route))
+      (azimuth, elevation) = (fixed(direction.azimuth, 1), fixed(direction.elevation, 1))
+      result.starts_with(
+        "heard {call.name} azimuth={azimuth} elevation={elevation} loudness={loudness(route).text()} "
+      )
+    }
+  }
+
+  claim match outcome {
+    :fresh(answer, false) => result == "{describe(world, pose, call, answer)} status=fresh\n"
+    :fresh(answer, true) => result == "{describe(world, pose, call, answer)} status=late\n"
+    :earlier(answer, age) => {
+      age_ms = fixed(age.float_seconds() * 1000.0, 1)
+      result == "{describe(world, pose, call, answer)} status=earlier age={age_ms}\n"
+    }
+    :missed => result == "missed {call.name}\n"
+    :outside => result == "outside {call.name}\n"
+  }
+
   match outcome {
     :fresh(answer, is_late) => {
       status = if is_late { "late" } else { "fresh" }
@@ -21,6 +46,11 @@ pub fn line(world: World, pose: Pose, call: Call, outcome: Outcome) -> Text {
 
 // The direction is always from where the listener is now, even if the answer is an earlier one.
 fn describe(world: World, pose: Pose, call: Call, answer: Answer) -> Text {
+  claim if answer.route is none { result == "silent {call.name}" }
+  claim if answer.route?.opening is some(opening) {
+    result.ends_with(" door={world.doors[opening.door].name}")
+  }
+
   route = answer.route else return "silent {call.name}"
   direction = pose.direction_to(route.apparent_position(pose.at, call.at))
   straight_length = answer.listener.at.distance_to(answer.source.at)
@@ -28,10 +58,27 @@ fn describe(world: World, pose: Pose, call: Call, answer: Answer) -> Text {
 
   var text = "heard {call.name}"
   text.add(" azimuth={fixed(direction.azimuth, 1)} elevation={fixed(direction.elevation, 1)}")
-  text.add(" loudness={fixed(F64(-route.attenuation) / 10.0, 1)}")
+  text.add(" loudness={loudness(route).text()}")
   text.add(" delay={fixed(acoustics.delay_ms(route.length), 1)} muffling={fixed(muffling, 2)}")
   if route.opening is some(opening) { text.add(" door={world.doors[opening.door].name}") }
   text
+}
+
+// The point that a sound's direction has to lead to.
+spec fn aim(world: World, ear: Point, source: Point, route: Route) -> Point {
+  opening = route.opening else return source
+  if world.doors.get(opening.door) is some(door) and door.at != ear {
+    door.at
+  } else {
+    opening.beyond
+  }
+}
+
+// This is exact, so that rounding can't make a quieter route read as a louder one.
+pub fn loudness(route: Route) -> Loudness {
+  claim result.units == -route.attenuation
+
+  Loudness.units(-route.attenuation)
 }
 
 // Rounding first keeps a tiny negative number from being written as -0.0.

@@ -9,3 +9,10 @@ test "an earlier silence is labeled with its age too" {
   text = line(corridor(2), Pose { at: ear.at, facing: 0.0 }, call, :earlier(answer, 16_667us))
   expect text == "silent rain status=earlier age=16.7\n"
 }
+
+test "a loudness is written with its sign and one decimal place" {
+  start = Route.start(Place { room: 0, at: point(0, 0) })
+  texts =
+    [1000, 1010, 2000, 100_000].map(x => loudness(start.to(Point { x, y: 0, z: 1000 })).text())
+  expect texts == ["0.0", "-0.1", "-6.0", "-40.0"]
+}

@@ -28,7 +28,8 @@ pub fn Pose.direction_to(self, target: Point) -> Direction {
   // A point that's straight above or below has no bearing, and counts as being ahead.
   turn = if across == 0.0 { 0.0 } else { east.atan2(north).to_degrees() - @facing % 360.0 }
   Direction {
-    azimuth: turn - 360.0 * ((turn - 180.0) / 360.0).ceil(),
+    // Rounding can leave a direction that's right behind the listener a hair over 180.
+    azimuth: min(turn - 360.0 * ((turn - 180.0) / 360.0).ceil(), 180.0),
     elevation: up.atan2(across).to_degrees(),
   }
 }

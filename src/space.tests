@@ -22,15 +22,24 @@ test "a direction is relative to the way that the listener faces" {
   expect heard_from(point(0, 0, 0), 77.0) == (0.0, 0.0)
 }
 
+test "a direction that's right behind the listener stays in range" {
+  pose = Pose { at: point(0, 0), facing: 179.99999999999997 }
+  expect pose.direction_to(point(0, 1)).azimuth == 180.0
+}
+
 test "turning to a direction and walking leads to its target" (
   at: Point,
   target: Point,
-  facing: i16,
+  whole_degrees: i16,
+  any_degrees: F64,
 ) {
-  direction = Pose { at, facing: F64(facing) }.direction_to(target)
+  facing = each(F64(whole_degrees), any_degrees)
+  if not facing.is_finite() { return }  // The server refuses it.
+
+  direction = Pose { at, facing }.direction_to(target)
   expect -180.0 <= direction.azimuth <= 180.0
 
-  bearing = (F64(facing) + direction.azimuth).to_radians()
+  bearing = (facing % 360.0 + direction.azimuth).to_radians()
   slope = direction.elevation.to_radians()
   distance = F64(at.distance_to(target))
   expect (distance * slope.cos() * bearing.sin() - F64(target.x - at.x)).abs() <= 1.001
