@@ -1,9 +1,10 @@
 // Words the reply to a call.
 import ./acoustics
-import ./frame { Answer, Call, Outcome }
+import ./frame { Answer, Answers, Call, Outcome }
+import ./paths
 import ./route { Route }
 import ./space { Point, Pose }
-import ./world { World }
+import ./world { Place, World }
 
 pub type Loudness = Decimal(1)  // in decibels
 
@@ -79,6 +80,45 @@ pub fn loudness(route: Route) -> Loudness {
   claim result.units == -route.attenuation
 
   Loudness.units(-route.attenuation)
+}
+
+// One frame's question about a sound, and all that the reply depended on.
+pub spec data Asking {
+  world: World,
+  earlier: Answers,
+  call: Call,
+  outcome: Outcome,
+  now: MonotonicTime,
+}
+
+// A sound is worked out, some doors close, and it's asked about again from the same places. Whether
+// it then gets a new answer or its earlier one, it's sent as no louder, or stays silent.
+pub proof fn closing_sends_nothing_louder(listener: Place, before: Asking, after: Asking) {
+  require every it in [before, after] {
+    frame.is_fair(it.world, listener, it.earlier, it.call, it.outcome, it.now)
+  }
+
+  require paths.only_closes(before.world, after.world), after.world.rooms == before.world.rooms
+  require before.outcome is :fresh(_, _), after.call.at == before.call.at
+  require after.earlier.get(after.call.name) == before.outcome.answer()
+  claim if after.outcome.answer()?.route is some(now) {
+    before.outcome.answer()?.route is some(was) and loudness(now) <= loudness(was)
+  }
+
+  if before.outcome is :fresh(was, _)
+      and after.outcome is :fresh(now, _)
+      and now.route is some(route) {
+    prove now.source == was.source
+    heard = was.route.map(old_route => old_route.walk())
+    paths.closing_is_never_louder(
+      before.world,
+      after.world,
+      listener,
+      was.source,
+      heard,
+      route.walk(),
+    )
+  }
 }
 
 // Rounding first keeps a tiny negative number from being written as -0.0.

@@ -5,9 +5,10 @@ import server/listener { Connection }
 import ./frame { Answers, Call, Frame }
 import ./line { LargeSearches, Line, Ticket }
 import ./parse
+import ./paths
 import ./refusal { Refusal }
 import ./report
-import ./world { World }
+import ./world { Door, Percent, World }
 
 const max_line_size = 512
 const max_calls_per_frame = 1024
@@ -64,6 +65,27 @@ pub fn handle_connection(edit connection: Connection) {
 }
 
 fn Game.run(edit self, edit connection: Connection, command: Command, arguments: [Str]) {
+  // `open` and `close` move the door that they name, and no other, to where they say.
+  spec door = (old @world).doors.find_where(door => door.name == arguments.first())
+  spec percent = percent_asked_for(command, arguments)
+  claim if door is some(id) and percent is some(open) {
+    @world.doors == (old @world).doors.with_item_at(id, Door { ..(old @world).doors[id], open })
+  }
+
+  claim if command is :open | :close and (door is none or percent is none) {
+    fails Refusal and @world.doors == old @world.doors
+  }
+
+  // So these are what `report.closing_sends_nothing_louder` is about.
+  claim if command is :close
+      or (door is some(id) and percent is some(open) and open <= (old @world).doors[id].open) {
+    paths.only_closes(old @world, @world)
+  }
+
+  claim if command is not :room | :door { @world.rooms == old @world.rooms }
+  claim if command is :ask | :frame { identical(@world, old @world) }
+  claim if command is not :frame { identical(@answers, old @answers) }
+
   match command {
     :room => {
       room = parse.room(arguments)
@@ -77,6 +99,15 @@ fn Game.run(edit self, edit connection: Connection, command: Command, arguments:
   }
 
   connection.send("ok\n")
+}
+
+spec fn percent_asked_for(command: Command, arguments: [Str]) -> Percent? {
+  match (command, arguments) {
+    (:close, [_]) => 0
+    (:open, [_]) => 100
+    (:open, [_, word]) if parsed_int(word) is some(number) and 0 <= number <= 100 => number
+    else => none
+  }
 }
 
 fn Game.swing_door(edit self, swing: parse.Swing) {

@@ -79,6 +79,7 @@ pub fn World.swing_door(edit self, id: DoorId, open: Percent) {
   require id < @doors.size
 
   claim @doors == (old @doors).with_item_at(id, Door { ..old @doors[id], open })
+  claim @rooms == old @rooms
 
   @doors[id].open = open
 }
