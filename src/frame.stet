@@ -40,11 +40,11 @@ pub type Step =
   | finished
 
 pub type Frame {
-  search: Search,
-  calls: List<Call>,  // in the order that they're answered
-  answered: Size = 0,
-  earlier: Answers,  // what the last frame gave
-  given: Answers = Map(),
+  pub readonly search: Search,
+  pub readonly calls: List<Call>,  // in the order that they're answered
+  pub readonly answered: Size = 0,
+  pub readonly earlier: Answers,  // what the last frame gave
+  pub readonly given: Answers = Map(),
 }
   claim @answered <= @calls.size
   claim every later, call in @calls {
@@ -56,7 +56,7 @@ pub type Frame {
     }
   }
 
-spec fn goes_before(a: Call, b: Call) -> Bool {
+pub spec fn goes_before(a: Call, b: Call) -> Bool {
   if a.importance == b.importance { a.deadline < b.deadline } else { a.importance is :navigation }
 }
 
@@ -138,11 +138,13 @@ pub spec fn Answer.has_real_opening(self, world: World) -> Bool {
   }
 }
 
-pub proof fn right_answer_has_real_opening(world: World, answer: Answer) {
-  require answer.is_right(world)
-  claim answer.has_real_opening(world)
+pub proof fn fresh_answer_has_real_opening(world: World, outcome: Outcome) {
+  require if outcome is :fresh(answer, _) { answer.is_right(world) }
+  claim if outcome is :fresh(answer, _) { answer.has_real_opening(world) }
 
-  if answer.route is some(route) and answer.source.room != answer.listener.room {
+  if outcome is :fresh(answer, _)
+      and answer.route is some(route)
+      and answer.source.room != answer.listener.room {
     paths.arrives_through_a_door(world, answer.listener, answer.source, route.walk())
   }
 }

@@ -40,6 +40,10 @@ pub fn close(words: [Str]) -> Swing {
 
 // ask NAME IMPORTANCE DEADLINE X Y Z
 pub fn ask(words: [Str], now: MonotonicTime) -> Call {
+  claim if succeeds {
+    result.name == words[0] and (result.importance is :navigation) == (words[1] == "navigation")
+  }
+
   [name, importance, ms, x, y, z] = words else fail Refusal.wrong_arguments
   micros = thousandths(ms, 0, Int.max_value()) else fail Refusal.bad_deadline
   Call {

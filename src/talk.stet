@@ -2,13 +2,13 @@
 import net
 import tasks
 import server/listener { Connection }
-import ./frame { Answers, Call, Frame }
+import ./frame { Answers, Call, Frame, goes_before, is_fair, fresh_answer_has_real_opening }
 import ./line { LargeSearches, Line, Ticket }
 import ./parse
 import ./paths
 import ./refusal { Refusal }
 import ./report
-import ./world { Door, Percent, World }
+import ./world { Door, Percent, Place, World }
 
 const max_line_size = 512
 const max_calls_per_frame = 1024
@@ -38,6 +38,8 @@ type Game {
   calls: Map<Text, Call> = Map(),  // by name, waiting for the next frame
   answers: Answers = Map(),        // from the last frame
 }
+  claim every name, call in @calls { call.name == name }
+  claim every _, answer in @answers { answer.has_real_opening(@world) }
 
 type Command = room | door | open | close | ask | frame
 
@@ -86,6 +88,17 @@ fn Game.run(edit self, edit connection: Connection, command: Command, arguments:
   claim if command is :ask | :frame { identical(@world, old @world) }
   claim if command is not :frame { identical(@answers, old @answers) }
 
+  // A call that's accepted waits, as it was read, until a frame answers it.
+  claim if command is :ask and succeeds {
+    last parse.ask(arguments, _) returned call and @calls.get(call.name) == call
+  }
+
+  claim if command is not :frame {
+    every name, call in old @calls { @calls.get(name) == call }
+  }
+
+  claim Game.run_frame.calls.size == Int(command is :frame)
+
   match command {
     :room => {
       room = parse.room(arguments)
@@ -121,6 +134,49 @@ fn Game.add_call(edit self, call: Call) {
 }
 
 fn Game.run_frame(edit self, edit connection: Connection, arguments: [Str]) {
+  // Each reply is worded for this frame's listener, from the doors as they are now, or else from
+  // what the last frame kept.
+  claim before report.line(world, pose, call, outcome) {
+    identical(world, old @world)
+      and (old @calls).get(call.name) == call
+      and last parse.pose(arguments) returned given
+      and identical(pose, given)
+      and world.locate(pose.at) is some(place)
+      and last Clock.monotonic returned now
+      and is_fair(world, place, old @answers, call, outcome, now)
+      and (if outcome.answer() is some(answer) { answer.has_real_opening(world) } else { true })
+  }
+
+  // Each call gets one reply, in order of importance and deadline.
+  claim before report.line(_, _, call, _) {
+    every report.line(_, _, sooner, _) returned _ {
+      sooner.name != call.name and not goes_before(call, sooner)
+    }
+  }
+
+  claim if succeeds {
+    every _, asked in old @calls {
+      any report.line(_, _, call, _) returned _ { call == asked }
+    }
+  }
+
+  // What's kept is the answer that each of this frame's sounds got, and nothing else.
+  claim if succeeds {
+    (every report.line(_, _, call, outcome) returned _ {
+      @answers.get(call.name) == outcome.answer()
+    }) and every name, _ in @answers { (old @calls).has(name) }
+  }
+
+  claim if fails Refusal(_) {
+    identical(@answers, old @answers) and report.line never called
+  }
+
+  claim if fails Refusal(_) {
+    parse.pose failed _ or (last parse.pose returned pose and @world.locate(pose.at) is none)
+  }
+
+  claim identical(@world, old @world) and @calls.is_empty()
+
   calls = replace(edit @calls, Map()).values()  // A refused frame drops its calls too.
   pose = parse.pose(arguments)
   place = @world.locate(pose.at) else fail Refusal.listener_outside
@@ -128,9 +184,29 @@ fn Game.run_frame(edit self, edit connection: Connection, arguments: [Str]) {
   // Replies are sent in batches, but none waits for a search, and no cue for a background sound.
   var frame = Frame(@world, place, calls, replace(edit @answers, Map())), replies = ""
   var max_routes: Size? = small_search_routes, ticket: Ticket? = none
+  spec ordered = frame.calls
+  prove every call in ordered { (old @calls).get(call.name) == call }
+  prove ordered.all_distinct(call => call.name)
+  prove every _, asked in old @calls { ordered.has(asked) }
   loop {
+    invariant frame.calls == ordered and identical(frame.earlier, old @answers)
+    invariant identical(frame.search.world, @world) and frame.search.listener == place
+    invariant every name, answer in frame.given {
+      answer.has_real_opening(@world)
+        and any call in ordered[..frame.answered] { call.name == name }
+    }
+
+    invariant every report.line(_, _, call, outcome) returned _ {
+      ordered[..frame.answered].has(call) and frame.given.get(call.name) == outcome.answer()
+    }
+
+    invariant every asked in ordered[..frame.answered] {
+      any report.line(_, _, call, _) returned _ { call == asked }
+    }
+
     match frame.step(Clock.monotonic(), max_routes) {
       :replied(call, outcome) => {
+        proof fresh_answer_has_real_opening(@world, outcome)
         replies.add(report.line(@world, pose, call, outcome))
         was_last_cue = call.importance is :navigation and not frame.has_cue_waiting()
         if was_last_cue { send_now(edit connection, edit replies) }
