@@ -10,10 +10,15 @@ pub data Point { x: Coordinate, y: Coordinate, z: Coordinate }
 
 // This rounds up, since rounding down could make a detour shorter than the straight line.
 pub fn Point.distance_to(self, other: Point) -> Size {
+  spec exact_square = square(other.x - @x) + square(other.y - @y) + square(other.z - @z)
+  claim square(result) >= exact_square and (result == 0 or square(result - 1) < exact_square)
+
   (east, north, up) = (other.x - @x, other.y - @y, other.z - @z)
   squared = east * east + north * north + up * up
   if squared == 0 { 0 } else { (squared - 1).isqrt() + 1 }
 }
+
+spec fn square(n: Int) -> Int { n * n }
 
 // Where a listener's head is. `facing` is a compass bearing, in degrees clockwise from north.
 pub data Pose { at: Point, facing: F64 }

@@ -28,16 +28,28 @@ pub data Door {
 }
 
 // What a sound loses by passing through the door as it stands now.
-pub fn Door.loss(self) -> Decibels { (@closed_loss * (100 - @open)).ceil_div(100) }
+pub fn Door.loss(self) -> Decibels {
+  claim 0 <= result * 100 - @closed_loss * (100 - @open) < 100
+
+  (@closed_loss * (100 - @open)).ceil_div(100)
+}
 
 pub spec fn Door.joins(self, room: Int) -> Bool { room == @rooms.0 or room == @rooms.1 }
 
 pub fn Door.other_side(self, room: RoomId) -> RoomId {
+  claim @joins(result) and (result != room or @rooms.0 == @rooms.1)
+
   if room == @rooms.0 { @rooms.1 } else { @rooms.0 }
 }
 
 pub type World { pub readonly rooms: List<Room> = [], pub readonly doors: List<Door> = [] }
   claim every door in @doors { door.rooms.0 < @rooms.size and door.rooms.1 < @rooms.size }
+  // A door is at a point where two different rooms touch.
+  claim every door in @doors {
+    door.rooms.0 != door.rooms.1
+      and @rooms[door.rooms.0].bounds.holds(door.at)
+      and @rooms[door.rooms.1].bounds.holds(door.at)
+  }
   claim @doors.size <= 2048 and every room in @rooms { room.doors.size <= 64 }
   // Each room lists exactly the doors that join it.
   claim every id, room in @rooms {

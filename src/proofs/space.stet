@@ -9,8 +9,6 @@ pub proof fn detour_is_no_shorter(a: Point, b: Point, c: Point) {
   cauchy_schwarz(x, y, z, first, u, v, w, second)
 }
 
-spec fn square(n: Int) -> Int { n * n }
-
 proof fn cauchy_schwarz(x: Int, y: Int, z: Int, first: Int, u: Int, v: Int, w: Int, second: Int) {
   require first >= 0, x * x + y * y + z * z <= first * first
   require second >= 0, u * u + v * v + w * w <= second * second
