@@ -1,6 +1,10 @@
 // These tests run the real main on a simulated network and clock.
 import tasks
 import server/scenarios { checkpoint, send_sigterm, wait, write_bytes }
+import ./fixtures { Gap, Spot, house }
+import ./model { Trip, arrivals, rounding }
+import ./space { Point }
+import ./world { Percent, Place, World }
 
 fn with_server(scenario: fn()) {
   scenarios.run(main, settings: ["--listen", "127.0.0.1:8090"], scenario)
@@ -137,6 +141,136 @@ test "a refused frame drops its calls, and still says that it's done" with scena
     expect send("game", ["ask kettle navigation 2 8 1 1.5", frame])
       == ["error {reason} {frame}", "done"]
     expect send("game", ["frame 2 1 1.5 0"]) == ["done"]
+  })
+}
+
+test "a command with the wrong words is refused, and changes nothing" with scenarios {
+  with_server(() => {
+    _ = send("game", home)
+    refusals = [
+      ("wrong_arguments", "door hatch hall kitchen 4 1 1"),
+      ("wrong_arguments", "open kitchen_door 0 0"),
+      ("wrong_arguments", "close kitchen_door 0"),
+      ("wrong_arguments", "ask kettle navigation 2 8 1"),
+      ("bad_loss", "door hatch hall kitchen 4 1 1 none"),
+      ("bad_percent", "open kitchen_door 0.5"),
+    ]
+    for (reason, line) in refusals { expect send("game", [line]) == ["error {reason} {line}"] }
+    expect send("game", ["frame 2 1 1.5"]) == ["error wrong_arguments frame 2 1 1.5", "done"]
+    expect send("game", listen_for_kettle) == ["{kettle_by_the_door} status=fresh", "done"]
+  })
+}
+
+fn in_meters(point: Point) -> Text { "{point.x}e-3 {point.y}e-3 {point.z}e-3" }
+
+fn lines_that_build(world: World) -> List<Text> {
+  var lines = world.rooms.map(
+    room => "room {room.name} {in_meters(room.bounds.low)} {in_meters(room.bounds.high)}"
+  )
+  for door in world.doors {
+    rooms = "r{door.rooms.0} r{door.rooms.1}"
+    lines.push("door {door.name} {rooms} {in_meters(door.at)} {door.closed_loss}")
+    lines.push("open {door.name} {door.open}")
+  }
+
+  lines
+}
+
+fn field(reply: Str, name: Str) -> Str? { (try reply.cut_text(" {name}=").1).cut(' ').0 }
+
+fn number(reply: Str, name: Str) -> F64 {
+  field(reply, name)?.to_float() else panic("{name} is missing")
+}
+
+// This is off the walls, so that there's no doubt about its room.
+fn inside(spot: Spot) -> Place {
+  Spot { ..spot, x: 1 + spot.x % 9, y: 1 + spot.y % 9 }.place()
+}
+
+fn expect_to_point_at_its_door(reply: Str, world: World, ear: Place, facing: F64, sound: Place) {
+  door = world.doors.first_where(door => door.name == field(reply, "door"))
+  expect (door is none) == (sound.room == ear.room)
+  if door is some(named) {
+    expect named.rooms.0 == ear.room or named.rooms.1 == ear.room
+  }
+
+  // A player who turns as they're told, and walks far enough, is within 2 cm of it.
+  target = door?.at else sound.at
+  (east, north) = (F64(target.x - ear.at.x), F64(target.y - ear.at.y))
+  bearing = (facing + number(reply, "azimuth")).to_radians()
+  distance = east.hypot(north)
+  expect (distance * bearing.sin() - east).hypot(distance * bearing.cos() - north) <= 20.0
+}
+
+fn expect_the_loudest_route(reply: Str, world: World, ear: Place, sound: Place) {
+  all = arrivals(world, Trip { rooms: [sound.room], at: sound.at }, ear)
+  loudest = all.max_by(arrival => arrival.loudness)?.loudness else -1000.0
+  if reply.starts_with("silent") {
+    expect loudest < -120.0
+  } else {
+    expect (number(reply, "loudness") - loudest).abs() <= rounding
+  }
+}
+
+type DoorNumber = Int where 0 <= it < 10
+type Hurry = cue | hurried | relaxed
+
+// A door moves, and the player listens to two sounds, after walking somewhere else or not.
+data Turn { door: DoorNumber, open: Percent, walks_to: Spot?, facing: i16, hurries: [Hurry; 2] }
+
+test "a game that only reads the replies hears what the model does" (
+  gaps: [Gap; 10],
+  start: Spot,
+  sounds: [Spot; 2],
+  turns: [Turn; 6],
+) with scenarios {
+  with_server(() => {
+    var world = house(gaps), ear = inside(start), last_replies = Map<Text, Text>()
+    expect send("game", [lines_that_build(world).join("\n")]).all(reply => reply == "ok")
+    for turn in turns {
+      world.swing_door(turn.door, turn.open)
+      if turn.walks_to is some(spot) { ear = inside(spot) }
+      var lines = if turn.open == 0 {
+        "close d{turn.door}\n"
+      } else {
+        "open d{turn.door} {turn.open}\n"
+      }
+
+      for n, hurry in turn.hurries {
+        terms = match hurry {
+          :cue => "navigation 0"
+          :hurried => "background 0"
+          :relaxed => "background 900"
+        }
+
+        lines.add("ask s{n} {terms} {in_meters(inside(sounds[n]).at)}\n")
+      }
+
+      replies = send("game", [lines + "frame {in_meters(ear.at)} {turn.facing}"])
+      expect replies.size == 4 and replies[0] == "ok" and replies[3] == "done"
+      order = [0, 1].sorted_by(n => Int(turn.hurries[n]))
+      for at, n in order {
+        (name, reply, sound) = ("s{n}", replies[1 + at], inside(sounds[n]))
+        expect reply.words().get(1) == name
+        if reply.starts_with("heard") {
+          expect_to_point_at_its_door(reply, world, ear, F64(turn.facing), sound)
+        }
+
+        if field(reply, "status") is some("fresh" | "late") {
+          expect_the_loudest_route(reply, world, ear, sound)
+        } else {
+          expect turn.hurries[n] is :hurried
+        }
+
+        if field(reply, "status") == "earlier" {
+          for kept in ["loudness", "delay", "muffling", "door"] {
+            expect field(reply, kept) == field(last_replies[name], kept)
+          }
+        }
+
+        last_replies[name] = reply
+      }
+    }
   })
 }
 
