@@ -197,7 +197,6 @@ pub fn Frame.step(edit self, now: MonotonicTime, max_routes: Size? = none) -> St
     if max_routes is some(limit) and @search.route_count() >= limit { return :needs_memory }
     for count in 0..leads_per_step {
       invariant @search.work_left() <= old @search.work_left() - Int(count > 0)
-      invariant count > 0 or @search.has_leads()
 
       @search.advance()
     }

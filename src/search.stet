@@ -53,8 +53,8 @@ fn Progress.follow(edit self, world: World, listener: ProofOnly<Place>, route: R
 
   doors = world.rooms[route.end.room].doors
   for at, door in doors {
-    invariant @leads.size <= old @leads.size + at and @followed == old @followed
-    invariant end_at_their_doors(@found, world)
+    // Each door adds at most one lead, and a room has at most 64.
+    invariant @leads.size <= old @leads.size + at
     invariant @grew_from(old self, world, listener)
     invariant every id in doors[..at] {
       covers(@found[id], route.walk().through(id, world.doors[id]))

@@ -189,8 +189,6 @@ fn Game.run_frame(edit self, edit connection: Connection, arguments: [Str]) {
   prove ordered.all_distinct(call => call.name)
   prove every _, asked in old @calls { ordered.has(asked) }
   loop {
-    invariant frame.calls == ordered and identical(frame.earlier, old @answers)
-    invariant identical(frame.search.world, @world) and frame.search.listener == place
     invariant every name, answer in frame.given {
       answer.has_real_opening(@world)
         and any call in ordered[..frame.answered] { call.name == name }

@@ -27,5 +27,6 @@ proof fn product_bounds_root(root: Int, a: Int, b: Int, first: Int, second: Int)
   require square(root) <= a * b
   claim root <= first * second
 
+  // The bounds are applied to one factor at a time.
   prove first * first * b <= square(first * second)
 }
