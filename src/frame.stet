@@ -170,6 +170,12 @@ pub fn Frame.step(edit self, now: MonotonicTime, max_routes: Size? = none) -> St
   claim @search.work_left() <= old @search.work_left() - Int(result is :searched)
   claim if result is :needs_memory { max_routes is some(limit) and limit <= @search.route_count() }
 
+  // A background sound can't hold up the next frame's cues by going on past its deadline.
+  claim if result is :searched | :needs_memory {
+    @calls.get(@answered) is some(call)
+      and (call.importance is :navigation or call.deadline - now > 250us)
+  }
+
   // No step is spent on a background sound while a navigation cue is waiting.
   claim if @calls.get(old @answered)?.importance == :background {
     every call in @calls[old @answered..] { call.importance is :background }

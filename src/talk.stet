@@ -8,7 +8,7 @@ import ./parse
 import ./paths
 import ./refusal { Refusal }
 import ./report
-import ./world { Door, Percent, Place, World }
+import ./world { Door, Percent, World }
 
 const max_line_size = 512
 const max_calls_per_frame = 1024
