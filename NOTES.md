@@ -8,6 +8,9 @@
 - **Are two importances enough?** The spec names navigation cues and background sounds, so there are
   just those. Within each, the earliest deadline goes first.
 - **Do games share a world?** They don't. Each connection has its own, and one listener.
+- **Should a heavy game wait for memory, or be turned away?** It waits, so its cues can be late by as
+  long as the large searches ahead of it take. Counting 256 MB for every game would avoid the wait,
+  and fit a sixteenth as many games.
 
 ## Rules that must always hold
 1. A sound that I hear from another room points toward the opening that it arrives through.
@@ -16,6 +19,8 @@
 4. A navigation cue never tells me how things were before a door changed.
 5. If I'm given an earlier answer, I'm told how old it is.
 6. Every sound that I ask about in a frame gets one reply.
+7. Other games' large searches never use up the memory that my game was counted for, on a server with
+   2 GB or more.
 
 ## Other rules
 - A sound has one route, the loudest. Of two that are equal to a tenth of a decibel, the shorter wins.
@@ -32,5 +37,6 @@
   the listener's own room. One that's always too faint for its deadline stays old, or `missed`.
 - An earlier answer is reused only if the last frame gave it, and the listener and the source are each
   still in the same room. It may be from before a door changed, and has no greatest age.
+- A refused frame doesn't count as the last frame, so the answers from before it can still be reused.
 - An earlier answer keeps its door, but its direction is from where the listener is and faces now.
 - Rooms and doors can't be moved or removed. A game connects again for a new level.

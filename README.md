@@ -102,33 +102,57 @@ them are navigation cues, and every deadline is 2 ms.
 | 1,024 rooms, most doors ajar by different amounts | 1,024 | 70 ms |
 | A maze built to be slow, with a cue that can't be heard | 1,024 | 16 s, while other games carry on |
 
+The server counts 16 MB for each game, and takes as many as fit in half of its memory. That covers a
+search of 32,000 routes, where ordinary worlds of 1,024 rooms needed up to 13,000. A larger search
+waits in line, and one runs at a time for each 2 GB of memory, or just one if there's less. Its cues
+wait with it, its background sounds still go without at their deadlines, and games with small
+searches don't wait. The hungriest world that we know of takes about 100 MB, and a game that passed
+256 MB would be disconnected. `STET_MEMORY=2G` sets the server's memory, which is otherwise the
+container's or the machine's. With less than 2 GB, a full server may still run out.
+
 ## What's proved, and what's tested
 
-These are proved for every world, of the calls that return:
+These are proved for every world, from a command's words to the wording of each reply. They're about
+the calls that return, so they don't cover a game that's disconnected.
 
-- A fresh or late answer follows a real path through the doors, and no path is louder. It's `silent`
-  only if no path can be heard.
-- Closing doors, even partway, never makes such an answer louder, or a silent sound audible.
-- Such an answer for a sound in another room comes through a door of the listener's room, and is
-  placed at that door, unless the listener is standing on its very point.
-- A frame gives each of its calls one reply, and spends no step on a background sound while a
-  navigation cue is waiting.
-- A navigation cue is never given an earlier answer, and is never missed. It's worked out from the
-  doors that its frame was given.
-- A background sound only goes without a new answer from 0.25 ms before its deadline, and an earlier
-  answer's age is the time since the moment that's stamped on it.
+- **Routes.** A fresh or late answer follows a real path through the doors as they are at its frame,
+  and no path is louder. It's `silent` only if no path can be heard.
+- **Direction.** A sound that's heard from another room names a door of the listener's room, which
+  for a new answer is the one that its path arrives through. The azimuth and elevation that it's sent
+  are those of that door, from where the listener is and faces now, even in an earlier answer. If the
+  listener is on the door's very point, a new answer has those of the next point on its path.
+  Turning a point into two angles is only tested.
+- **Closing doors.** `open` and `close` move just the door that they name. After `close`, or an `open`
+  that leaves a door less open, a sound that was worked out in the last frame is sent no louder, and
+  a silent one stays silent. That's for a listener and a source that haven't moved. It doesn't
+  compare a new answer with an `earlier` one, which may be from before a door opened.
+- **Order.** A frame has one reply for each of its calls: navigation cues first, and then background
+  sounds, each by deadline. It spends no step on a background sound while a cue is waiting, or
+  searching for one within 0.25 ms of its deadline.
+- **Navigation cues** are never given an earlier answer, and are never missed.
+- **Labels.** A new answer is `late` exactly if the clock had reached its deadline when it was worked
+  out. A background sound only goes without a new answer from 0.25 ms before its deadline. It then
+  gets the answer that the last frame gave it, if that was for the same two rooms, and is `missed`
+  only if there's none. Its age is the time since that answer was worked out.
+- **A search ends.** A frame searches for at most 32 million steps, each of which ends, and between
+  steps holds at most 250 waiting routes for each door. That's no promise about seconds or bytes.
 
-The proofs take some helpers as given: the distance between two points, whether a room holds a point,
-a door's loss and its other side, and the table of fading. Those are only tested, and the search is
-also compared with a model that shares none of them. Also only tested are the angles, the delay and
-the muffling, handing each frame its world and the last frame's answers, reading and writing the
-lines, that a search ends, and all timing. Each number's range is checked as it's read.
+The proofs take as given whether a box holds a point, and the table of fading. Those are tested, and
+both the search and the server's replies are compared with a model that shares neither. These are
+also only tested:
+
+- the angles, the delay, the muffling, and writing numbers other than the loudness
+- splitting a line into words, reading its positions, facing and deadline, and sending the replies
+- that a large search gets its turn, and that heavy games leave room for an ordinary one
+- all timing and memory
+
+Each number's range is checked as it's read.
 
 ## The code
 
 - src/talk.stet runs a connection, src/parse.stet reads its commands, and src/report.stet words the replies.
-- src/frame.stet decides what a frame's time is spent on.
+- src/frame.stet decides what a frame's time is spent on, and src/line.stet when a large search may run.
 - src/search.stet finds the loudest of the routes in src/route.stet. src/paths.stet defines what
   that means, and src/proofs/ has the longer proofs.
 - src/world.stet has the rooms and doors, src/space.stet the geometry, and src/acoustics.stet the physics.
-- test/run.stet runs the built server on the largest worlds.
+- test/run.stet runs the built server on the largest worlds, and test/memory.stet on the hungriest.
