@@ -1,0 +1,55 @@
+// How games share the line for large searches. The real main has no memory limit in a scene, and so
+// no line, which is why these tests have a server of their own.
+import server/scenarios { wait, write_bytes }
+
+with LargeSearches = Line(1)
+
+fn serve() -> u8 {
+  has_listened = listener.serve(
+    "127.0.0.1",
+    scenarios.port,
+    options,
+    _ => {},
+    connection => handle_connection(edit connection),
+    send_goodbye,
+  )
+  if has_listened { 0 } else { 1 }
+}
+
+// A corridor whose six forks trade length for loss. That gives 64 routes to each side of 290 doors,
+// which is a large search but a quick one.
+fn large_world() -> Text {
+  var lines = "room vault -9 0 0 -8 1 1\nroom r0 0 0 0 1 40 3\n"
+  for n in 1..=300 {
+    lines.add("room r{n} {n} 0 0 {n + 1} 40 3\n")
+    loss = if n < 12 and n % 2 == 1 { 1 << (n / 2) } else { 0 }
+    lines.add("door d{n} r{n - 1} r{n} {n} 0 1 {loss}\nclose d{n}\n")
+    if loss > 0 { lines.add("door detour{n} r{n - 1} r{n} {n} {loss} 1 0\n") }
+  }
+
+  lines
+}
+
+// A cue in the sealed vault has to rule out every route.
+const ask_for_coins = "ask coins navigation 900 -8.5 0.5 0.5\n"
+const listen = "frame 0 0 1 0\n"
+const coins_in_time = "silent coins status=fresh\ndone\n"
+
+fn send(game: Str, lines: Str) -> Text { write_bytes(game, lines, 1s).bytes().utf8_lossy() }
+
+// Their replies are more than a connection can hold unread.
+fn long_names() -> List<Text> { List.filled_by(1000, n => n.zero_pad(64)) }
+
+fn asks_nearby(terms: Str) -> Text {
+  long_names().map(name => "ask {name} {terms} 0 1 1\n").join("")
+}
+
+test "a game that stops reading doesn't keep its turn" with scenarios {
+  scenarios.run(serve, () => {
+    for game in ["paused", "playing"] { _ = send(game, large_world()) }
+    _ = send("paused", ask_for_coins + asks_nearby("navigation 900"))
+    _ = write_bytes("paused", listen, 0s)
+    wait(1s)
+    expect send("playing", ask_for_coins + listen) == coins_in_time
+  })
+}
