@@ -44,6 +44,8 @@ type Game {
 type Command = room | door | open | close | ask | frame
 
 pub fn handle_connection(edit connection: Connection) {
+  claim never uses LargeSearches.join except [Game.run_frame]
+
   var game = Game {}
   loop {
     connection.mark_idle()  // A shutdown doesn't wait for a connection that is between requests.
@@ -176,6 +178,9 @@ fn Game.run_frame(edit self, edit connection: Connection, arguments: [Str]) {
   }
 
   claim identical(@world, old @world) and @calls.is_empty()
+
+  // Other games may be in line behind this one, so it never waits for its game to read.
+  claim never uses network except [Net.write_some]
 
   calls = replace(edit @calls, Map()).values()  // A refused frame drops its calls too.
   pose = parse.pose(arguments)

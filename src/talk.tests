@@ -37,19 +37,21 @@ const coins_in_time = "silent coins status=fresh\ndone\n"
 
 fn send(game: Str, lines: Str) -> Text { write_bytes(game, lines, 1s).bytes().utf8_lossy() }
 
-// Their replies are more than a connection can hold unread.
-fn long_names() -> List<Text> { List.filled_by(1000, n => n.zero_pad(64)) }
-
-fn asks_nearby(terms: Str) -> Text {
-  long_names().map(name => "ask {name} {terms} 0 1 1\n").join("")
-}
-
-test "a game that stops reading doesn't keep its turn" with scenarios {
+test "a game that stops reading doesn't keep its turn, and loses no reply" with scenarios {
   scenarios.run(serve, () => {
     for game in ["paused", "playing"] { _ = send(game, large_world()) }
-    _ = send("paused", ask_for_coins + asks_nearby("navigation 900"))
+
+    // These replies are more than a connection holds unread. They come before the large search,
+    // with its cue, or at the end of the frame.
+    terms = each("navigation 500", "navigation 900", "background 900")
+    asks = ask_for_coins + List.filled_by(1000, n => "ask {n.zero_pad(64)} {terms} 0 1 1\n").join("")
+    _ = send("paused", asks)
     _ = write_bytes("paused", listen, 0s)
     wait(1s)
     expect send("playing", ask_for_coins + listen) == coins_in_time
+
+    _ = send("playing", asks)
+    replies = send("playing", listen)
+    expect replies.lines().size == 1002 and send("paused", "") == replies
   })
 }
