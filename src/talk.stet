@@ -55,6 +55,9 @@ pub fn handle_connection(edit connection: Connection) {
 
     // The client may be speaking some other protocol, so this closes the connection.
     command = Command.from_name(first) else return connection.send("error unknown_command\n")
+
+    // A frame writes straight to the socket, so any replies that `send` held back have to go first.
+    if command is :frame { connection.flush() }
     game.run(edit connection, command, words[1..]) catch Refusal(refusal) {
       connection.send("error {refusal.name} {words.join(" ")}\n")
     }
@@ -110,7 +113,10 @@ fn Game.run(edit self, edit connection: Connection, command: Command, arguments:
     :open => @swing_door(parse.open(arguments))
     :close => @swing_door(parse.close(arguments))
     :ask => return @add_call(parse.ask(arguments, Clock.monotonic()))
-    :frame => return @run_frame(edit connection, arguments)
+    :frame => {
+      unsent = @run_frame(edit connection, arguments)
+      return connection.send(unsent)
+    }
   }
 
   connection.send("ok\n")
@@ -135,7 +141,8 @@ fn Game.add_call(edit self, call: Call) {
   @calls.put(call.name, call)
 }
 
-fn Game.run_frame(edit self, edit connection: Connection, arguments: [Str]) {
+// Returns the replies that it hasn't sent yet.
+fn Game.run_frame(edit self, edit connection: Connection, arguments: [Str]) -> List<u8> {
   // Each reply is worded for this frame's listener, from the doors as they are now, or else from
   // what the last frame kept.
   claim before report.line(world, pose, call, outcome) {
@@ -187,7 +194,7 @@ fn Game.run_frame(edit self, edit connection: Connection, arguments: [Str]) {
   place = @world.locate(pose.at) else fail Refusal.listener_outside
 
   // Replies are sent in batches, but none waits for a search, and no cue for a background sound.
-  var frame = Frame(@world, place, calls, replace(edit @answers, Map())), replies = ""
+  var frame = Frame(@world, place, calls, replace(edit @answers, Map())), replies = List<u8>()
   var max_routes: Size? = small_search_routes, ticket: Ticket? = none
   spec ordered = frame.calls
   prove every call in ordered { (old @calls).get(call.name) == call }
@@ -210,13 +217,13 @@ fn Game.run_frame(edit self, edit connection: Connection, arguments: [Str]) {
     match frame.step(Clock.monotonic(), max_routes) {
       :replied(call, outcome) => {
         proof fresh_answer_has_real_opening(@world, outcome)
-        replies.add(report.line(@world, pose, call, outcome))
+        replies.extend(report.line(@world, pose, call, outcome))
         was_last_cue = call.importance is :navigation and not frame.has_cue_waiting()
-        if was_last_cue { send_now(edit connection, edit replies) }
+        if was_last_cue { send_what_fits(connection, edit replies) }
       }
-      :searched => send_now(edit connection, edit replies)
+      :searched => send_what_fits(connection, edit replies)
       :needs_memory => {
-        send_now(edit connection, edit replies)
+        send_what_fits(connection, edit replies)
         if wait_in_line(edit ticket) { max_routes = none }
       }
       :finished => break
@@ -226,7 +233,7 @@ fn Game.run_frame(edit self, edit connection: Connection, arguments: [Str]) {
   }
 
   @answers = frame.into_answers()
-  connection.send(replies)
+  replies
 }
 
 // Returns true if it's this game's turn. Otherwise it only waits a moment, since the frame still
@@ -238,10 +245,10 @@ fn wait_in_line(edit ticket: Ticket?) -> Bool {
   false
 }
 
-fn send_now(edit connection: Connection, edit replies: Text) {
+fn send_what_fits(connection: Connection, edit replies: List<u8>) {
   if replies.is_empty() { return }
-  connection.send(replace(edit replies, ""))
-  connection.flush()
+  :sent(size) = Net.write_some(connection.socket, replies) else fail listener.EndReason.aborted
+  replies.remove_range(0, size)
 }
 
 // The listener calls this whenever a connection ends, unless handle_connection returned normally.

@@ -44,7 +44,8 @@ test "a game that stops reading doesn't keep its turn, and loses no reply" with 
     // These replies are more than a connection holds unread. They come before the large search,
     // with its cue, or at the end of the frame.
     terms = each("navigation 500", "navigation 900", "background 900")
-    asks = ask_for_coins + List.filled_by(1000, n => "ask {n.zero_pad(64)} {terms} 0 1 1\n").join("")
+    asks =
+      ask_for_coins + List.filled_by(1000, n => "ask {n.zero_pad(64)} {terms} 0 1 1\n").join("")
     _ = send("paused", asks)
     _ = write_bytes("paused", listen, 0s)
     wait(1s)
