@@ -86,7 +86,31 @@ fn check_heavy_games_end_no_other() {
   games.stop_server(server)
 }
 
+// The server has room for one large search, and the game that leaves has by far the longer one.
+fn check_game_that_left_holds_up_no_other() {
+  (server, port) = games.start_server([exec.EnvVar { name: "STET_MEMORY", value: "2G" }])
+  staying = net.connect("127.0.0.1", port)
+  _ = play(staying, funnel(4) + "frame -1.2 0 1 0\n")
+
+  leaving = net.connect("127.0.0.1", port)
+  _ = play(leaving, funnel(41) + "frame -1.2 0 1 0\n")
+  whole_search = time_to_rule_out_coins(leaving)
+  leaving.add(listen_for_coins.bytes)
+  _ = tasks.sleep(whole_search / 10)
+  Net.close(leaving)
+
+  check(time_to_rule_out_coins(staying) < whole_search / 2, "the game that left gave up its turn")
+  games.stop_server(server)
+}
+
+fn time_to_rule_out_coins(game: net.Conn) -> Duration {
+  start = Clock.monotonic()
+  check(play(game, listen_for_coins) == ["silent coins status=late"], "the coins are silent")
+  Clock.monotonic() - start
+}
+
 fn main() {
   check_hungriest_world_is_answered()
   check_heavy_games_end_no_other()
+  check_game_that_left_holds_up_no_other()
 }
