@@ -1,6 +1,6 @@
 // How games share the line for large searches. The real main has no memory limit in a scene, and so
 // no line, which is why these tests have a server of their own.
-import server/scenarios { wait, write_bytes }
+import server/scenarios { close, wait, write_bytes }
 
 with LargeSearches = Line(1)
 
@@ -54,5 +54,37 @@ test "a game that stops reading doesn't keep its turn, and loses no reply" with 
     _ = send("playing", asks)
     replies = send("playing", listen)
     expect replies.lines().size == 1002 and send("paused", "") == replies
+  })
+}
+
+test "a game that leaves gives up its place in line, whatever it had asked for" with scenarios {
+  scenarios.run(serve, () => {
+    running = LargeSearches.join()
+    _ = send("leaving", large_world())
+
+    // The game may have sent more frames than the server has read.
+    importance = each("navigation", "background")
+    frames = "ask coins {importance} 60000 -8.5 0.5 0.5\n{listen}".repeat(each(1, 2, 1000))
+    expect send("leaving", frames) == ""
+    next = LargeSearches.join()
+    close("leaving")
+    wait(1s)
+
+    _ = take running
+    expect LargeSearches.is_admitted(next.number)
+  })
+}
+
+test "a game that stays keeps its place in line, and what it sends while it waits" with scenarios {
+  scenarios.run(serve, () => {
+    running = LargeSearches.join()
+    _ = send("waiting", large_world())
+    for _ in 0..2 { expect send("waiting", ask_for_coins + listen) == "" }
+    next = LargeSearches.join()
+
+    _ = take running
+    expect send("waiting", "") == "silent coins status=late\ndone\n"
+    _ = take next
+    expect send("waiting", "") == coins_in_time
   })
 }

@@ -26,6 +26,13 @@ fn check_largest_frames(port: net.Port) {
   check(hurried[8].contains("status=earlier age="), "the farthest sound gets its earlier answer")
 }
 
+fn check_game_that_has_finished_sending_is_answered(port: net.Port) {
+  game = net.connect("127.0.0.1", port)
+  game.add((grid(32) + full_frame(60_000)).bytes)
+  Net.shutdown(game)
+  check(read_frame(game).size == 1024, "an ordinary game may close its sending side")
+}
+
 // The slowest world that we know of. It has the most doors, and detours that trade length for loss,
 // so that each door keeps a route for every loss. A cue in a sealed vault has to rule them all out.
 fn maze() -> Text {
@@ -93,6 +100,7 @@ fn check_slow_game_holds_up_no_other(port: net.Port) {
 fn main() {
   (server, port) = games.start_server()
   check_largest_frames(port)
+  check_game_that_has_finished_sending_is_answered(port)
   check_cue_leaves_before_background_search(port)
   check_frame_ends_before_the_next_is_searched(port)
   check_slow_game_holds_up_no_other(port)
