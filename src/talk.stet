@@ -187,7 +187,8 @@ fn Game.run_frame(edit self, edit connection: Connection, arguments: [Str]) -> L
   claim identical(@world, old @world) and @calls.is_empty()
 
   // Other games may be in line behind this one, so it never waits for its game to read.
-  claim never uses network except [Net.write_some]
+  claim never uses network except [Net.write_some, Connection.wait_for]
+  claim before Connection.wait_for(timeout: limit) { limit == 0s }
 
   calls = replace(edit @calls, Map()).values()  // A refused frame drops its calls too.
   pose = parse.pose(arguments)
@@ -229,6 +230,7 @@ fn Game.run_frame(edit self, edit connection: Connection, arguments: [Str]) -> L
       :finished => break
     }
 
+    if ticket is not none and has_left(edit connection) { fail listener.EndReason.closed }
     if not tasks.yield_now() { fail listener.EndReason.aborted }
   }
 
@@ -243,6 +245,11 @@ fn wait_in_line(edit ticket: Ticket?) -> Bool {
   if ticket is some(held) and LargeSearches.is_admitted(held.number) { return true }
   _ = tasks.sleep(1ms)
   false
+}
+
+// A game that has only closed its sending side counts too, since TCP doesn't say which it did.
+fn has_left(edit connection: Connection) -> Bool {
+  connection.wait_for(tasks.Notify.new(), 0s, () => false) is :peer_closed
 }
 
 fn send_what_fits(connection: Connection, edit replies: List<u8>) {
