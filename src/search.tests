@@ -99,6 +99,14 @@ test "the route that's quieter at a door can be the louder one beyond it" {
   expect loudest(world, ear, Place { room: 2, at: point(30, 10) })?.opening?.door == 1
 }
 
+test "of two routes that are equally loud, the shorter one gives the door" {
+  offsets = each([4, 5], [5, 4])
+  gaps = offsets.map(along => Gap { wall: 0, along, closed_loss: 0, open: 100 })
+  (ear, sound) = (Place { room: 0, at: point(0, 5) }, Place { room: 1, at: point(19, 5) })
+  expect gaps.all(gap => loudest(house([gap]), ear, sound)?.attenuation == 256)
+  expect loudest(house(gaps), ear, sound)?.opening?.at == point(10, 5)
+}
+
 test "a room with no doors is silent from outside" {
   ear = Place { room: 0, at: point(9, 0) }
   expect loudest(house([]), ear, Place { room: 1, at: point(11, 0) }) is none
