@@ -10,7 +10,21 @@
 - **Do games share a world?** They don't. Each connection has its own, and one listener.
 - **Should a heavy game wait for memory, or be turned away?** It waits, so its cues can be late by as
   long as the large searches ahead of it take. Counting 256 MB for every game would avoid the wait,
-  and fit a sixteenth as many games.
+  and fit a sixteenth as many games. The line doesn't put cues ahead of other games' background sounds.
+- **Should a sound on a wall or a door be heard in both rooms?** It's in just one. So a beacon on a
+  closed door's point is heard from the other side through that door, or the long way around, even by
+  a player who's in front of it. Putting it in both would let a clock on a wall be heard through it.
+- **Should a doorway have a size?** It's a point. A player who stands in one with their ears 20 cm
+  above that point hears the next room from straight below. A size would need more words in `door`.
+- **May a background sound reuse an answer from before a door moved?** It may, with no greatest age,
+  since the spec only forbids that for cues. So it can stay loud behind a closed door. And if a door
+  opens and then partly closes before there's time for a new answer, the sound gets louder just as the
+  door closes, which bends rule 2. The alternative is `missed` after any door moves.
+- **Has a game that closes its sending side left?** TCP doesn't say. It's still answered unless it
+  needs a large search. Answering those too would have others wait behind games that have crashed.
+- **May the very largest searches delay other games?** They hold a core for about 100 ms at a time.
+  A cue that's held up before it's read still says `fresh`. Ordinary worlds come nowhere near this,
+  and avoiding it would take a search that drops its beaten routes as it goes.
 
 ## Rules that must always hold
 1. A sound that I hear from another room points toward the opening that it arrives through.
@@ -38,5 +52,8 @@
 - An earlier answer is reused only if the last frame gave it, and the listener and the source are each
   still in the same room. It may be from before a door changed, and has no greatest age.
 - A refused frame doesn't count as the last frame, so the answers from before it can still be reused.
-- An earlier answer keeps its door, but its direction is from where the listener is and faces now.
+- An earlier answer keeps its door, but its direction is from where the listener is and faces now. On
+  that door's very point, it points to where its route went next when it was worked out.
+- A game that leaves with over about 100 KB of commands unread may keep its place in line until it's
+  next sent a reply, since TCP holds its close back behind them.
 - Rooms and doors can't be moved or removed. A game connects again for a new level.

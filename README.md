@@ -49,13 +49,14 @@ with it. Positions are in meters, to the nearest millimeter: x is east, y is nor
 | `room NAME X Y Z X Y Z` | Adds a box with these opposite corners. Rooms may touch, but not overlap. | `ok` |
 | `door NAME ROOM ROOM X Y Z LOSS` | Adds an open door, at a point where the two rooms touch. When it's closed, it takes LOSS decibels off a sound: a whole number up to 120. | `ok` |
 | `close DOOR` | Closes a door. | `ok` |
-| `open DOOR [PERCENT]` | Sets how far open a door is, from 0 to the default of 100. | `ok` |
+| `open DOOR [PERCENT]` | Sets how far open a door is: a whole number from 0 to the default of 100. | `ok` |
 | `ask NAME IMPORTANCE DEADLINE X Y Z` | Asks about a sound in the next frame. IMPORTANCE is `navigation` or `background`. DEADLINE is 0 or more milliseconds from when the server reads this line. | None yet |
 | `frame X Y Z FACING` | Answers those calls for a listener at this point, who faces this many degrees clockwise from north. | A line for each call, then `done` |
 
 Sound passes only through doors, and never through walls. A door is any opening, such as a window or
 a stairwell. Put its point where a player should walk: in the middle, at ear height. If walls are
-thick, have the rooms meet in the middle of them.
+thick, have the rooms meet in the middle of them. A point on a wall is in just one of its rooms, so
+put a sound that's on a wall or a door a millimeter inside the room that should hear it.
 
 Send a frame's `ask` lines and its `frame` line in one write. The navigation cues come back first,
 and then the background sounds, each in order of deadline.
@@ -83,7 +84,8 @@ A refused line gets `error REASON` followed by that line, as in `error unknown_d
 the connection carries on. src/refusal.stet lists the reasons. A refused frame drops its calls, and
 still ends with `done`. After `error unknown_command`, `error line_too_long` or `error server_full`,
 the server closes the connection. It also closes one that's silent for 60 s, so a paused game should
-send an empty frame now and then.
+send an empty frame now and then. Keep your sending side open until `done`: a game that closes it is
+taken to have left, and is disconnected, if its frame needs a large search (see below).
 
 ## Limits and speed
 
@@ -110,9 +112,12 @@ searches don't wait. The hungriest world that we know of takes about 100 MB, and
 256 MB would be disconnected. `STET_MEMORY=2G` sets the server's memory, which is otherwise the
 container's or the machine's. With less than 2 GB, a full server may still run out.
 
+A game that leaves or stops reading doesn't keep its place in line. The very largest searches can
+hold a core for about 100 ms at a stretch, which delays the other games on it.
+
 ## What's proved, and what's tested
 
-These are proved for every world, from a command's words to the wording of each reply. They're about
+These are proved for every world, from its rooms and doors to the wording of each reply. They're about
 the calls that return, so they don't cover a game that's disconnected.
 
 - **Routes.** A fresh or late answer follows a real path through the doors as they are at its frame,
@@ -136,14 +141,18 @@ the calls that return, so they don't cover a game that's disconnected.
   only if there's none. Its age is the time since that answer was worked out.
 - **A search ends.** A frame searches for at most 32 million steps, each of which ends, and between
   steps holds at most 250 waiting routes for each door. That's no promise about seconds or bytes.
+- **A paused game.** The server never waits for a game to read while that game has a place in line.
 
 The proofs take as given whether a box holds a point, and the table of fading. Those are tested, and
 both the search and the server's replies are compared with a model that shares neither. These are
 also only tested:
 
 - the angles, the delay, the muffling, and writing numbers other than the loudness
+- that the shorter of two equally loud routes is the one that's heard
+- that `room` and `door` build the world that they describe, and that a valid line isn't refused
 - splitting a line into words, reading its positions, facing and deadline, and sending the replies
-- that a large search gets its turn, and that heavy games leave room for an ordinary one
+- that a large search gets its turn, that a game that has left gives it up, and that heavy games
+  leave room for an ordinary one
 - all timing and memory
 
 Each number's range is checked as it's read.
