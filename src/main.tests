@@ -87,6 +87,41 @@ test "a listener in a doorway hears the sound from beyond it" with scenarios {
   })
 }
 
+fn hear_beacon(listener: Str, beacon: Str = "4 3 1.5") -> Text {
+  send("game", ["ask beacon navigation 1000 {beacon}", "frame {listener} 0"])[0]
+}
+
+test "a beacon on a door comes straight from it, on either side" with scenarios {
+  with_server(() => {
+    _ = send("game", home + [each("close kitchen_door", "open kitchen_door")])
+    for (listener, azimuth) in [("6 3 1.5", "-90.0"), ("2 3 1.5", "90.0")] {
+      expect hear_beacon(listener)
+        == "heard beacon azimuth={azimuth} elevation=0.0 loudness=-6.0 delay=5.8 muffling=0.00 status=fresh"
+    }
+  })
+}
+
+test "a beacon on a closed door reaches a third room from its louder side" with scenarios {
+  with_server(() => {
+    _ = send("game", home + ["close kitchen_door"])
+    expect hear_beacon("8 7 1.5")
+      == "heard beacon azimuth=180.0 elevation=0.0 loudness=-15.6 delay=17.5 muffling=0.03 door=east_arch status=fresh"
+    expect hear_beacon("1 7 1.5")
+      == "heard beacon azimuth=180.0 elevation=0.0 loudness=-14.4 delay=15.3 muffling=0.02 door=west_arch status=fresh"
+  })
+}
+
+test "a sound that's beside a door, or on its wall, is in just one room" with scenarios {
+  with_server(() => {
+    _ = send("game", home + ["close kitchen_door"])
+    for (beacon, loudness) in [("3.999 3 1.5", "-23.4"), ("4 2 1.5", "-23.9")] {
+      reply = hear_beacon("6 3 1.5", beacon)
+      expect reply.starts_with("heard beacon azimuth=33.7 elevation=0.0 loudness={loudness} ")
+      expect field(reply, "door") == "east_arch"
+    }
+  })
+}
+
 test "each call gets its own kind of reply" with scenarios {
   with_server(() => {
     _ = send("game", home + ["room vault 20 0 0 24 4 3"])
