@@ -66,3 +66,37 @@ pub fn house(gaps: [Gap]) -> World {
 
   world
 }
+
+// Generated blocks are eight 10 m cubes around the origin. A room's number has a bit for each axis.
+pub type CubeNumber = Int where 0 <= it < 8
+pub type Axis = Int where 0 <= it < 3
+
+// The point in a cube that's this many meters from the origin along each axis.
+pub fn in_cube(cube: CubeNumber, meters: [Int; 3]) -> Point {
+  signs = [1, 2, 4].map(bit => if (cube & bit) == 0 { -1 } else { 1 })
+  point(signs[0] * meters[0], signs[1] * meters[1], signs[2] * meters[2])
+}
+
+// A door in a wall or a floor, at a point where two, four or all eight of the rooms meet.
+pub data Hatch { cube: CubeNumber, axis: Axis, is_at_edge: [Bool; 3], open: Percent }
+
+pub fn block(hatches: [Hatch]) -> World {
+  var world = World()
+  for cube in 0..8 {
+    bounds = Bounds.between(point(0, 0, 0), in_cube(cube, [10, 10, 10])) else panic("it's a cube")
+    world.add_room("r{cube}", bounds)
+  }
+
+  for id, hatch in hatches {
+    var meters = [0, 0, 0]
+    for axis in 0..3 {
+      if axis != hatch.axis and not hatch.is_at_edge[axis] { meters[axis] = 5 }
+    }
+
+    (a, b) = (hatch.cube, hatch.cube ^ (1 << hatch.axis))
+    world.add_door(new_door("d{id}", "r{a}", "r{b}", in_cube(a, meters)))
+    world.swing_door(id, hatch.open)
+  }
+
+  world
+}

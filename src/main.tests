@@ -1,8 +1,8 @@
 // These tests run the real main on a simulated network and clock.
 import tasks
 import server/scenarios { checkpoint, send_sigterm, wait, write_bytes }
-import ./fixtures { Gap, Spot, house }
-import ./model { Trip, arrivals, rounding }
+import ./fixtures { CubeNumber, Gap, Hatch, Spot, block, house, in_cube }
+import ./model { Trip, arrivals, rooms_of_sound, rounding }
 import ./space { Point }
 import ./world { Percent, Place, World }
 
@@ -222,29 +222,53 @@ fn inside(spot: Spot) -> Place {
   Spot { ..spot, x: 1 + spot.x % 9, y: 1 + spot.y % 9 }.place()
 }
 
-fn expect_to_point_at_its_door(reply: Str, world: World, ear: Place, facing: F64, sound: Place) {
+fn expect_to_point_at_its_door(reply: Str, world: World, ear: Place, facing: F64, sound: Point) {
   door = world.doors.first_where(door => door.name == field(reply, "door"))
-  expect (door is none) == (sound.room == ear.room)
+  expect (door is none) == rooms_of_sound(world, sound).has(ear.room)
   if door is some(named) {
     expect named.rooms.0 == ear.room or named.rooms.1 == ear.room
   }
 
   // A player who turns as they're told, and walks far enough, is within 2 cm of it.
-  target = door?.at else sound.at
+  target = door?.at else sound
   (east, north) = (F64(target.x - ear.at.x), F64(target.y - ear.at.y))
   bearing = (facing + number(reply, "azimuth")).to_radians()
   distance = east.hypot(north)
   expect (distance * bearing.sin() - east).hypot(distance * bearing.cos() - north) <= 20.0
 }
 
-fn expect_the_loudest_route(reply: Str, world: World, ear: Place, sound: Place) {
-  all = arrivals(world, Trip { rooms: [sound.room], at: sound.at }, ear)
+fn expect_the_loudest_route(reply: Str, world: World, ear: Place, sound: Point) {
+  rooms = rooms_of_sound(world, sound).keys()
+  all = rooms.flat_map(room => arrivals(world, Trip { rooms: [room], at: sound }, ear))
   loudest = all.max_by(arrival => arrival.loudness)?.loudness else -1000.0
   if reply.starts_with("silent") {
     expect loudest < -120.0
   } else {
     expect (number(reply, "loudness") - loudest).abs() <= rounding
   }
+}
+
+test "a sound on any door, wall, floor or corner is heard as the model says" (
+  hatches: [Hatch; 12],
+  cube: CubeNumber,
+) with scenarios {
+  with_server(() => {
+    (world, ear) = (block(hatches), Place { room: cube, at: in_cube(cube, [2, 7, 4]) })
+    expect send("game", [lines_that_build(world).join("\n")]).all(reply => reply == "ok")
+
+    steps = [-5, 0, 5]
+    sounds = List.filled_by(27, n => fixtures.point(steps[n % 3], steps[n / 3 % 3], steps[n / 9]))
+    var lines = ""
+    for n, sound in sounds { lines.add("ask s{n} navigation 900 {in_meters(sound)}\n") }
+
+    replies = send("game", [lines + "frame {in_meters(ear.at)} 0"])
+    for n, sound in sounds {
+      expect_the_loudest_route(replies[n], world, ear, sound)
+      if replies[n].starts_with("heard") {
+        expect_to_point_at_its_door(replies[n], world, ear, 0.0, sound)
+      }
+    }
+  })
 }
 
 type DoorNumber = Int where 0 <= it < 10
@@ -285,7 +309,7 @@ test "a game that only reads the replies hears what the model does" (
       expect replies.size == 4 and replies[0] == "ok" and replies[3] == "done"
       order = [0, 1].sorted_by(n => Int(turn.hurries[n]))
       for at, n in order {
-        (name, reply, sound) = ("s{n}", replies[1 + at], inside(sounds[n]))
+        (name, reply, sound) = ("s{n}", replies[1 + at], inside(sounds[n]).at)
         expect reply.words().get(1) == name
         if reply.starts_with("heard") {
           expect_to_point_at_its_door(reply, world, ear, F64(turn.facing), sound)

@@ -6,6 +6,25 @@ fn meters(a: Point, b: Point) -> F64 {
   (F64(a.x - b.x).powi(2) + F64(a.y - b.y).powi(2) + F64(a.z - b.z).powi(2)).sqrt() / 1000.0
 }
 
+// The rooms that a sound is in: the first of those around it with the highest floor, and both rooms
+// of each door that it's on.
+pub fn rooms_of_sound(world: World, at: Point) -> Set<Size> {
+  var around = List<(Int, Size)>()
+  for id, room in world.rooms {
+    (low, high) = (room.bounds.low, room.bounds.high)
+    if low.x <= at.x <= high.x and low.y <= at.y <= high.y and low.z <= at.z <= high.z {
+      around.push((-low.z, id))
+    }
+  }
+
+  var rooms = Set.of([around.sorted()[0].1])
+  for door in world.doors {
+    if door.at == at { rooms.extend([door.rooms.0, door.rooms.1]) }
+  }
+
+  rooms
+}
+
 pub data Trip {
   rooms: List<Size>,
   at: Point,

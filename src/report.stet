@@ -4,7 +4,7 @@ import ./frame { Answer, Answers, Call, Outcome }
 import ./paths
 import ./route { Route }
 import ./space { Point, Pose }
-import ./world { Place, World }
+import ./world { Door, Place, World }
 
 pub type Loudness = Decimal(1)  // in decibels
 
@@ -80,6 +80,18 @@ pub fn loudness(route: Route) -> Loudness {
   claim result.units == -route.attenuation
 
   Loudness.units(-route.attenuation)
+}
+
+// A sound on a door of the listener's room comes straight from that door, whichever side they're
+// on.
+pub proof fn sound_on_a_door_comes_straight(world: World, answer: Answer, door: Door) {
+  require answer.is_right(world)
+  require world.doors.has(door), door.joins(answer.listener.room), door.at == answer.source.at
+  claim if answer.route is some(route) {
+    route.opening is none
+      and route.door_loss == 0
+      and route.length == answer.listener.at.distance_to(door.at)
+  }
 }
 
 // One frame's question about a sound, and all that the reply depended on.
