@@ -11,9 +11,6 @@
 - **Should a heavy game wait for memory, or be turned away?** It waits, so its cues can be late by as
   long as the large searches ahead of it take. Counting 256 MB for every game would avoid the wait,
   and fit a sixteenth as many games. The line doesn't put cues ahead of other games' background sounds.
-- **Should a sound on a wall or a door be heard in both rooms?** It's in just one. So a beacon on a
-  closed door's point is heard from the other side through that door, or the long way around, even by
-  a player who's in front of it. Putting it in both would let a clock on a wall be heard through it.
 - **Should a doorway have a size?** It's a point. A player who stands in one with their ears 20 cm
   above that point hears the next room from straight below. A size would need more words in `door`.
 - **May a background sound reuse an answer from before a door moved?** It may, with no greatest age,
@@ -35,13 +32,15 @@
 6. Every sound that I ask about in a frame gets one reply.
 7. Other games' large searches never use up the memory that my game was counted for, on a server with
    2 GB or more.
+8. A sound on a door of my room always comes straight from that door, whichever side I'm on.
 
 ## Other rules
 - A sound has one route, the loudest. Of two that are equal to a tenth of a decibel, the shorter wins.
 - A sound fades by 6 dB each time that its route doubles in length, beyond the first meter.
 - A door's loss is in proportion to how far it's closed, rounded up to a whole decibel.
 - A point on a floor between two rooms is in the upper one. On a wall, it's in the room with the
-  higher floor, or else the one that was sent first.
+  higher floor, or else the one that was sent first. A listener is in just that room. A sound on a
+  door's very point is in that room, and in the rooms of every door at that point.
 - A listener who stands on a door's very point hears a sound from where its route goes next.
 - A sound that's straight above or below the listener, or at the same point, has an azimuth of 0.
 - A frame hears the doors as they are at its `frame` line, even if one changed after an `ask`.
@@ -49,8 +48,8 @@
 - Calls with the same importance and deadline are answered in the order that they were sent.
 - A background sound that's out of time still gets a new answer if it needs no more searching, as in
   the listener's own room. One that's always too faint for its deadline stays old, or `missed`.
-- An earlier answer is reused only if the last frame gave it, and the listener and the source are each
-  still in the same room. It may be from before a door changed, and has no greatest age.
+- An earlier answer is reused only if the last frame gave it, the listener is still in the same room, and
+  the source is in just the same rooms. It may be from before a door changed, and has no greatest age.
 - A refused frame doesn't count as the last frame, so the answers from before it can still be reused.
 - An earlier answer keeps its door, but its direction is from where the listener is and faces now. On
   that door's very point, it points to where its route went next when it was worked out.

@@ -55,8 +55,12 @@ with it. Positions are in meters, to the nearest millimeter: x is east, y is nor
 
 Sound passes only through doors, and never through walls. A door is any opening, such as a window or
 a stairwell. Put its point where a player should walk: in the middle, at ear height. If walls are
-thick, have the rooms meet in the middle of them. A point on a wall is in just one of its rooms, so
-put a sound that's on a wall or a door a millimeter inside the room that should hear it.
+thick, have the rooms meet in the middle of them.
+
+To mark a door, put a sound on its very point, to the millimeter. That sound is in both of the door's
+rooms, whether it's open or closed. A listener in either hears it in a straight line, with no loss and
+no `door` field, and any other hears its loudest route from either. Anywhere else on a wall, a sound
+is in just one room, so put it a millimeter inside the room that should hear it.
 
 Send a frame's `ask` lines and its `frame` line in one write. The navigation cues come back first,
 and then the background sounds, each in order of deadline.

@@ -1,6 +1,6 @@
 // Helpers that the tests of several modules share.
 import ./space { Bounds, Point }
-import ./world { Decibels, NewDoor, Percent, Place, World }
+import ./world { Decibels, NewDoor, Percent, Place, Source, World }
 
 // A point, in meters.
 pub fn point(x: Int, y: Int, z: Int = 1) -> Point {
@@ -44,6 +44,8 @@ pub data Gap { wall: WallNumber, along: Offset, closed_loss: Decibels, open: Per
 pub fn Spot.place(self) -> Place {
   Place { room: @room, at: point(@room % 3 * 10 + @x, @room / 3 * 10 + @y) }
 }
+
+pub fn Spot.source(self) -> Source { Source { rooms: [@room], at: @place().at } }
 
 pub fn house(gaps: [Gap]) -> World {
   var world = World()

@@ -4,7 +4,7 @@ import ./paths { Walk }
 import ./route { Route }
 import ./search { Search }
 import ./space { Point }
-import ./world { Place, World }
+import ./world { Place, Source, World }
 
 // How many leads are followed between two looks at the clock.
 const leads_per_step = 8
@@ -18,7 +18,7 @@ pub type Importance = navigation | background
 pub data Call { name: Text, importance: Importance, deadline: MonotonicTime, at: Point }
 
 // What was worked out for a source. It has no route if it can't be heard.
-pub data Answer { listener: Place, source: Place, route: Route?, made: MonotonicTime }
+pub data Answer { listener: Place, source: Source, route: Route?, made: MonotonicTime }
 
 // The latest answer for each sound, by its name.
 pub type Answers = Map<Text, Answer>
@@ -122,16 +122,17 @@ pub spec fn is_fair(
 
 pub spec fn Answer.is_right(self, world: World) -> Bool {
   heard: Walk? = if @route is some(route) { route.walk() } else { none }
-  world.is_located(@source)
+  straight = paths.start(@listener).to(@source.at)
+  world.are_rooms_of_sound(@source.rooms, @source.at)
     and paths.is_loudest(world, @listener, @source, heard)
-    and (@source.room != @listener.room or @route?.opening is none)
+    and (not @source.rooms.has(@listener.room) or heard is none or heard == straight)
 }
 
 // True if a sound from another room has a door of the listener's room as its opening, and no other
 // sound has one. Unlike `is_right`, this stays true as the world changes.
 pub spec fn Answer.has_real_opening(self, world: World) -> Bool {
   route = @route else return true
-  if @source.room == @listener.room {
+  if @source.rooms.has(@listener.room) {
     route.opening is none
   } else {
     paths.enters_by_door(world, @listener, route.walk())
@@ -144,14 +145,14 @@ pub proof fn fresh_answer_has_real_opening(world: World, outcome: Outcome) {
 
   if outcome is :fresh(answer, _)
       and answer.route is some(route)
-      and answer.source.room != answer.listener.room {
+      and not answer.source.rooms.has(answer.listener.room) {
     paths.arrives_through_a_door(world, answer.listener, answer.source, route.walk())
   }
 }
 
 // True if the listener and the source are in the rooms that this was worked out for.
 pub spec fn Answer.has_rooms_of(self, world: World, listener: Place, call: Call) -> Bool {
-  @listener.room == listener.room and world.is_located(Place { room: @source.room, at: call.at })
+  @listener.room == listener.room and world.are_rooms_of_sound(@source.rooms, call.at)
 }
 
 // Replies to the next call, or else searches a little further for it. Given `max_routes`, it only
@@ -224,10 +225,7 @@ fn Frame.outcome(self, call: Call, now: MonotonicTime) -> Outcome? {
 
   claim if result is none { @search.has_leads() }
 
-  source = @search.world.locate(call.at) else return :outside
-
-  // Without this step, the proof needs a long search.
-  prove source.room < @search.world.rooms.size
+  source = @search.world.locate_source(call.at) else return :outside
   route: Route? = match @search.find(source) {
     :heard(loudest) => loudest
     :silent => none
@@ -239,9 +237,11 @@ fn Frame.outcome(self, call: Call, now: MonotonicTime) -> Outcome? {
 }
 
 // Once the listener or the source has changed rooms, an earlier answer would name the wrong door.
-fn Frame.fall_back(self, name: Str, source: Place, now: MonotonicTime) -> Outcome {
+fn Frame.fall_back(self, name: Str, source: Source, now: MonotonicTime) -> Outcome {
   answer = @earlier.get(name) else return :missed
-  fits = answer.listener.room == @search.listener.room and answer.source.room == source.room
+  fits = answer.listener.room == @search.listener.room
+    and answer.source.rooms.all(room => source.rooms.has(room))
+    and source.rooms.all(room => answer.source.rooms.has(room))
   if fits { :earlier(answer, now - answer.made) } else { :missed }
 }
 

@@ -1,4 +1,4 @@
-import ./fixtures { corridor, point }
+import ./fixtures { corridor, new_door, point }
 
 const ear = Place { room: 0, at: point(5, 5) }
 
@@ -85,6 +85,13 @@ test "a sound in the listener's own room is never missed" {
   expect summary(first_frame([clock])) == ["clock late"]
 }
 
+test "a sound on a door of the listener's room is never missed, on either side" {
+  var game = Game {}
+  (room, bell) = (each(0, 1), Call { ..ask("bell", :background, 0, 0), at: point(10, 5) })
+  listener = Place { room, at: point(room * 10 + 5, 5) }
+  expect summary(game.play([bell], 0, listener)) == ["bell late"]
+}
+
 test "a search that's too large waits, and background sounds still get their replies in time" {
   world = corridor(40)
   calls: List<Call> = [ask("exit", :navigation, 1, 20), ask("wind", :background, 50, 39)]
@@ -148,6 +155,25 @@ test "an answer isn't reused once the listener or the source has changed rooms" 
   _ = game.play([ask("rain", :background, 5, 4)])
   (listener, room) = each((ear, 5), (Place { room: 1, at: point(15, 5) }, 4))
   expect summary(game.play([ask("rain", :background, 0, room)], 16, listener)) == ["rain missed"]
+}
+
+test "an answer is reused only while its source is in just the same rooms" {
+  var game = Game {}
+  game.world.add_door(new_door("hatch", "r5", "r4", point(50, 8)))
+  spots = [
+    (point(45, 5), "r4"),
+    (point(50, 6), "r4"),
+    (point(55, 5), "r5"),
+    (point(40, 5), "r3 r4"),
+    (point(50, 5), "r4 r5"),
+    (point(50, 8), "r4 r5"),
+  ]
+  (was_at, old_rooms) = each(spots)
+  (at, rooms) = each(spots)
+
+  _ = game.play([Call { ..ask("rain", :background, 5, 0), at: was_at }])
+  outcome = game.play([Call { ..ask("rain", :background, 0, 0), at }], 16)[0].outcome
+  expect if rooms == old_rooms { outcome is :earlier(_, _) } else { outcome is :missed }
 }
 
 test "a sound that a frame leaves out is forgotten" {

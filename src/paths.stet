@@ -2,7 +2,7 @@
 // of doors. The search's claims are stated in these terms, and none of this is ever run.
 import ./acoustics
 import ./space { Point }
-import ./world { Door, DoorId, Place, World, hearing_range }
+import ./world { Door, DoorId, Place, RoomId, Source, World, hearing_range }
 
 // The doors that a sound passes through, starting with the one nearest the listener.
 pub spec data DoorPath { doors: List<DoorId> }
@@ -50,14 +50,14 @@ pub spec fn walk(world: World, listener: Place, doors: [DoorId]) -> Walk? {
   if door.joins(before.end.room) { before.through(id, door) } else { none }
 }
 
-// The whole way to the source, or none if the path doesn't lead to its room.
-pub spec fn arrival(world: World, listener: Place, path: DoorPath, source: Place) -> Walk? {
+// The whole way to the source, or none if the path doesn't lead to one of its rooms.
+pub spec fn arrival(world: World, listener: Place, path: DoorPath, source: Source) -> Walk? {
   last = try walk(world, listener, path.doors)
-  if last.end.room == source.room { last.to(source.at) } else { none }
+  if source.rooms.has(last.end.room) { last.to(source.at) } else { none }
 }
 
 // True if some path gives `heard` and none is louder, or if `heard` is none and no path is audible.
-pub spec fn is_loudest(world: World, listener: Place, source: Place, heard: Walk?) -> Bool {
+pub spec fn is_loudest(world: World, listener: Place, source: Source, heard: Walk?) -> Bool {
   opaque
   is_real = if heard is some(best) {
     best.is_audible() and any path: DoorPath { arrival(world, listener, path, source) == best }
@@ -70,6 +70,18 @@ pub spec fn is_loudest(world: World, listener: Place, source: Place, heard: Walk
       heard is some(best) and best.attenuation() <= other.attenuation()
     }
   }
+}
+
+pub proof fn order_of_rooms_is_ignored(
+  world: World,
+  listener: Place,
+  a: Source,
+  b: Source,
+  heard: Walk?,
+) {
+  require a.at == b.at, every room: RoomId { a.rooms.has(room) == b.rooms.has(room) }
+  require is_loudest(world, listener, a, heard)
+  claim is_loudest(world, listener, b, heard)
 }
 
 // True if the worlds differ only in that some doors are less open `after`.
@@ -85,7 +97,7 @@ pub proof fn closing_is_never_louder(
   before: World,
   after: World,
   listener: Place,
-  source: Place,
+  source: Source,
   was: Walk?,
   now: Walk,
 ) {
@@ -118,8 +130,8 @@ proof fn closing_only_adds_loss(before: World, after: World, listener: Place, do
 }
 
 // A sound from another room has an opening, which is a door of the listener's room.
-pub proof fn arrives_through_a_door(world: World, listener: Place, source: Place, heard: Walk) {
-  require is_loudest(world, listener, source, heard), source.room != listener.room
+pub proof fn arrives_through_a_door(world: World, listener: Place, source: Source, heard: Walk) {
+  require is_loudest(world, listener, source, heard), not source.rooms.has(listener.room)
   claim enters_by_door(world, listener, heard)
 
   prove every path: DoorPath {
@@ -157,7 +169,7 @@ spec fn first_stop(world: World, ear: Point, doors: [DoorId]) -> Point? {
 pub spec fn leads_to(
   world: World,
   listener: Place,
-  source: Place,
+  source: Source,
   heard: Walk,
   target: Point,
 ) -> Bool {
@@ -169,7 +181,7 @@ pub spec fn leads_to(
 }
 
 // A listener on the very point of a sound's opening hears it from where its path goes next.
-pub proof fn beyond_is_the_next_stop(world: World, listener: Place, source: Place, heard: Walk) {
+pub proof fn beyond_is_the_next_stop(world: World, listener: Place, source: Source, heard: Walk) {
   require is_loudest(world, listener, source, heard)
   claim if heard.opening is some((_, at, beyond)) and at == listener.at {
     leads_to(world, listener, source, heard, beyond)
@@ -200,8 +212,8 @@ proof fn keeps_its_first_stop(world: World, listener: Place, doors: [DoorId]) {
   }
 }
 
-pub proof fn straight_is_loudest(world: World, listener: Place, source: Place) {
-  require source.room == listener.room
+pub proof fn straight_is_loudest(world: World, listener: Place, source: Source) {
+  require source.rooms.has(listener.room)
 
   spec straight = start(listener).to(source.at)
   claim is_loudest(world, listener, source, if straight.is_audible() { straight } else { none })

@@ -91,7 +91,11 @@ pub proof fn sound_on_a_door_comes_straight(world: World, answer: Answer, door: 
     route.opening is none
       and route.door_loss == 0
       and route.length == answer.listener.at.distance_to(door.at)
+  } else {
+    not paths.start(answer.listener).to(door.at).is_audible()
   }
+
+  paths.straight_is_loudest(world, answer.listener, answer.source)
 }
 
 // One frame's question about a sound, and all that the reply depended on.
@@ -120,7 +124,7 @@ pub proof fn closing_sends_nothing_louder(listener: Place, before: Asking, after
   if before.outcome is :fresh(was, _)
       and after.outcome is :fresh(now, _)
       and now.route is some(route) {
-    prove now.source == was.source
+    paths.order_of_rooms_is_ignored(after.world, listener, now.source, was.source, route.walk())
     heard = was.route.map(old_route => old_route.walk())
     paths.closing_is_never_louder(
       before.world,

@@ -7,7 +7,7 @@ part proofs/search, proofs/ending
 
 import ./paths { DoorPath, Walk }
 import ./route { Route }
-import ./world { Door, DoorId, Place, World }
+import ./world { Door, DoorId, Place, Source, World }
 
 // A door keeps at most 242 routes, one for each side and each loss. So once there are more leads
 // than this for each door, some have been beaten while they waited, and are worth dropping.
@@ -129,19 +129,22 @@ pub fn Search.advance(edit self) {
 // It's `unknown` while a lead might still turn into a better route.
 pub type Finding = heard(Route) | silent | unknown
 
-pub spec fn Search.is_loudest(self, source: Place, route: Route?) -> Bool {
+pub spec fn Search.is_loudest(self, source: Source, route: Route?) -> Bool {
   heard: Walk? = if route is some(best) { best.walk() } else { none }
   paths.is_loudest(@world, @listener, source, heard)
 }
 
-pub fn Search.find(self, source: Place) -> Finding {
+pub fn Search.find(self, source: Source) -> Finding {
   claim if result is :heard(route) { @is_loudest(source, route) }
-  claim if result is :heard(route) and source.room == @listener.room { route.opening is none }
+  claim if result is :heard(route) and source.rooms.has(@listener.room) {
+    route.walk() == paths.start(@listener).to(source.at)
+  }
+
   claim if result is :silent { @is_loudest(source, none) }
-  claim if result is :unknown { @has_leads() and source.room != @listener.room }
+  claim if result is :unknown { @has_leads() and not source.rooms.has(@listener.room) }
 
   // Nothing beats a straight line, so a sound in the listener's room takes no searching.
-  if source.room == @listener.room {
+  if source.rooms.has(@listener.room) {
     direct = better(none, Route.start(@listener), source)
     proof paths.straight_is_loudest(@world, @listener, source)
     return if direct is some(route) { :heard(route) } else { :silent }
@@ -158,12 +161,12 @@ pub fn Search.find(self, source: Place) -> Finding {
   :heard(best)
 }
 
-fn Search.best_so_far(self, source: Place) -> Route? {
+fn Search.best_so_far(self, source: Source) -> Route? {
   claim @reaches(result, source), @is_best_so_far(result, source)
 
   proof start_is_real(@world, @listener)
   var best = better(none, Route.start(@listener), source)
-  doors = @world.rooms[source.room].doors
+  doors = source.rooms.flat_map(room => @world.rooms[room].doors)
   for at, door in doors {
     invariant @reaches(best, source), matches(best, paths.start(@listener), source)
     invariant every id in doors[..at] {
@@ -186,8 +189,8 @@ fn Search.best_so_far(self, source: Place) -> Route? {
 }
 
 // Returns `best`, unless `route` can go straight on to the source and be heard over it.
-fn better(best: Route?, route: Route, source: Place) -> Route? {
-  if route.end.room != source.room { return best }
+fn better(best: Route?, route: Route, source: Source) -> Route? {
+  if not source.rooms.has(route.end.room) { return best }
   whole = route.to(source.at)
   if not whole.is_audible() { return best }
   if best is some(other) and not whole.is_heard_over(other) { best } else { whole }

@@ -2,7 +2,7 @@ import ./fixtures { Gap, Spot, house, point }
 import ./model { Trip, arrivals, rounding }
 import ./world { Percent }
 
-fn loudest(world: World, listener: Place, source: Place) -> Route? {
+fn loudest(world: World, listener: Place, source: Source) -> Route? {
   var search = Search(world, listener)
   while search.find(source) is :unknown { search.advance() }
   if search.find(source) is :heard(route) { route } else { none }
@@ -14,8 +14,8 @@ test "the search finds the loudest route, and the door that it arrives through" 
   sound: Spot,
 ) {
   world = house(gaps)
-  all = arrivals(world, Trip { rooms: [sound.room], at: sound.place().at }, ear.place())
-  route = loudest(world, ear.place(), sound.place()) else {
+  all = arrivals(world, Trip { rooms: [sound.room], at: sound.source().at }, ear.place())
+  route = loudest(world, ear.place(), sound.source()) else {
     expect all.all(arrival => arrival.loudness < -120.0)
     return
   }
@@ -36,9 +36,9 @@ test "closing a door, even partway, never makes a sound louder" (
 ) {
   var world = house(gaps)
   for id, gap in gaps {
-    before = loudest(world, ear.place(), sound.place())
+    before = loudest(world, ear.place(), sound.source())
     world.swing_door(id, min(open, gap.open))
-    after = loudest(world, ear.place(), sound.place()) else continue
+    after = loudest(world, ear.place(), sound.source()) else continue
     expect before is some(route) and route.attenuation <= after.attenuation
   }
 }
@@ -47,9 +47,9 @@ test "searching further never changes an answer" (gaps: [Gap; 12], ear: Spot, so
   world = house(gaps)
   var search = Search(world, ear.place())
   while not search.progress.leads.is_empty() {
-    before = search.find(sound.place())
+    before = search.find(sound.source())
     search.advance()
-    expect before is :unknown or search.find(sound.place()) == before
+    expect before is :unknown or search.find(sound.source()) == before
   }
 }
 
@@ -60,15 +60,15 @@ test "dropping beaten leads leaves the others, and changes no loudness" (
 ) {
   world = house(gaps)
   var search = Search(world, ear.place())
-  while search.find(sound.place()) is :unknown {
+  while search.find(sound.source()) is :unknown {
     search.advance()
     kept = search.progress.leads.unordered().count(lead => is_kept(search.progress.found, lead))
     search.progress.drop_beaten_leads()
     expect search.progress.leads.size == kept
   }
 
-  heard: Int? = if search.find(sound.place()) is :heard(route) { route.attenuation } else { none }
-  expect heard == loudest(world, ear.place(), sound.place())?.attenuation
+  heard: Int? = if search.find(sound.source()) is :heard(route) { route.attenuation } else { none }
+  expect heard == loudest(world, ear.place(), sound.source())?.attenuation
 }
 
 test "a player who follows a sound through open doorways reaches it" (
@@ -79,9 +79,9 @@ test "a player who follows a sound through open doorways reaches it" (
   // Doors are kept out of the corners, where a step through one would cover no distance.
   world = house(gaps.map(gap => Gap { ..gap, along: 1 + gap.along % 9, open: 100 }))
   var player = ear.place()
-  if loudest(world, player, sound.place()) is none { return }
+  if loudest(world, player, sound.source()) is none { return }
   for _ in 0..5 {
-    opening = loudest(world, player, sound.place())?.opening else break
+    opening = loudest(world, player, sound.source())?.opening else break
     player = Place { room: world.doors[opening.door].other_side(player.room), at: opening.at }
   }
 
@@ -95,19 +95,33 @@ test "the route that's quieter at a door can be the louder one beyond it" {
     Gap { wall: 1, along: 0, closed_loss: 0, open: 100 },
   ])
   ear = Place { room: 0, at: point(9, 0) }
-  expect loudest(world, ear, Place { room: 2, at: point(21, 0) })?.opening?.door == 0
-  expect loudest(world, ear, Place { room: 2, at: point(30, 10) })?.opening?.door == 1
+  expect loudest(world, ear, Source { rooms: [2], at: point(21, 0) })?.opening?.door == 0
+  expect loudest(world, ear, Source { rooms: [2], at: point(30, 10) })?.opening?.door == 1
 }
 
 test "of two routes that are equally loud, the shorter one gives the door" {
   offsets = each([4, 5], [5, 4])
   gaps = offsets.map(along => Gap { wall: 0, along, closed_loss: 0, open: 100 })
-  (ear, sound) = (Place { room: 0, at: point(0, 5) }, Place { room: 1, at: point(19, 5) })
+  (ear, sound) = (Place { room: 0, at: point(0, 5) }, Source { rooms: [1], at: point(19, 5) })
   expect gaps.all(gap => loudest(house([gap]), ear, sound)?.attenuation == 256)
   expect loudest(house(gaps), ear, sound)?.opening?.at == point(10, 5)
 }
 
+test "of two equally loud routes from a door's two sides, the shorter one gives the door" {
+  // The sound is on the door between rooms 1 and 4, and each of those has a way to room 0.
+  world = house([
+    Gap { wall: 5, along: 10, closed_loss: 20, open: 0 },
+    Gap { wall: 0, along: 9, closed_loss: 0, open: 100 },
+    Gap { wall: 4, along: 10, closed_loss: 0, open: 100 },
+    Gap { wall: 2, along: 0, closed_loss: 0, open: 100 },
+  ])
+  (ear, at) = (Place { room: 0, at: point(1, 9) }, point(20, 10))
+  rooms: List<Size> = each([1, 4], [4, 1])
+  expect rooms.all(room => loudest(world, ear, Source { rooms: [room], at })?.attenuation == 256)
+  expect loudest(world, ear, Source { rooms, at })?.opening?.door == 1
+}
+
 test "a room with no doors is silent from outside" {
   ear = Place { room: 0, at: point(9, 0) }
-  expect loudest(house([]), ear, Place { room: 1, at: point(11, 0) }) is none
+  expect loudest(house([]), ear, Source { rooms: [1], at: point(11, 0) }) is none
 }

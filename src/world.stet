@@ -125,12 +125,59 @@ pub fn World.locate(self, at: Point) -> Place? {
     none => not @rooms.any(room => room.bounds.holds(at))
   }
 
-  var found: RoomId? = none
-  for id, room in @rooms {
-    if not room.bounds.holds(at) { continue }
-    if found is some(other) and @rooms[other].bounds.low.z >= room.bounds.low.z { continue }
-    found = id
+  Place { room: try @uppermost(@rooms_around(at)), at }
+}
+
+// Where a sound is, and the rooms that it's in. Unlike a listener, it can be in several.
+pub data Source { rooms: List<RoomId>, at: Point }
+
+// A sound is in the room that its point is in, and in both rooms of every door at that point.
+pub spec fn World.has_sound_in(self, room: RoomId, at: Point) -> Bool {
+  @is_located(Place { room, at }) or any door in @doors { door.at == at and door.joins(room) }
+}
+
+pub spec fn World.are_rooms_of_sound(self, rooms: [RoomId], at: Point) -> Bool {
+  rooms.size > 0 and every room: RoomId { rooms.has(room) == @has_sound_in(room, at) }
+}
+
+pub fn World.locate_source(self, at: Point) -> Source? {
+  claim match result {
+    some(source) => source.at == at and @are_rooms_of_sound(source.rooms, at)
+    none => not @rooms.any(room => room.bounds.holds(at))
   }
 
-  Place { room: try found, at }
+  around = @rooms_around(at)
+  var rooms: List<RoomId> = [try @uppermost(around)]
+  for count, room in around {
+    invariant rooms.size > 0 and every id: RoomId {
+      rooms.has(id)
+        == (@is_located(Place { room: id, at })
+          or (around[..count].has(id) and @has_sound_in(id, at)))
+    }
+
+    if @rooms[room].doors.any(door => @doors[door].at == at) { rooms.push_unique(room) }
+  }
+
+  Source { rooms, at }
+}
+
+fn World.rooms_around(self, at: Point) -> List<RoomId> {
+  claim result.is_sorted() and every id: RoomId {
+    result.has(id) == (id < @rooms.size and @rooms[id].bounds.holds(at))
+  }
+
+  var around = List<RoomId>()
+  for id, room in @rooms {
+    invariant around.is_sorted() and every seen: RoomId {
+      around.has(seen) == (seen < id and @rooms[seen].bounds.holds(at))
+    }
+
+    if room.bounds.holds(at) { around.push(id) }
+  }
+
+  around
+}
+
+fn World.uppermost(self, rooms: [RoomId]) -> RoomId? {
+  rooms.max_by(room => @rooms[room].bounds.low.z)
 }

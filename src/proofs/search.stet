@@ -135,26 +135,26 @@ proof fn step_is_covered(found: [List<Route>], world: World, route: Route, walk:
 }
 
 // True if `best` is at least as loud as going straight on from `walk` to the source.
-spec fn matches(best: Route?, walk: Walk, source: Place) -> Bool {
+spec fn matches(best: Route?, walk: Walk, source: Source) -> Bool {
   whole = walk.to(source.at)
-  walk.end.room != source.room
+  not source.rooms.has(walk.end.room)
     or not whole.is_audible()
     or (best is some(route) and route.attenuation <= whole.attenuation())
 }
 
-spec fn Search.is_best_so_far(self, best: Route?, source: Place) -> Bool {
+spec fn Search.is_best_so_far(self, best: Route?, source: Source) -> Bool {
   matches(best, paths.start(@listener), source) and every id, door in @world.doors {
-    if door.joins(source.room) {
+    if source.rooms.has(door.rooms.0) or source.rooms.has(door.rooms.1) {
       every route in @progress.found[id] { matches(best, route.walk(), source) }
     }
   }
 }
 
-spec fn Search.reaches(self, best: Route?, source: Place) -> Bool {
+spec fn Search.reaches(self, best: Route?, source: Source) -> Bool {
   route = best else return true
   route.walk().is_audible() and any walk: Walk {
     is_real(@world, @listener, walk)
-      and walk.end.room == source.room
+      and source.rooms.has(walk.end.room)
       and walk.to(source.at) == route.walk()
   }
 }
@@ -165,7 +165,7 @@ spec fn Search.is_settled(self, best: Route?) -> Bool {
   }
 }
 
-proof fn no_path_is_louder(search: Search, source: Place, best: Route?, doors: [DoorId]) {
+proof fn no_path_is_louder(search: Search, source: Source, best: Route?, doors: [DoorId]) {
   require search.is_best_so_far(best, source), search.is_settled(best)
   claim if paths.walk(search.world, search.listener, doors) is some(walk) {
     matches(best, walk, source)
@@ -178,7 +178,7 @@ proof fn no_path_is_louder(search: Search, source: Place, best: Route?, doors: [
   }
 }
 
-proof fn settled_is_loudest(search: Search, source: Place, best: Route?) {
+proof fn settled_is_loudest(search: Search, source: Source, best: Route?) {
   require search.is_best_so_far(best, source), search.reaches(best, source)
   claim if search.is_settled(best) { search.is_loudest(source, best) }
 
