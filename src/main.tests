@@ -168,6 +168,49 @@ test "an earlier answer says its age, and still points to its door as the listen
   })
 }
 
+const hall_and_kitchen: List<Str> = [home[0], home[1]]
+const add_kitchen_door = home[3]
+
+// Sends these commands, and then asks about the kettle as a background sound.
+fn hear_kettle(commands: [Str], deadline_ms: Int) -> Text {
+  ask = "ask kettle background {deadline_ms} 8 1 1.5"
+  send("game", commands + [ask, "frame 2 1 1.5 0"])[commands.size]
+}
+
+test "a sound doesn't get louder as a door that had opened half closes" with scenarios {
+  with_server(() => {
+    _ = send("game", hall_and_kitchen + [add_kitchen_door])
+    expect field(hear_kettle(["close kitchen_door"], 1000), "loudness") == "-42.3"
+    expect hear_kettle(["open kitchen_door"], 0) == "missed kettle"
+    expect field(hear_kettle(["open kitchen_door 50"], 1000), "loudness") == "-30.3"
+  })
+}
+
+test "an earlier answer survives commands that open no door any further" with scenarios {
+  with_server(() => {
+    _ = send("game", hall_and_kitchen + [add_kitchen_door])
+    expect field(hear_kettle(["open kitchen_door 50"], 1000), "loudness") == "-30.3"
+    reply = hear_kettle(["open kitchen_door 50", "close kitchen_door", "open attic"], 0)
+    expect field(reply, "loudness") == "-30.3" and field(reply, "status") == "earlier"
+  })
+}
+
+test "an answer from before a door opened doesn't come back when it closes" with scenarios {
+  with_server(() => {
+    _ = send("game", hall_and_kitchen + [add_kitchen_door])
+    expect field(hear_kettle(["close kitchen_door"], 1000), "loudness") == "-42.3"
+    expect hear_kettle(["open kitchen_door", "close kitchen_door"], 0) == "missed kettle"
+  })
+}
+
+test "a silence from before a door was added isn't reused" with scenarios {
+  with_server(() => {
+    expect hear_kettle(hall_and_kitchen, 1000) == "silent kettle status=fresh"
+    expect hear_kettle([add_kitchen_door], 0) == "missed kettle"
+    expect field(hear_kettle(["close kitchen_door"], 1000), "loudness") == "-42.3"
+  })
+}
+
 test "a refused frame drops its calls, and still says that it's done" with scenarios {
   with_server(() => {
     _ = send("game", home)
