@@ -120,12 +120,19 @@ pub spec fn is_fair(
   }
 }
 
+pub spec fn Answer.heard(self) -> Walk? { @route.map(route => route.walk()) }
+
 pub spec fn Answer.is_right(self, world: World) -> Bool {
-  heard: Walk? = if @route is some(route) { route.walk() } else { none }
+  heard = @heard()
   straight = paths.start(@listener).to(@source.at)
   world.are_rooms_of_sound(@source.rooms, @source.at)
     and paths.is_loudest(world, @listener, @source, heard)
     and (not @source.rooms.has(@listener.room) or heard is none or heard == straight)
+}
+
+// True if working the sound out again, for the same places, couldn't make it louder.
+pub spec fn Answer.is_loud_enough(self, world: World) -> Bool {
+  paths.none_is_louder(world, @listener, @source, @heard())
 }
 
 // True if a sound from another room has a door of the listener's room as its opening, and no other

@@ -376,6 +376,65 @@ test "a game that only reads the replies hears what the model does" (
   })
 }
 
+type Quarters = Int where 0 <= it <= 4
+
+type Event = swing(DoorNumber, Quarters) | shut(DoorNumber) | add_door(Gap) | add_shed | mistake
+
+// Carries out an event on the test's own world, and returns its lines and whether it opened a way.
+fn play_event(edit world: World, event: Event) -> (Text, Bool) {
+  match event {
+    :swing(door, quarters) => {
+      opens = quarters * 25 > world.doors[door].open
+      world.swing_door(door, quarters * 25)
+      ("open d{door} {quarters * 25}", opens)
+    }
+    :shut(door) => {
+      world.swing_door(door, 0)
+      ("close d{door}", false)
+    }
+    :add_door(gap) => {
+      (name, door) = ("d{world.doors.size}", house([gap]).doors[0])
+      (a, b) = ("r{door.rooms.0}", "r{door.rooms.1}")
+      world.add_door(fixtures.new_door(name, a, b, door.at, door.closed_loss))
+      ("door {name} {a} {b} {in_meters(door.at)} {door.closed_loss}", true)
+    }
+    :add_shed => ("room shed 50 0 0 51 1 1", false)
+    :mistake => ("open d0 101\nopen attic\ndoor d0 r0 r1 10 5 1 20\nframe 99 99 99 0", false)
+  }
+}
+
+test "a player who stands still hears a sound get louder only when a door opens or is added" (
+  gaps: [Gap; 10],
+  start: Spot,
+  sound: Spot,
+  turns: [([Event; 2], Bool); 8],
+) with scenarios {
+  with_server(() => {
+    (ear, at) = (inside(start), sound.place().at)
+    var world = house(gaps), last_loudness: F64? = none
+    _ = send("game", [lines_that_build(world).join("\n")])
+    for (events, has_time) in turns {
+      played = events.map(event => play_event(edit world, event))
+      if played.any(((_, opens)) => opens) { last_loudness = none }
+      replies = send("game", [
+        played.map(((lines, _)) => lines).join("\n"),
+        "ask hum background {if has_time { 900 } else { 0 }} {in_meters(at)}",
+        "frame {in_meters(ear.at)} 0",
+      ])
+      reply = replies[replies.size - 2]
+      if reply == "missed hum" {
+        expect not has_time and last_loudness is none
+        continue
+      }
+
+      loudness = if reply.starts_with("silent") { -1000.0 } else { number(reply, "loudness") }
+      if last_loudness is some(last) { expect loudness <= last }
+      if field(reply, "status") == "earlier" { expect last_loudness == loudness }
+      last_loudness = loudness
+    }
+  })
+}
+
 test "a frame has a limited number of calls" with scenarios {
   with_server(() => {
     asks = List.filled_by(1025, n => "ask s{n} background 1 1 1 1").join("\n")

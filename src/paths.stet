@@ -65,7 +65,13 @@ pub spec fn is_loudest(world: World, listener: Place, source: Source, heard: Wal
     true
   }
 
-  is_real and every path: DoorPath {
+  is_real and none_is_louder(world, listener, source, heard)
+}
+
+// True if `heard` is at least as loud as every audible path, whether or not any path gives it.
+pub spec fn none_is_louder(world: World, listener: Place, source: Source, heard: Walk?) -> Bool {
+  opaque
+  every path: DoorPath {
     if arrival(world, listener, path, source) is some(other) and other.is_audible() {
       heard is some(best) and best.attenuation() <= other.attenuation()
     }
@@ -102,7 +108,7 @@ pub proof fn closing_is_never_louder(
   now: Walk,
 ) {
   require only_closes(before, after)
-  require is_loudest(before, listener, source, was), is_loudest(after, listener, source, now)
+  require none_is_louder(before, listener, source, was), is_loudest(after, listener, source, now)
   claim was is some(heard) and heard.attenuation() <= now.attenuation()
 
   prove every path: DoorPath {

@@ -40,6 +40,8 @@ type Game {
 }
   claim every name, call in @calls { call.name == name }
   claim every _, answer in @answers { answer.has_real_opening(@world) }
+  // Reusing a quieter answer would make its sound jump up later, when no door had opened.
+  claim every _, answer in @answers { answer.is_loud_enough(@world) }
 
 type Command = room | door | open | close | ask | frame
 
