@@ -13,10 +13,6 @@
   and fit a sixteenth as many games. The line doesn't put cues ahead of other games' background sounds.
 - **Should a doorway have a size?** It's a point. A player who stands in one with their ears 20 cm
   above that point hears the next room from straight below. A size would need more words in `door`.
-- **May a background sound reuse an answer from before a door moved?** It may, with no greatest age,
-  since the spec only forbids that for cues. So it can stay loud behind a closed door. And if a door
-  opens and then partly closes before there's time for a new answer, the sound gets louder just as the
-  door closes, which bends rule 2. The alternative is `missed` after any door moves.
 - **Has a game that closes its sending side left?** TCP doesn't say. It's still answered unless it
   needs a large search. Answering those too would have others wait behind games that have crashed.
 - **May the very largest searches delay other games?** They hold a core for about 100 ms at a time.
@@ -33,6 +29,8 @@
 7. Other games' large searches never use up the memory that my game was counted for, on a server with
    2 GB or more.
 8. A sound on a door of my room always comes straight from that door, whichever side I'm on.
+9. While a sound and I stay still, a reply is never louder than the last frame's, unless a door was
+   opened further or added in between. That goes for earlier answers too.
 
 ## Other rules
 - A sound has one route, the loudest. Of two that are equal to a tenth of a decibel, the shorter wins.
@@ -49,7 +47,10 @@
 - A background sound that's out of time still gets a new answer if it needs no more searching, as in
   the listener's own room. One that's always too faint for its deadline stays old, or `missed`.
 - An earlier answer is reused only if the last frame gave it, the listener is still in the same room, and
-  the source is in just the same rooms. It may be from before a door changed, and has no greatest age.
+  the source is in just the same rooms. It has no greatest age.
+- Once `open` leaves any door more open than it was, or `door` adds one, no answer from before that is
+  reused, even a silent one, and even if the door closes again. Earlier answers survive every other
+  change to the world and any refused command, so one can stay loud behind a door that has closed.
 - A refused frame doesn't count as the last frame, so the answers from before it can still be reused.
 - An earlier answer keeps its door, but its direction is from where the listener is and faces now. On
   that door's very point, it points to where its route went next when it was worked out.

@@ -105,11 +105,9 @@ pub proof fn closing_is_never_louder(
   listener: Place,
   source: Source,
   was: Walk?,
-  now: Walk,
 ) {
-  require only_closes(before, after)
-  require none_is_louder(before, listener, source, was), is_loudest(after, listener, source, now)
-  claim was is some(heard) and heard.attenuation() <= now.attenuation()
+  require only_closes(before, after), none_is_louder(before, listener, source, was)
+  claim none_is_louder(after, listener, source, was)
 
   prove every path: DoorPath {
     if arrival(after, listener, path, source) is some(closed) {

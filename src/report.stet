@@ -107,33 +107,37 @@ pub spec data Asking {
   now: MonotonicTime,
 }
 
-// A sound is worked out, some doors close, and it's asked about again from the same places. Whether
-// it then gets a new answer or its earlier one, it's sent as no louder, or stays silent.
-pub proof fn closing_sends_nothing_louder(listener: Place, before: Asking, after: Asking) {
+// A sound gets an answer, new or earlier. Doors may then close and rooms be added, and it's asked
+// about again. Whichever kind of answer it then gets, it's sent as no louder, or stays silent.
+pub proof fn closing_sends_nothing_louder(
+  listener: Place,
+  before: Asking,
+  after: Asking,
+  was: Answer,
+) {
+  // A game keeps these true in every frame.
   require every it in [before, after] {
     frame.is_fair(it.world, listener, it.earlier, it.call, it.outcome, it.now)
   }
 
-  require paths.only_closes(before.world, after.world), after.world.rooms == before.world.rooms
-  require before.outcome is :fresh(_, _), after.call.at == before.call.at
-  require after.earlier.get(after.call.name) == before.outcome.answer()
+  require every _, answer in before.earlier { answer.is_loud_enough(before.world) }
+
+  require paths.only_closes(before.world, after.world)
+  require before.outcome.answer() == was, after.earlier.get(after.call.name) == was
+
+  // Neither has moved since `was` was worked out, or been taken into a new room.
+  spec at = was.source.at
+
+  require was.listener == listener, before.call.at == at, after.call.at == at
+  require after.world.locate(at) == before.world.locate(at)
+
   claim if after.outcome.answer()?.route is some(now) {
-    before.outcome.answer()?.route is some(was) and loudness(now) <= loudness(was)
+    was.route is some(route) and loudness(now) <= loudness(route)
   }
 
-  if before.outcome is :fresh(was, _)
-      and after.outcome is :fresh(now, _)
-      and now.route is some(route) {
+  if after.outcome is :fresh(now, _) and now.route is some(route) {
     paths.order_of_rooms_is_ignored(after.world, listener, now.source, was.source, route.walk())
-    heard = was.route.map(old_route => old_route.walk())
-    paths.closing_is_never_louder(
-      before.world,
-      after.world,
-      listener,
-      was.source,
-      heard,
-      route.walk(),
-    )
+    paths.closing_is_never_louder(before.world, after.world, listener, was.source, was.heard())
   }
 }
 

@@ -36,7 +36,7 @@ pub fn line_for_large_searches(memory_limit: Size) -> Line {
 type Game {
   world: World = World(),
   calls: Map<Text, Call> = Map(),  // by name, waiting for the next frame
-  answers: Answers = Map(),        // from the last frame
+  answers: Answers = Map(),        // from the last frame, until a door opens or is added
 }
   claim every name, call in @calls { call.name == name }
   claim every _, answer in @answers { answer.has_real_opening(@world) }
@@ -93,7 +93,17 @@ fn Game.run(edit self, edit connection: Connection, command: Command, arguments:
 
   claim if command is not :room | :door { @world.rooms == old @world.rooms }
   claim if command is :ask | :frame { identical(@world, old @world) }
-  claim if command is not :frame { identical(@answers, old @answers) }
+
+  // The last frame's answers are forgotten just when a door opens further or is added.
+  claim if command is not :frame {
+    if paths.only_closes(old @world, @world) {
+      identical(@answers, old @answers)
+    } else {
+      @answers.is_empty()
+    }
+  }
+
+  claim if command is :room | :ask or fails Refusal(_) { identical(@answers, old @answers) }
 
   // A call that's accepted waits, as it was read, until a frame answers it.
   claim if command is :ask and succeeds {
@@ -110,8 +120,12 @@ fn Game.run(edit self, edit connection: Connection, command: Command, arguments:
     :room => {
       room = parse.room(arguments)
       @world.add_room(room.name, room.bounds)
+      proof answers_stay_loud_enough(old @world, @world, @answers)
     }
-    :door => @world.add_door(parse.door(arguments))
+    :door => {
+      @world.add_door(parse.door(arguments))
+      @answers.clear()
+    }
     :open => @swing_door(parse.open(arguments))
     :close => @swing_door(parse.close(arguments))
     :ask => return @add_call(parse.ask(arguments, Clock.monotonic()))
@@ -134,7 +148,20 @@ spec fn percent_asked_for(command: Command, arguments: [Str]) -> Percent? {
 }
 
 fn Game.swing_door(edit self, swing: parse.Swing) {
-  @world.swing_door(@world.door_named(swing.door), swing.open)
+  door = @world.door_named(swing.door)
+  if swing.open > @world.doors[door].open { @answers.clear() }
+  @world.swing_door(door, swing.open)
+  proof answers_stay_loud_enough(old @world, @world, @answers)
+}
+
+proof fn answers_stay_loud_enough(before: World, after: World, answers: Answers) {
+  claim every _, answer in answers {
+    if paths.only_closes(before, after) and answer.is_loud_enough(before) {
+      answer.is_loud_enough(after)
+    }
+  } by {
+    paths.closing_is_never_louder(before, after, answer.listener, answer.source, answer.heard())
+  }
 }
 
 fn Game.add_call(edit self, call: Call) {
@@ -206,6 +233,7 @@ fn Game.run_frame(edit self, edit connection: Connection, arguments: [Str]) -> L
   loop {
     invariant every name, answer in frame.given {
       answer.has_real_opening(@world)
+        and answer.is_loud_enough(@world)
         and any call in ordered[..frame.answered] { call.name == name }
     }
 
