@@ -211,6 +211,32 @@ test "a silence from before a door was added isn't reused" with scenarios {
   })
 }
 
+test "any door that opens a little further ends reuse, even if its loss stays the same"
+    with scenarios {
+  with_server(() => {
+    _ = hear_kettle(home + ["open east_arch 50"], 1000)
+    expect hear_kettle(["open east_arch 51"], 0) == "missed kettle"
+  })
+}
+
+test "an earlier answer is as loud as where it was worked out, until there's a new one"
+    with scenarios {
+  with_server(() => {
+    _ = send("game", home + ["ask kettle background 1000 8 1 1.5", "frame 0 0 1.5 0"])
+    expect field(hear_kettle([], 0), "loudness") == "-19.5"
+    expect field(hear_kettle([], 1000), "loudness") == "-17.3"
+  })
+}
+
+test "a new room takes in a listener and a sound that are on its floor" with scenarios {
+  with_server(() => {
+    _ = send("game", hall_and_kitchen)
+    expect hear_beacon("3 1 3", "5 1 3") == "silent beacon status=fresh"
+    _ = send("game", ["room attic 0 0 3 10 6 5"])
+    expect field(hear_beacon("3 1 3", "5 1 3"), "loudness") == "-6.0"
+  })
+}
+
 test "a refused frame drops its calls, and still says that it's done" with scenarios {
   with_server(() => {
     _ = send("game", home)

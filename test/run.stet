@@ -26,6 +26,23 @@ fn check_largest_frames(port: net.Port) {
   check(hurried[8].contains("status=earlier age="), "the farthest sound gets its earlier answer")
 }
 
+fn check_beacons_on_the_doors_of_the_largest_world(port: net.Port) {
+  var lines = grid(32)
+  for x in 10..320 by 10 {
+    for y in 0..320 by 10 {
+      lines.add("close w{x}.{y}\nask b{x}.{y} navigation 60000 {x} {y + 3} 1\n")
+    }
+  }
+
+  replies = play(net.connect("127.0.0.1", port), lines + "frame 155 153 1 0\n")
+  straight = replies.filter(line => line.starts_with("heard") and not line.contains("door="))
+  check(replies.size == 992, "every beacon is answered")
+  check(
+    straight.size == 2 and straight.all(line => line.contains("loudness=-14.0")),
+    "just the two beacons in the listener's room come straight",
+  )
+}
+
 fn check_game_that_has_finished_sending_is_answered(port: net.Port) {
   game = net.connect("127.0.0.1", port)
   game.add((grid(32) + full_frame(60_000)).bytes)
@@ -100,6 +117,7 @@ fn check_slow_game_holds_up_no_other(port: net.Port) {
 fn main() {
   (server, port) = games.start_server()
   check_largest_frames(port)
+  check_beacons_on_the_doors_of_the_largest_world(port)
   check_game_that_has_finished_sending_is_answered(port)
   check_cue_leaves_before_background_search(port)
   check_frame_ends_before_the_next_is_searched(port)
