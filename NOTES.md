@@ -1,24 +1,5 @@
 # Notes
 
-## Open questions
-- **Is a late navigation cue better than none?** The spec doesn't say what happens when a cue can't
-  meet its deadline. It's worked out anyway, and labeled `late`.
-- **What does a background sound get when time is short and it has no earlier answer?** It's told
-  `missed`, since working it out would hold up the next frame's navigation cues.
-- **Are two importances enough?** The spec names navigation cues and background sounds, so there are
-  just those. Within each, the earliest deadline goes first.
-- **Do games share a world?** They don't. Each connection has its own, and one listener.
-- **Should a heavy game wait for memory, or be turned away?** It waits, so its cues can be late by as
-  long as the large searches ahead of it take. Counting 256 MB for every game would avoid the wait,
-  and fit a sixteenth as many games. The line doesn't put cues ahead of other games' background sounds.
-- **Should a doorway have a size?** It's a point. A player who stands in one with their ears 20 cm
-  above that point hears the next room from straight below. A size would need more words in `door`.
-- **Has a game that closes its sending side left?** TCP doesn't say. It's still answered unless it
-  needs a large search. Answering those too would have others wait behind games that have crashed.
-- **May the very largest searches delay other games?** They hold a core for about 100 ms at a time.
-  A cue that's held up before it's read still says `fresh`. Ordinary worlds come nowhere near this,
-  and avoiding it would take a search that drops its beaten routes as it goes.
-
 ## Rules that must always hold
 1. A sound that I hear from another room points toward the opening that it arrives through.
 2. Closing a door never makes a sound louder.
@@ -39,9 +20,13 @@
 - A point on a floor between two rooms is in the upper one. On a wall, it's in the room with the
   higher floor, or else the one that was sent first. A listener is in just that room. A sound on a
   door's very point is in that room, and in the rooms of every door at that point.
+- A door is a point. A player whose ears are just above it hears the next room from straight below.
 - A listener who stands on a door's very point hears a sound from where its route goes next.
 - A sound that's straight above or below the listener, or at the same point, has an azimuth of 0.
 - A frame hears the doors as they are at its `frame` line, even if one changed after an `ask`.
+- There are two importances, navigation and background.
+- A navigation cue that can't meet its deadline is still worked out, and labeled `late`.
+- A background sound that's out of time, and has no earlier answer that fits, is `missed`.
 - A name can be asked about once in a frame. The second call is refused.
 - Calls with the same importance and deadline are answered in the order that they were sent.
 - A background sound that's out of time still gets a new answer if it needs no more searching, as in
@@ -54,6 +39,13 @@
 - A refused frame doesn't count as the last frame, so the answers from before it can still be reused.
 - An earlier answer keeps its door, but its direction is from where the listener is and faces now. On
   that door's very point, it points to where its route went next when it was worked out.
+- Games share no world. Each connection has its own, and one listener.
+- A heavy game waits for memory, so its cues can be late by as long as the large searches ahead of it
+  take. The line doesn't put cues ahead of other games' background sounds.
+- The very largest searches may delay other games. A cue that's held up before it's read can still
+  say `fresh`.
+- A game that closes its sending side is still answered, unless it needs a large search. It's then
+  taken to have left.
 - A game that leaves with over about 100 KB of commands unread may keep its place in line until it's
   next sent a reply, since TCP holds its close back behind them.
 - Rooms and doors can't be moved or removed. A game connects again for a new level.
