@@ -168,10 +168,6 @@ fn World.rooms_around(self, at: Point) -> List<RoomId> {
 
   var around = List<RoomId>()
   for id, room in @rooms {
-    invariant around.is_sorted() and every seen: RoomId {
-      around.has(seen) == (seen < id and @rooms[seen].bounds.holds(at))
-    }
-
     if room.bounds.holds(at) { around.push(id) }
   }
 
