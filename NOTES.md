@@ -36,6 +36,9 @@
 - Once `open` leaves any door more open than it was, or `door` adds one, no answer from before that is
   reused, even a silent one, and even if the door closes again. Earlier answers survive every other
   change to the world and any refused command, so one can stay loud behind a door that has closed.
+- Rules 2 and 9 count staying still from when the last frame's answer was worked out. An earlier answer
+  keeps its loudness after a move within a room, so the next new answer can be louder.
+- A new room can take in a listener or a sound that's on its floor or its wall, which counts as moving.
 - A refused frame doesn't count as the last frame, so the answers from before it can still be reused.
 - An earlier answer keeps its door, but its direction is from where the listener is and faces now. On
   that door's very point, it points to where its route went next when it was worked out.

@@ -84,6 +84,9 @@ and then the background sounds, each in order of deadline.
 | `status=late` | It was worked out in this frame, but not before its deadline. |
 | `status=earlier age=…` | It was worked out this many milliseconds ago. Only a background sound gets this. |
 
+Opening any door further, or adding one, drops every earlier answer. Closing one doesn't, so an earlier
+answer can be too loud. It also keeps its loudness while the listener or the sound moves within a room.
+
 A refused line gets `error REASON` followed by that line, as in `error unknown_door close attic`, and
 the connection carries on. src/refusal.stet lists the reasons. A refused frame drops its calls, and
 still ends with `done`. After `error unknown_command`, `error line_too_long` or `error server_full`,
@@ -131,18 +134,23 @@ the calls that return, so they don't cover a game that's disconnected.
   are those of that door, from where the listener is and faces now, even in an earlier answer. If the
   listener is on the door's very point, a new answer has those of the next point on its path.
   Turning a point into two angles is only tested.
-- **Closing doors.** `open` and `close` move just the door that they name. After `close`, or an `open`
-  that leaves a door less open, a sound that was worked out in the last frame is sent no louder, and
-  a silent one stays silent. That's for a listener and a source that haven't moved. It doesn't
-  compare a new answer with an `earlier` one, which may be from before a door opened.
+- **Sounds on doors.** A sound is in the room that its point is in, in the rooms of every door at that
+  point, and in no other. A new answer for a sound on a door of the listener's room follows the
+  straight line, through no door and with no door's loss.
+- **Closing doors.** `open` and `close` move just the door that they name. Unless a door has opened
+  further or been added, a sound is sent no louder than in the last frame, and a silent one stays
+  silent, whether either answer is new or earlier. That's for a listener and a source that are where
+  the last frame's answer was worked out for, and haven't been taken into a new room.
+- **Forgetting.** Between frames, the last frame's answers are all dropped if a door opens further or
+  is added, and are otherwise all kept.
 - **Order.** A frame has one reply for each of its calls: navigation cues first, and then background
   sounds, each by deadline. It spends no step on a background sound while a cue is waiting, or
   searching for one within 0.25 ms of its deadline.
 - **Navigation cues** are never given an earlier answer, and are never missed.
 - **Labels.** A new answer is `late` exactly if the clock had reached its deadline when it was worked
   out. A background sound only goes without a new answer from 0.25 ms before its deadline. It then
-  gets the answer that the last frame gave it, if that was for the same two rooms, and is `missed`
-  only if there's none. Its age is the time since that answer was worked out.
+  gets the answer that the last frame gave it, if that's still kept and was for just the same rooms,
+  and is `missed` only if there's none. Its age is the time since that answer was worked out.
 - **A search ends.** A frame searches for at most 32 million steps, each of which ends, and between
   steps holds at most 250 waiting routes for each door. That's no promise about seconds or bytes.
 - **A paused game.** The server never waits for a game to read while that game has a place in line.
@@ -153,6 +161,7 @@ also only tested:
 
 - the angles, the delay, the muffling, and writing numbers other than the loudness
 - that the shorter of two equally loud routes is the one that's heard
+- that a background sound in the listener's room, or on one of its doors, always gets a new answer
 - that `room` and `door` build the world that they describe, and that a valid line isn't refused
 - splitting a line into words, reading its positions, facing and deadline, and sending the replies
 - that a large search gets its turn, that a game that has left gives it up, and that heavy games
