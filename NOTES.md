@@ -1,7 +1,13 @@
 # Notes
 
+## Open questions
+- Is a sound that's exactly in line with a door with no size "in plain view"? Its two legs have always
+  been rounded up separately, so its way can be 1 mm longer than with no wall, and a world with no sizes
+  has to keep its answers. So rule 10 leaves out an opening that's just a point, even one sent as corners.
+
 ## Rules that must always hold
-1. A sound that I hear from another room points toward the opening that it arrives through.
+1. A sound that I hear from another room points through the opening of the door that it names, and never
+   at the wall beside it, even in an earlier answer.
 2. Closing a door never makes a sound louder.
 3. My navigation cues are worked out before any background sound.
 4. A navigation cue never tells me how things were before a door changed.
@@ -9,19 +15,26 @@
 6. Every sound that I ask about in a frame gets one reply.
 7. Other games' large searches never use up the memory that my game was counted for, on a server with
    2 GB or more.
-8. A sound on a door of my room always comes straight from that door, whichever side I'm on.
+8. A sound anywhere in the opening of a door of my room always comes straight to me, whichever side I'm on.
 9. While a sound and I stay still, a reply is never louder than the last frame's, unless a door was
    opened further or added in between. That goes for earlier answers too.
+10. A sound in the next room, in plain view through a fully open door, has the direction, loudness, delay
+    and muffling that it would have with no wall between us.
+11. A world whose doors have no sizes gets exactly the answers that it did before doors could have them.
 
 ## Other rules
 - A sound has one route, the loudest. Of two that are equal to a tenth of a decibel, the shorter wins.
+  If they're also equal to the millimeter, one that's in plain view wins.
 - A sound fades by 6 dB each time that its route doubles in length, beyond the first meter.
 - A door's loss is in proportion to how far it's closed, rounded up to a whole decibel.
 - A point on a floor between two rooms is in the upper one. On a wall, it's in the room with the
-  higher floor, or else the one that was sent first. A listener is in just that room. A sound on a
-  door's very point is in that room, and in the rooms of every door at that point.
-- A door is a point. A player whose ears are just above it hears the next room from straight below.
-- A listener who stands on a door's very point hears a sound from where its route goes next.
+  higher floor, or else the one that was sent first. A listener is in just that room. A sound is in
+  that room, and in the rooms of every door whose opening holds it.
+- A door with no size is a point. A player whose ears are just above it hears the next room from
+  straight below.
+- A door whose corners are where its rooms touch, but whose point isn't, is `point_outside_opening`.
+- A listener who stands anywhere in a route's first opening hears the sound from its next stop. If
+  they're on that very point too, they hear it from the first other point that the route goes on to.
 - A sound that's straight above or below the listener, or at the same point, has an azimuth of 0.
 - A frame hears the doors as they are at its `frame` line, even if one changed after an `ask`.
 - There are two importances, navigation and background.
@@ -40,8 +53,8 @@
   keeps its loudness after a move within a room, so the next new answer can be louder.
 - A new room can take in a listener or a sound that's on its floor or its wall, which counts as moving.
 - A refused frame doesn't count as the last frame, so the answers from before it can still be reused.
-- An earlier answer keeps its door, but its direction is from where the listener is and faces now. On
-  that door's very point, it points to where its route went next when it was worked out.
+- An earlier answer keeps its door and its next stop, even if that stop was a sound that has since moved.
+  Its crossing place and direction are from where the listener is and faces now.
 - Games share no world. Each connection has its own, and one listener.
 - A heavy game waits for memory, so its cues can be late by as long as the large searches ahead of it
   take. The line doesn't put cues ahead of other games' background sounds.
