@@ -13,7 +13,7 @@ pub fn box(west: Int, south: Int, east: Int, north: Int) -> Bounds {
 }
 
 pub fn new_door(name: Str, a: Str, b: Str, at: Point, closed_loss: Decibels = 20) -> NewDoor {
-  NewDoor { name, rooms: (a, b), at, closed_loss }
+  NewDoor { name, rooms: (a, b), at, opening: Bounds.around(at, at), closed_loss }
 }
 
 // A row of 10 m rooms that runs east, with doors along the line where y is 5.

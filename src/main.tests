@@ -122,6 +122,38 @@ test "a sound that's beside a door, or on its wall, is in just one room" with sc
   })
 }
 
+const sized_home: List<Str> = [
+  home[0],
+  home[1],
+  home[2],
+  "door kitchen_door hall kitchen 4 3 1.5 25 4 2.5 0 4 3.5 2",
+  "door west_arch hall gallery 1 6 1.5 20 0 6 0 3 6 3",
+  "door east_arch kitchen gallery 8 6 1.5 20 7 6 0 9 6 3",
+]
+
+test "an opening has to be where its rooms touch, and to hold its door's point" with scenarios {
+  with_server(() => {
+    expect send("game", sized_home).all(reply => reply == "ok")
+    refusals = [
+      ("door_not_between_rooms", "4 0.5 1 4 6.001 2"),
+      ("door_not_between_rooms", "3.9 0.5 1 4 1.5 2"),
+      ("door_not_between_rooms", "4 2 1 4 7 2"),
+      ("point_outside_opening", "4 1.001 1 4 2 2"),
+      ("wrong_arguments", "4 0.5 1"),
+      ("wrong_arguments", "4 0.5 1 4 1.5 2 0"),
+      ("bad_position", "4 0.5 1 4 wide 2"),
+    ]
+    hatch = "door hatch hall kitchen 4 1 1.5 10"
+    for (reason, corners) in refusals {
+      expect send("game", ["{hatch} {corners}"]) == ["error {reason} {hatch} {corners}"]
+    }
+
+    off_the_wall = "door hatch hall kitchen 3 1 1.5 10 4 0.5 1 4 1.5 2"
+    expect send("game", [off_the_wall]) == ["error point_outside_opening {off_the_wall}"]
+    expect send("game", ["{hatch} 4 1 1.5 4 1 1.5"]) == ["ok"]
+  })
+}
+
 test "each call gets its own kind of reply" with scenarios {
   with_server(() => {
     _ = send("game", home + ["room vault 20 0 0 24 4 3"])

@@ -15,10 +15,19 @@ pub fn room(words: [Str]) -> NewRoom {
   NewRoom { name: new_name(name), bounds }
 }
 
-// door NAME ROOM ROOM X Y Z LOSS
+// door NAME ROOM ROOM X Y Z LOSS [X Y Z X Y Z]
 pub fn door(words: [Str]) -> NewDoor {
-  [name, a, b, x, y, z, loss] = words else fail Refusal.wrong_arguments
-  NewDoor { name: new_name(name), rooms: (a, b), at: point(x, y, z), closed_loss: decibels(loss) }
+  [name, a, b, x, y, z, loss, ..] = words else fail Refusal.wrong_arguments
+  no_size = [x, y, z, x, y, z]
+  corners = if words.size == 7 { no_size[..] } else { words[7..] }
+  [x1, y1, z1, x2, y2, z2] = corners else fail Refusal.wrong_arguments
+  NewDoor {
+    name: new_name(name),
+    rooms: (a, b),
+    at: point(x, y, z),
+    closed_loss: decibels(loss),
+    opening: Bounds.around(point(x1, y1, z1), point(x2, y2, z2)),
+  }
 }
 
 pub data Swing { door: Text, open: Percent }

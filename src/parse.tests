@@ -18,6 +18,14 @@ test "a room's corners may come in any order" {
   expect room(["a", "4", "0", "3", "0", "5", "0"]) == room(["a", "0", "0", "0", "4", "5", "3"])
 }
 
+test "an opening's corners may come in any order, and are the door's point if they're left out" {
+  start = "d a b 4 3 1 20"
+  corners = each("4 2 0 4 5 3", "4 5 3 4 2 0", "4 5 0 4 2 3")
+  expect door("{start} {corners}".words().list()).opening
+    == Bounds { low: point("4", "2", "0"), high: point("4", "5", "3") }
+  expect door(start.words().list()) == door("{start} 4 3 1 4 3 1".words().list())
+}
+
 test "a deadline is some milliseconds from now" {
   now = Clock.monotonic()
   expect ask(["a", "navigation", "1.5", "0", "0", "0"], now).deadline == now + 1500us

@@ -15,6 +15,7 @@ pub type Refusal =
   | unknown_room
   | unknown_door
   | door_not_between_rooms
+  | point_outside_opening
   | too_many_doors
   | too_many_calls
   | listener_outside

@@ -1,9 +1,10 @@
 import ./fixtures { point }
+import ./space { Bounds }
 
 const origin = Route.start(Place { room: 0, at: point(0, 0) })
 
 fn door(at: Point, loss: Int, rooms: (Size, Size) = (0, 1)) -> Door {
-  Door { name: "door", rooms, at, closed_loss: loss, open: 0 }
+  Door { name: "door", rooms, at, opening: Bounds.around(at, at), closed_loss: loss, open: 0 }
 }
 
 test "a route adds up its legs and doors, and keeps the door nearest the listener" {

@@ -39,12 +39,16 @@ pub fn Pose.direction_to(self, target: Point) -> Direction {
   }
 }
 
-// A box whose sides follow the axes.
+// A box whose sides follow the axes. A door's opening is a flat one.
 pub data Bounds { low: Point, high: Point }
 
 // Returns the box with these opposite corners, or none if it would be flat.
 pub fn Bounds.between(a: Point, b: Point) -> Bounds? {
   if a.x == b.x or a.y == b.y or a.z == b.z { return none }
+  Bounds.around(a, b)
+}
+
+pub fn Bounds.around(a: Point, b: Point) -> Bounds {
   Bounds {
     low: Point { x: min(a.x, b.x), y: min(a.y, b.y), z: min(a.z, b.z) },
     high: Point { x: max(a.x, b.x), y: max(a.y, b.y), z: max(a.z, b.z) },
@@ -55,6 +59,8 @@ pub fn Bounds.between(a: Point, b: Point) -> Bounds? {
 pub fn Bounds.holds(self, point: Point) -> Bool {
   @low.x <= point.x <= @high.x and @low.y <= point.y <= @high.y and @low.z <= point.z <= @high.z
 }
+
+pub fn Bounds.holds_all(self, other: Bounds) -> Bool { @holds(other.low) and @holds(other.high) }
 
 // Boxes that only touch don't overlap.
 pub fn Bounds.overlaps(self, other: Bounds) -> Bool {

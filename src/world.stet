@@ -22,7 +22,8 @@ pub data Room { name: Text, bounds: Bounds, doors: List<DoorId> = [] }
 pub data Door {
   name: Text,
   rooms: (RoomId, RoomId),
-  at: Point,  // the middle of the opening
+  at: Point,  // where a route passes it, unless it's the route's first
+  opening: Bounds,
   closed_loss: Decibels,
   open: Percent = 100,
 }
@@ -44,11 +45,12 @@ pub fn Door.other_side(self, room: RoomId) -> RoomId {
 
 pub type World { pub readonly rooms: List<Room> = [], pub readonly doors: List<Door> = [] }
   claim every door in @doors { door.rooms.0 < @rooms.size and door.rooms.1 < @rooms.size }
-  // A door is at a point where two different rooms touch.
+  // A door is where two different rooms touch, and its opening holds its point.
   claim every door in @doors {
     door.rooms.0 != door.rooms.1
-      and @rooms[door.rooms.0].bounds.holds(door.at)
-      and @rooms[door.rooms.1].bounds.holds(door.at)
+      and @rooms[door.rooms.0].bounds.holds_all(door.opening)
+      and @rooms[door.rooms.1].bounds.holds_all(door.opening)
+      and door.opening.holds(door.at)
   }
   claim @doors.size <= 2048 and every room in @rooms { room.doors.size <= 64 }
   // Each room lists exactly the doors that join it.
@@ -68,21 +70,36 @@ pub fn World.add_room(edit self, name: Str, bounds: Bounds) {
   @rooms.push(Room { name, bounds })
 }
 
-pub data NewDoor { name: Text, rooms: (Text, Text), at: Point, closed_loss: Decibels }
+pub data NewDoor {
+  name: Text,
+  rooms: (Text, Text),
+  at: Point,
+  opening: Bounds,
+  closed_loss: Decibels,
+}
 
 // Adds a door, which starts wide open.
 pub fn World.add_door(edit self, new: NewDoor) {
   if @doors.any(door => door.name == new.name) { fail Refusal.name_in_use }
   a = @room_named(new.rooms.0)
   b = @room_named(new.rooms.1)
-  is_between = a != b and @rooms[a].bounds.holds(new.at) and @rooms[b].bounds.holds(new.at)
+  is_between =
+    a != b and @rooms[a].bounds.holds_all(new.opening) and @rooms[b].bounds.holds_all(new.opening)
   if not is_between { fail Refusal.door_not_between_rooms }
+  if not new.opening.holds(new.at) { fail Refusal.point_outside_opening }
 
   busiest = max(@rooms[a].doors.size, @rooms[b].doors.size)
   if @doors.size >= max_doors or busiest >= max_doors_per_room { fail Refusal.too_many_doors }
 
   id = @doors.size
-  @doors.push(Door { name: new.name, rooms: (a, b), at: new.at, closed_loss: new.closed_loss })
+  @doors.push(Door {
+    name: new.name,
+    rooms: (a, b),
+    at: new.at,
+    opening: new.opening,
+    closed_loss: new.closed_loss,
+  })
+
   @rooms[a].doors.push(id)
   @rooms[b].doors.push(id)
 }

@@ -43,7 +43,14 @@ test "a door has to be where its two rooms touch" {
 }
 
 test "a door's loss grows as it closes" {
-  door = Door { name: "d", rooms: (0, 1), at: point(0, 0), closed_loss: 25 }
+  door = Door {
+    name: "d",
+    rooms: (0, 1),
+    at: point(0, 0),
+    opening: box(0, 0, 0, 1),
+    closed_loss: 25,
+  }
+
   expect [100, 99, 50, 0].map(open => Door { ..door, open }.loss()) == [0, 1, 13, 25]
 }
 
