@@ -4,7 +4,7 @@ import ./world { Decibels, NewDoor, Percent, Place, Source, World }
 
 // A point, in meters.
 pub fn point(x: Int, y: Int, z: Int = 1) -> Point {
-  Point { x: x * 1000, y: y * 1000, z: z * 1000 }
+  Point { x: i32(x * 1000), y: i32(y * 1000), z: i32(z * 1000) }
 }
 
 // A room on the ground, 3 m high.

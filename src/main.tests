@@ -154,6 +154,23 @@ test "an opening has to be where its rooms touch, and to hold its door's point" 
   })
 }
 
+// A reply's azimuth, elevation, loudness, delay, muffling and door.
+fn figures(reply: Str) -> Text {
+  names = ["azimuth", "elevation", "loudness", "delay", "muffling", "door"]
+  names.filter_map(name => field(reply, name)).join(" ")
+}
+
+fn hear(listener: Str, sound: Str) -> Text { figures(hear_beacon(listener, sound)) }
+
+test "a sound on the very corner of an opening is in both of its rooms" with scenarios {
+  with_server(() => {
+    _ = send("game", sized_home + ["close kitchen_door"])
+    expect hear("6 3.5 2", "4 3.5 2") == "-90.0 0.0 -6.0 5.8 0.00"
+    expect hear("2 3.5 2", "4 3.5 2") == "90.0 0.0 -6.0 5.8 0.00"
+    expect hear("6 3.5 2", "4 3.501 2").ends_with(" east_arch")
+  })
+}
+
 test "each call gets its own kind of reply" with scenarios {
   with_server(() => {
     _ = send("game", home + ["room vault 20 0 0 24 4 3"])

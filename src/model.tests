@@ -1,9 +1,14 @@
 // A slow, plain account of how sound travels, to compare the search and the server with.
-import ./space { Point }
+import ./space { Bounds, Point }
 import ./world { DoorId, Place, World }
 
 fn meters(a: Point, b: Point) -> F64 {
   (F64(a.x - b.x).powi(2) + F64(a.y - b.y).powi(2) + F64(a.z - b.z).powi(2)).sqrt() / 1000.0
+}
+
+pub fn is_in(at: Point, box: Bounds) -> Bool {
+  Bounds { low, high } = box
+  low.x <= at.x <= high.x and low.y <= at.y <= high.y and low.z <= at.z <= high.z
 }
 
 // The rooms that a sound is in: the first of those around it with the highest floor, and both rooms
@@ -11,15 +16,12 @@ fn meters(a: Point, b: Point) -> F64 {
 pub fn rooms_of_sound(world: World, at: Point) -> Set<Size> {
   var around = List<(Int, Size)>()
   for id, room in world.rooms {
-    (low, high) = (room.bounds.low, room.bounds.high)
-    if low.x <= at.x <= high.x and low.y <= at.y <= high.y and low.z <= at.z <= high.z {
-      around.push((-low.z, id))
-    }
+    if is_in(at, room.bounds) { around.push((-room.bounds.low.z, id)) }
   }
 
   var rooms = Set.of([around.sorted()[0].1])
   for door in world.doors {
-    if door.at == at { rooms.extend([door.rooms.0, door.rooms.1]) }
+    if is_in(at, door.opening) { rooms.extend([door.rooms.0, door.rooms.1]) }
   }
 
   rooms

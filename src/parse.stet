@@ -92,7 +92,7 @@ fn point(x: Str, y: Str, z: Str) -> Point {
 }
 
 fn coordinate(meters: Str) -> Coordinate {
-  thousandths(meters, -max_coordinate, max_coordinate) else fail Refusal.bad_position
+  i32(thousandths(meters, -max_coordinate, max_coordinate) else fail Refusal.bad_position)
 }
 
 // Reads a number to the nearest thousandth. Returns none unless that's in `low..=high`.

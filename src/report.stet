@@ -82,17 +82,19 @@ pub fn loudness(route: Route) -> Loudness {
   Loudness.units(-route.attenuation)
 }
 
-// A sound on a door of the listener's room comes straight from that door, whichever side they're
-// on.
+// A sound anywhere in the opening of a door of the listener's room comes straight to them,
+// whichever side they're on.
 pub proof fn sound_on_a_door_comes_straight(world: World, answer: Answer, door: Door) {
   require answer.is_right(world)
-  require world.doors.has(door), door.joins(answer.listener.room), door.at == answer.source.at
+  require world.doors.has(door),
+    door.joins(answer.listener.room),
+    door.opening.holds(answer.source.at)
   claim if answer.route is some(route) {
     route.opening is none
       and route.door_loss == 0
-      and route.length == answer.listener.at.distance_to(door.at)
+      and route.length == answer.listener.at.distance_to(answer.source.at)
   } else {
-    not paths.start(answer.listener).to(door.at).is_audible()
+    not paths.start(answer.listener).to(answer.source.at).is_audible()
   }
 
   paths.straight_is_loudest(world, answer.listener, answer.source)

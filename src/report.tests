@@ -12,7 +12,8 @@ test "an earlier silence is labeled with its age too" {
 
 test "a loudness is written with its sign and one decimal place" {
   start = Route.start(Place { room: 0, at: point(0, 0) })
-  texts =
-    [1000, 1010, 2000, 100_000].map(x => loudness(start.to(Point { x, y: 0, z: 1000 })).text())
+  texts = [1000, 1010, 2000, 100_000].map(
+    x => loudness(start.to(Point { x: i32(x), y: 0, z: 1000 })).text()
+  )
   expect texts == ["0.0", "-0.1", "-6.0", "-40.0"]
 }

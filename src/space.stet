@@ -3,7 +3,8 @@ part proofs/space
 
 pub const max_coordinate = 100_000_000  // 100 km
 
-pub type Coordinate = Int where -max_coordinate <= it <= max_coordinate
+// This is narrow because a search's memory is mostly points.
+pub type Coordinate = i32 where -max_coordinate <= it <= max_coordinate
 
 // x is east, y is north and z is up.
 pub data Point { x: Coordinate, y: Coordinate, z: Coordinate }
@@ -13,7 +14,7 @@ pub fn Point.distance_to(self, other: Point) -> Size {
   spec exact_square = square(other.x - @x) + square(other.y - @y) + square(other.z - @z)
   claim square(result) >= exact_square and (result == 0 or square(result - 1) < exact_square)
 
-  (east, north, up) = (other.x - @x, other.y - @y, other.z - @z)
+  (east, north, up) = (Int(other.x - @x), Int(other.y - @y), Int(other.z - @z))
   squared = east * east + north * north + up * up
   if squared == 0 { 0 } else { (squared - 1).isqrt() + 1 }
 }

@@ -148,9 +148,11 @@ pub fn World.locate(self, at: Point) -> Place? {
 // Where a sound is, and the rooms that it's in. Unlike a listener, it can be in several.
 pub data Source { rooms: List<RoomId>, at: Point }
 
-// A sound is in the room that its point is in, and in both rooms of every door at that point.
+// A sound is in the room that its point is in, and in both rooms of every door whose opening
+// holds it.
 pub spec fn World.has_sound_in(self, room: RoomId, at: Point) -> Bool {
-  @is_located(Place { room, at }) or any door in @doors { door.at == at and door.joins(room) }
+  @is_located(Place { room, at })
+    or any door in @doors { door.opening.holds(at) and door.joins(room) }
 }
 
 pub spec fn World.are_rooms_of_sound(self, rooms: [RoomId], at: Point) -> Bool {
@@ -172,7 +174,7 @@ pub fn World.locate_source(self, at: Point) -> Source? {
           or (around[..count].has(id) and @has_sound_in(id, at)))
     }
 
-    if @rooms[room].doors.any(door => @doors[door].at == at) { rooms.push_unique(room) }
+    if @rooms[room].doors.any(door => @doors[door].opening.holds(at)) { rooms.push_unique(room) }
   }
 
   Source { rooms, at }
