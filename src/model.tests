@@ -2,13 +2,57 @@
 import ./space { Bounds, Point }
 import ./world { DoorId, Place, World }
 
-fn meters(a: Point, b: Point) -> F64 {
+pub fn meters(a: Point, b: Point) -> F64 {
   (F64(a.x - b.x).powi(2) + F64(a.y - b.y).powi(2) + F64(a.z - b.z).powi(2)).sqrt() / 1000.0
 }
 
 pub fn is_in(at: Point, box: Bounds) -> Bool {
   Bounds { low, high } = box
   low.x <= at.x <= high.x and low.y <= at.y <= high.y and low.z <= at.z <= high.z
+}
+
+// East, north and up, in millimeters.
+pub type Arrow = [F64; 3]
+
+pub fn arrow(from: Point, to: Point) -> Arrow {
+  [F64(to.x - from.x), F64(to.y - from.y), F64(to.z - from.z)]
+}
+
+fn gap(a: Arrow, b: Arrow = [0.0; 3]) -> F64 {
+  (x, y, z) = (a[0] - b[0], a[1] - b[1], a[2] - b[2])
+  (x * x + y * y + z * z).sqrt()
+}
+
+// Roughly the angle between a direction and an arrow.
+pub fn degrees_off(bearing: F64, elevation: F64, target: Arrow) -> F64 {
+  (turn, slope, size) = (bearing.to_radians(), elevation.to_radians(), gap(target))
+  pointed = [size * slope.cos() * turn.sin(), size * slope.cos() * turn.cos(), size * slope.sin()]
+  (gap(pointed, target) / size).to_degrees()
+}
+
+pub data Way { crossing: Arrow, meters: F64 }
+
+pub fn shortest_way(ear: Point, opening: Bounds, next: Point) -> Way {
+  goal = arrow(ear, next)
+  crossing = settle(arrow(ear, opening.low), arrow(ear, opening.high), goal)
+  Way { crossing, meters: (gap(crossing) + gap(crossing, goal)) / 1000.0 }
+}
+
+// Where a ring comes to rest in a box, on a taut string from the origin to the goal. This halves
+// the box, one axis inside another, and keeps the half that the string pulls toward.
+fn settle(low: Arrow, high: Arrow, goal: Arrow) -> Arrow {
+  axis = [0, 1, 2].find_where(n => low[n] < high[n]) else return low
+  var from = low[axis], to = high[axis], ring = low, slice_low = low, slice_high = high
+  for _ in 0..48 {
+    middle = (from + to) / 2.0
+    slice_low[axis] = middle
+    slice_high[axis] = middle
+    ring = settle(slice_low, slice_high, goal)
+    pull = (goal[axis] - middle) * gap(ring) - middle * gap(ring, goal)
+    if pull > 0.0 { from = middle } else { to = middle }
+  }
+
+  ring
 }
 
 // The rooms that a sound is in: the first of those around it with the highest floor, and both rooms

@@ -21,14 +21,36 @@ pub fn Point.distance_to(self, other: Point) -> Size {
 
 spec fn square(n: Int) -> Int { n * n }
 
+// A sound can cross an opening between whole millimeters. Ticks are fine enough to give the bearing
+// of such a place even if it's almost straight overhead, and a power of two changes no angle.
+pub const ticks_per_mm = 1 << 32
+
+// From one place to another, in ticks.
+pub data Offset { east: Int, north: Int, up: Int }
+
+pub fn Point.offset_to(self, other: Point) -> Offset {
+  Offset {
+    east: Int(other.x - @x) * ticks_per_mm,
+    north: Int(other.y - @y) * ticks_per_mm,
+    up: Int(other.z - @z) * ticks_per_mm,
+  }
+}
+
+pub fn Offset.distance_to(self, other: Offset) -> F64 {
+  (east, north, up) = (F64(other.east - @east), F64(other.north - @north), F64(other.up - @up))
+  (east * east + north * north + up * up).sqrt()
+}
+
 // Where a listener's head is. `facing` is a compass bearing, in degrees clockwise from north.
 pub data Pose { at: Point, facing: F64 }
 
 // In degrees from straight ahead. Right and up are positive.
 pub data Direction { azimuth: F64, elevation: F64 }
 
-pub fn Pose.direction_to(self, target: Point) -> Direction {
-  (east, north, up) = (F64(target.x - @at.x), F64(target.y - @at.y), F64(target.z - @at.z))
+pub fn Pose.direction_to(self, target: Point) -> Direction { @direction_of(@at.offset_to(target)) }
+
+pub fn Pose.direction_of(self, offset: Offset) -> Direction {
+  (east, north, up) = (F64(offset.east), F64(offset.north), F64(offset.up))
   across = east.hypot(north)
 
   // A point that's straight above or below has no bearing, and counts as being ahead.
@@ -62,6 +84,15 @@ pub fn Bounds.holds(self, point: Point) -> Bool {
 }
 
 pub fn Bounds.holds_all(self, other: Bounds) -> Bool { @holds(other.low) and @holds(other.high) }
+
+// How far it is to the nearest point of the box.
+pub fn Bounds.distance_from(self, point: Point) -> Size {
+  point.distance_to(Point {
+    x: max(@low.x, min(point.x, @high.x)),
+    y: max(@low.y, min(point.y, @high.y)),
+    z: max(@low.z, min(point.z, @high.z)),
+  })
+}
 
 // Boxes that only touch don't overlap.
 pub fn Bounds.overlaps(self, other: Bounds) -> Bool {

@@ -1,0 +1,106 @@
+// The shortest way from a listener's ear, through a flat opening, to the next stop of a route.
+import ./space { Bounds, Offset, Point, ticks_per_mm }
+
+// Where the ear, the next stop and the opening's two sides are on one axis.
+data Span { ear: Int, next: Int, low: Int, high: Int }
+
+fn spans(ear: Point, opening: Bounds, next: Point) -> (Span, Span, Span) {
+  Bounds { low, high } = opening
+  (
+    Span { ear: ear.x, next: next.x, low: low.x, high: high.x },
+    Span { ear: ear.y, next: next.y, low: low.y, high: high.y },
+    Span { ear: ear.z, next: next.z, low: low.z, high: high.z },
+  )
+}
+
+// True if the straight line from the ear to the next stop touches the opening. This is exact.
+pub fn is_straight(ear: Point, opening: Bounds, next: Point) -> Bool {
+  (east, north, up) = spans(ear, opening, next)
+  (x, y, z) = (east.stretch(), north.stretch(), up.stretch())
+  x.is_reached() and y.is_reached() and z.is_reached() and x.meets(y) and y.meets(z) and z.meets(x)
+}
+
+// On one axis, the straight line is between the opening's sides from `start / whole` of its way to
+// `end / whole`.
+data Stretch { start: Int, end: Int, whole: Int }
+
+fn Span.stretch(self) -> Stretch {
+  if @ear <= @next {
+    Stretch { start: @low - @ear, end: @high - @ear, whole: @next - @ear }
+  } else {
+    Stretch { start: @ear - @high, end: @ear - @low, whole: @ear - @next }
+  }
+}
+
+fn Stretch.is_reached(self) -> Bool { @start <= @whole and @end >= 0 }
+
+fn Stretch.meets(self, other: Stretch) -> Bool {
+  @start * other.whole <= other.end * @whole and other.start * @whole <= @end * other.whole
+}
+
+// The length of the whole way, rounded up to a millimeter. `door` is the door's own point.
+pub fn length(ear: Point, opening: Bounds, door: Point, next: Point) -> Size {
+  straight = ear.distance_to(next)
+  if is_straight(ear, opening, next) { return straight }
+
+  // The exact length is always in this range. The search relies on that, so a float's rounding
+  // mustn't take it outside.
+  least = max(straight, opening.distance_from(ear))
+  most = max(least, ear.distance_to(door) + door.distance_to(next))
+  place = bend(ear, opening, next)
+  ticks = place.distance_to(ear.offset_to(ear)) + place.distance_to(ear.offset_to(next))
+  (ticks / F64(ticks_per_mm)).ceil().to_int_clamped(least, most)
+}
+
+// Where the way heads from the ear.
+pub fn heading(ear: Point, opening: Bounds, next: Point) -> Offset {
+  if is_straight(ear, opening, next) { ear.offset_to(next) } else { bend(ear, opening, next) }
+}
+
+// The place in the opening that makes the way shortest.
+fn bend(ear: Point, opening: Bounds, next: Point) -> Offset {
+  (x, y, z) = spans(ear, opening, next)
+  if x.low == x.high {
+    (east, north, up) = bend_on_plane(x, y, z)
+    Offset { east, north, up }
+  } else if y.low == y.high {
+    (north, east, up) = bend_on_plane(y, x, z)
+    Offset { east, north, up }
+  } else {
+    (up, east, north) = bend_on_plane(z, x, y)
+    Offset { east, north, up }
+  }
+}
+
+// The length is convex, so if the best place is beyond one side, the best within that side is on
+// it. This finds the best place on the whole plane, then within the width, and then within the
+// height too, which may move it along the width again.
+fn bend_on_plane(depth: Span, width: Span, height: Span) -> (Int, Int, Int) {
+  deep = (depth.low - depth.ear) * ticks_per_mm
+  to_plane = depth.legs(deep)
+  trial = width.best_place(to_plane)
+  high = height.best_place(to_plane.plus(width.legs(trial)))
+  wide = width.best_place(to_plane.plus(height.legs(high)))
+  (deep, wide, high)
+}
+
+// The squared lengths of the way before and after its bend, counting just some of the axes.
+data Legs { before: F64, after: F64 }
+
+fn Span.legs(self, place: Int) -> Legs {
+  (before, after) = (F64(place), F64((@next - @ear) * ticks_per_mm - place))
+  Legs { before: before * before, after: after * after }
+}
+
+fn Legs.plus(self, other: Legs) -> Legs {
+  Legs { before: @before + other.before, after: @after + other.after }
+}
+
+// Given the legs on the other axes, the way is shortest if they share this axis in proportion. The
+// result is in ticks from the ear, and stops at the opening's sides.
+fn Span.best_place(self, others: Legs) -> Int {
+  (before, after) = (others.before.sqrt(), others.after.sqrt())
+  share = if before == 0.0 { 0.0 } else { before / (before + after) }
+  ideal = share * F64((@next - @ear) * ticks_per_mm)
+  ideal.to_int_clamped((@low - @ear) * ticks_per_mm, (@high - @ear) * ticks_per_mm)
+}
