@@ -39,7 +39,34 @@ pub type WallNumber = Int where 0 <= it < 7
 const walls = [(0, 1), (1, 2), (3, 4), (4, 5), (0, 3), (1, 4), (2, 5)]
 
 pub data Spot { room: RoomNumber, x: Offset, y: Offset }
-pub data Gap { wall: WallNumber, along: Offset, closed_loss: Decibels, open: Percent }
+
+pub data Gap {
+  wall: WallNumber,
+  along: Offset,
+  closed_loss: Decibels,
+  open: Percent,
+  size: Reach? = none,
+}
+
+// How many meters an opening goes to either side of its point, up to the ends of its wall.
+pub data Reach { back: Offset, forward: Offset, is_tall: Bool }
+
+pub fn Gap.without_size(self) -> Gap { Gap { ..self, size: none } }
+
+fn Gap.point(self, along: Int, height: Int) -> Point {
+  (a, b) = walls[@wall]
+  (x, y) = (b % 3 * 10, b / 3 * 10)
+  if b == a + 1 { point(x, y + along, height) } else { point(x + along, y, height) }
+}
+
+pub fn Gap.door(self, name: Str) -> NewDoor {
+  (a, b) = walls[@wall]
+  door = new_door(name, "r{a}", "r{b}", @point(@along, 1), @closed_loss)
+  Reach { back, forward, is_tall } = @size else return door
+  low = @point(max(@along - back, 0), 1 - Int(is_tall))
+  high = @point(min(@along + forward, 10), 1 + Int(is_tall))
+  NewDoor { ..door, opening: Bounds { low, high } }
+}
 
 pub fn Spot.place(self) -> Place {
   Place { room: @room, at: point(@room % 3 * 10 + @x, @room / 3 * 10 + @y) }
@@ -55,14 +82,7 @@ pub fn house(gaps: [Gap]) -> World {
   }
 
   for id, gap in gaps {
-    (a, b) = walls[gap.wall]
-    spot = if b == a + 1 {
-      Spot { room: b, x: 0, y: gap.along }
-    } else {
-      Spot { room: b, x: gap.along, y: 0 }
-    }
-
-    world.add_door(new_door("d{id}", "r{a}", "r{b}", spot.place().at, gap.closed_loss))
+    world.add_door(gap.door("d{id}"))
     world.swing_door(id, gap.open)
   }
 
@@ -79,8 +99,15 @@ pub fn in_cube(cube: CubeNumber, meters: [Int; 3]) -> Point {
   point(signs[0] * meters[0], signs[1] * meters[1], signs[2] * meters[2])
 }
 
-// A door in a wall or a floor, at a point where two, four or all eight of the rooms meet.
-pub data Hatch { cube: CubeNumber, axis: Axis, is_at_edge: [Bool; 3], open: Percent }
+// A door in a wall or a floor, at a point where two, four or all eight of the rooms meet. One with
+// a size reaches from there to 6 m from the origin.
+pub data Hatch {
+  cube: CubeNumber,
+  axis: Axis,
+  is_at_edge: [Bool; 3],
+  open: Percent,
+  has_size: Bool,
+}
 
 pub fn block(hatches: [Hatch]) -> World {
   var world = World()
@@ -96,7 +123,10 @@ pub fn block(hatches: [Hatch]) -> World {
     }
 
     (a, b) = (hatch.cube, hatch.cube ^ (1 << hatch.axis))
-    world.add_door(new_door("d{id}", "r{a}", "r{b}", in_cube(a, meters)))
+    var door = new_door("d{id}", "r{a}", "r{b}", in_cube(a, meters)), corner = [6, 6, 6]
+    corner[hatch.axis] = 0
+    if hatch.has_size { door.opening = Bounds.around(door.at, in_cube(a, corner)) }
+    world.add_door(door)
     world.swing_door(id, hatch.open)
   }
 

@@ -4,7 +4,7 @@ import server/scenarios { checkpoint, send_sigterm, wait, write_bytes }
 import ./fixtures { CubeNumber, Gap, Hatch, Spot, block, house, in_cube }
 import ./model { Trip, arrivals, rooms_of_sound, rounding }
 import ./space { Point }
-import ./world { Percent, Place, World }
+import ./world { Door, Percent, Place, World }
 
 fn with_server(scenario: fn()) {
   scenarios.run(main, settings: ["--listen", "127.0.0.1:8090"], scenario)
@@ -167,7 +167,95 @@ test "a sound on the very corner of an opening is in both of its rooms" with sce
     _ = send("game", sized_home + ["close kitchen_door"])
     expect hear("6 3.5 2", "4 3.5 2") == "-90.0 0.0 -6.0 5.8 0.00"
     expect hear("2 3.5 2", "4 3.5 2") == "90.0 0.0 -6.0 5.8 0.00"
-    expect hear("6 3.5 2", "4 3.501 2").ends_with(" east_arch")
+    expect hear("6 3.5 2", "4 3.501 2") == "21.8 -3.3 -22.0 36.9 0.42 east_arch"
+  })
+}
+
+test "a sound holds its direction as the listener walks through an opening" with scenarios {
+  with_server(() => {
+    _ = send("game", sized_home)
+    expect ["3.95", "3.999", "4", "4.05"].map(x => hear("{x} 3.3 1.7", "8 1 1.7")) == [
+      "119.6 0.0 -13.4 13.6 0.00 kitchen_door",
+      "119.9 0.0 -13.3 13.5 0.00 kitchen_door",
+      "119.9 0.0 -13.3 13.5 0.00 kitchen_door",
+      "120.2 0.0 -13.2 13.3 0.00",
+    ]
+  })
+}
+
+test "a sound that's out of view bends around an edge" with scenarios {
+  with_server(() => {
+    _ = send("game", sized_home)
+    expect hear("2 1 1.5", "8 1 1.5") == "53.1 0.0 -16.6 19.7 0.06 kitchen_door"
+    expect hear("2 1 1.5", "8 1 0") == "53.1 -12.5 -16.8 20.2 0.05 kitchen_door"
+    expect hear("3.999 2.499 1.5", "8 1 0") == "45.0 -19.3 -13.1 13.2 0.00 kitchen_door"
+    expect hear("3 3 1.5", "5 3 2.9") == "90.0 26.6 -7.8 7.2 0.00 kitchen_door"
+  })
+}
+
+test "an opening's size can change the loudest route" with scenarios {
+  with_server(() => {
+    _ = send("game", sized_home)
+    expect hear("3 4 1.5", "7 7 1.5") == "0.0 0.0 -15.7 17.9 0.09 west_arch"
+
+    reply = send("other", home + ["ask s navigation 1000 7 7 1.5", "frame 3 4 1.5 0"])[6]
+    expect field(reply, "loudness") == "-17.9" and field(reply, "door") == "kitchen_door"
+  })
+}
+
+test "only the first opening shapes a route, and a closed one keeps its size" with scenarios {
+  with_server(() => {
+    _ = send("game", sized_home + ["close kitchen_door"])
+    expect hear("3 2 1.5", "8 1 1.5") == "0.0 0.0 -22.9 40.8 0.32 west_arch"
+    _ = send("game", ["close west_arch"])
+    expect hear("3 3.3 1.7", "6 3.3 1.7") == "90.0 0.0 -34.5 8.7 0.76 kitchen_door"
+  })
+}
+
+test "an opening can be a whole wall, or in a floor" with scenarios {
+  with_server(() => {
+    _ = send("game", [
+      "room south 0 0 0 10 5 3",
+      "room north 0 5 0 10 10 3",
+      "room loft 0 0 3 10 5 6",
+      "door join south north 5 5 1.5 0 10 5 0 0 5 3",
+      "door well south loft 5 2 3 0 4 1 3 6 4 3",
+    ])
+    expect hear("1 4.95 1.5", "1 6 1.5") == "0.0 0.0 -0.4 3.1 0.00 join"
+    expect hear("4.5 0.5 1.5", "4.5 4.5 4.5") == "0.0 36.9 -14.0 14.6 0.00 well"
+  })
+}
+
+fn hear_earlier(listener: Str, sound: Str) -> Text {
+  reply = send("game", ["ask beacon background 0 {sound}", "frame {listener} 0"])[0]
+  expect field(reply, "status") == "earlier"
+  figures(reply)
+}
+
+test "an earlier answer keeps its next stop, and crosses its opening anew" with scenarios {
+  with_server(() => {
+    first = send("game", sized_home + ["ask beacon background 1000 8 1 1.5", "frame 2 1 1.5 0"])[6]
+    kept = "-16.6 19.7 0.06 kitchen_door"
+    expect figures(first) == "53.1 0.0 {kept}"
+
+    sound = each("8 1 1.5", "9 5 0")
+    expect hear_earlier("3 5 1.5", sound) == "146.3 0.0 {kept}"
+    expect hear_earlier("0 5 1.5", sound) == "116.6 0.0 {kept}"
+    expect hear_earlier("4 3.5 1.5", sound) == "122.0 0.0 {kept}"
+  })
+}
+
+test "a listener in an opening, and on the next door's point, hears the stop after that"
+    with scenarios {
+  with_server(() => {
+    _ = send(
+      "game",
+      home[..3]
+        + ["door wide hall kitchen 4 3 1.5 0 4 0 0 4 6 3", "door corner kitchen gallery 4 6 1.5 0"],
+    )
+    expect hear("4 6 1.5", "5 7 1.5") == "45.0 0.0 -3.0 4.1 0.00 wide"
+    expect hear("3 6 1.5", "5 7 1.5") == "90.0 0.0 -7.7 7.0 0.04 wide"
+    expect hear_earlier("4 6 1.5", "5 7 1.5") == "45.0 0.0 -7.7 7.0 0.04 wide"
   })
 }
 
@@ -316,13 +404,18 @@ test "a command with the wrong words is refused, and changes nothing" with scena
 
 fn in_meters(point: Point) -> Text { "{point.x}e-3 {point.y}e-3 {point.z}e-3" }
 
+fn door_line(door: Door) -> Text {
+  (rooms, low, high) = ("r{door.rooms.0} r{door.rooms.1}", door.opening.low, door.opening.high)
+  line = "door {door.name} {rooms} {in_meters(door.at)} {door.closed_loss}"
+  if low == high { line } else { "{line} {in_meters(high)} {in_meters(low)}" }
+}
+
 fn lines_that_build(world: World) -> List<Text> {
   var lines = world.rooms.map(
     room => "room {room.name} {in_meters(room.bounds.low)} {in_meters(room.bounds.high)}"
   )
   for door in world.doors {
-    rooms = "r{door.rooms.0} r{door.rooms.1}"
-    lines.push("door {door.name} {rooms} {in_meters(door.at)} {door.closed_loss}")
+    lines.push(door_line(door))
     lines.push("open {door.name} {door.open}")
   }
 
@@ -340,22 +433,39 @@ fn inside(spot: Spot) -> Place {
   Spot { ..spot, x: 1 + spot.x % 9, y: 1 + spot.y % 9 }.place()
 }
 
-fn expect_to_point_at_its_door(reply: Str, world: World, ear: Place, facing: F64, sound: Point) {
+fn expect_to_point_at_its_door(
+  reply: Str,
+  world: World,
+  ear: Place,
+  facing: F64,
+  sound: Point,
+  stops: [Point],
+) {
   door = world.doors.first_where(door => door.name == field(reply, "door"))
   expect (door is none) == rooms_of_sound(world, sound).has(ear.room)
   if door is some(named) {
     expect named.rooms.0 == ear.room or named.rooms.1 == ear.room
   }
 
+  targets: List<model.Arrow> = if door is some(named) {
+    stops.map(stop => model.shortest_way(ear.at, named.opening, stop).crossing)
+  } else {
+    [model.arrow(ear.at, sound)]
+  }
+
   // A player who turns as they're told, and walks far enough, is within 2 cm of it.
-  target = door?.at else sound
-  (east, north) = (F64(target.x - ear.at.x), F64(target.y - ear.at.y))
-  bearing = (facing + number(reply, "azimuth")).to_radians()
-  distance = east.hypot(north)
-  expect (distance * bearing.sin() - east).hypot(distance * bearing.cos() - north) <= 20.0
+  degrees = facing + number(reply, "azimuth")
+  bearing = degrees.to_radians()
+  expect targets.any(target => {
+    (east, north) = (target[0], target[1])
+    distance = east.hypot(north)
+    (distance * bearing.sin() - east).hypot(distance * bearing.cos() - north) <= 20.0
+      and (distance == 0.0 or model.degrees_off(degrees, number(reply, "elevation"), target) <= 0.1)
+  })
 }
 
-fn expect_the_loudest_route(reply: Str, world: World, ear: Place, sound: Point) {
+// Returns the next stop of each route that the reply could be for.
+fn expect_the_loudest_route(reply: Str, world: World, ear: Place, sound: Point) -> List<Point> {
   rooms = rooms_of_sound(world, sound).keys()
   all = rooms.flat_map(room => arrivals(world, Trip { rooms: [room], at: sound }, ear))
   loudest = all.max_by(arrival => arrival.loudness)?.loudness else -1000.0
@@ -364,6 +474,11 @@ fn expect_the_loudest_route(reply: Str, world: World, ear: Place, sound: Point) 
   } else {
     expect (number(reply, "loudness") - loudest).abs() <= rounding
   }
+
+  door = world.doors.find_where(door => door.name == field(reply, "door"))
+  all
+    .filter(arrival => arrival.door == door and arrival.loudness >= loudest - 2.0 * rounding)
+    .filter_map(arrival => arrival.next_stop)
 }
 
 test "a sound on any door, wall, floor or corner is heard as the model says" (
@@ -381,9 +496,9 @@ test "a sound on any door, wall, floor or corner is heard as the model says" (
 
     replies = send("game", [lines + "frame {in_meters(ear.at)} 0"])
     for n, sound in sounds {
-      expect_the_loudest_route(replies[n], world, ear, sound)
+      stops = expect_the_loudest_route(replies[n], world, ear, sound)
       if replies[n].starts_with("heard") {
-        expect_to_point_at_its_door(replies[n], world, ear, 0.0, sound)
+        expect_to_point_at_its_door(replies[n], world, ear, 0.0, sound, stops)
       }
     }
   })
@@ -403,6 +518,7 @@ test "a game that only reads the replies hears what the model does" (
 ) with scenarios {
   with_server(() => {
     var world = house(gaps), ear = inside(start), last_replies = Map<Text, Text>()
+    var stops = Map<Text, List<Point>>()
     expect send("game", [lines_that_build(world).join("\n")]).all(reply => reply == "ok")
     for turn in turns {
       world.swing_door(turn.door, turn.open)
@@ -429,14 +545,14 @@ test "a game that only reads the replies hears what the model does" (
       for at, n in order {
         (name, reply, sound) = ("s{n}", replies[1 + at], inside(sounds[n]).at)
         expect reply.words().get(1) == name
-        if reply.starts_with("heard") {
-          expect_to_point_at_its_door(reply, world, ear, F64(turn.facing), sound)
-        }
-
         if field(reply, "status") is some("fresh" | "late") {
-          expect_the_loudest_route(reply, world, ear, sound)
+          stops[name] = expect_the_loudest_route(reply, world, ear, sound)
         } else {
           expect turn.hurries[n] is :hurried
+        }
+
+        if reply.starts_with("heard") {
+          expect_to_point_at_its_door(reply, world, ear, F64(turn.facing), sound, stops[name])
         }
 
         if field(reply, "status") == "earlier" {
@@ -468,10 +584,9 @@ fn play_event(edit world: World, event: Event) -> (Text, Bool) {
       ("close d{door}", false)
     }
     :add_door(gap) => {
-      (name, door) = ("d{world.doors.size}", house([gap]).doors[0])
-      (a, b) = ("r{door.rooms.0}", "r{door.rooms.1}")
-      world.add_door(fixtures.new_door(name, a, b, door.at, door.closed_loss))
-      ("door {name} {a} {b} {in_meters(door.at)} {door.closed_loss}", true)
+      id = world.doors.size
+      world.add_door(gap.door("d{id}"))
+      (door_line(world.doors[id]), true)
     }
     :add_shed => ("room shed 50 0 0 51 1 1", false)
     :mistake => ("open d0 101\nopen attic\ndoor d0 r0 r1 10 5 1 20\nframe 99 99 99 0", false)

@@ -77,17 +77,25 @@ pub data Trip {
   meters: F64 = 0.0,
   loss: F64 = 0.0,
   door: DoorId? = none,
+  previous: Point? = none,  // where it was before that door
 }
 
-pub data Arrival { loudness: F64, door: DoorId? }
+pub data Arrival { loudness: F64, door: DoorId?, next_stop: Point? }
 
 // The model, which shares no code with the search. It goes the way that sound does, from the
 // source, along every route that doesn't visit a room twice.
 pub fn arrivals(world: World, trip: Trip, listener: Place) -> List<Arrival> {
   here = trip.rooms[trip.rooms.size - 1]
   if here == listener.room {
-    length = trip.meters + meters(trip.at, listener.at)
-    return [Arrival { loudness: -20.0 * max(length, 1.0).log10() - trip.loss, door: trip.door }]
+    length = if trip.door is some(id) and trip.previous is some(stop) {
+      way = shortest_way(listener.at, world.doors[id].opening, stop)
+      trip.meters - meters(stop, trip.at) + way.meters
+    } else {
+      meters(trip.at, listener.at)
+    }
+
+    loudness = -20.0 * max(length, 1.0).log10() - trip.loss
+    return [Arrival { loudness, door: trip.door, next_stop: trip.previous }]
   }
 
   var all = List<Arrival>()
@@ -100,6 +108,7 @@ pub fn arrivals(world: World, trip: Trip, listener: Place) -> List<Arrival> {
         meters: trip.meters + meters(trip.at, door.at),
         loss: trip.loss + (F64(door.closed_loss * (100 - door.open)) / 100.0).ceil(),
         door: id,
+        previous: trip.at,
       }
 
       all.append(arrivals(world, next, listener))

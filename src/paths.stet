@@ -1,19 +1,30 @@
 // What "the loudest way from a source to the listener" means, in terms of every possible sequence
 // of doors. The search's claims are stated in these terms, and none of this is ever run.
 import ./acoustics
+import ./crossing
+import ./route { Opening }
 import ./space { Point }
 import ./world { Door, DoorId, Place, RoomId, Source, World, hearing_range }
 
 // The doors that a sound passes through, starting with the one nearest the listener.
 pub spec data DoorPath { doors: List<DoorId> }
 
-// Where a path has got to, and what that cost. `opening` is its first door, where that is, and the
-// first other point that the path goes on to, which is the door's own until there is one.
-pub spec data Walk { end: Place, length: Int, loss: Int, opening: (DoorId, Point, Point)? }
+// Where a path has got to, and what that cost. `opening` is its first door.
+pub spec data Walk { end: Place, length: Int, loss: Int, opening: Opening? }
 
-spec fn Walk.opening_on_to(self, next: Point) -> (DoorId, Point, Point)? {
-  (id, at, beyond) = try @opening
-  (id, at, if beyond == at { next } else { beyond })
+spec fn Walk.opening_on_to(self, point: Point) -> Opening? {
+  Opening { door, onward } = try @opening
+  :stops(next, beyond) = onward else return Opening { door, onward: :stops(point, point) }
+  Opening { door, onward: :stops(next, if beyond == next { point } else { beyond }) }
+}
+
+// The way through a first opening that has a size takes the place of the way up to it.
+spec fn Walk.leg_to(self, point: Point) -> Int {
+  if @opening?.onward is some(:undecided(ear, bounds)) and bounds.low != bounds.high {
+    crossing.length(ear, bounds, @end.at, point) - bounds.distance_from(ear)
+  } else {
+    @end.at.distance_to(point)
+  }
 }
 
 pub spec fn start(listener: Place) -> Walk {
@@ -23,18 +34,20 @@ pub spec fn start(listener: Place) -> Walk {
 pub spec fn Walk.to(self, point: Point) -> Walk {
   Walk {
     end: Place { room: @end.room, at: point },
-    length: @length + @end.at.distance_to(point),
+    length: @length + @leg_to(point),
     loss: @loss,
     opening: @opening_on_to(point),
   }
 }
 
 pub spec fn Walk.through(self, id: DoorId, door: Door) -> Walk {
+  leg = if @opening is none { door.opening.distance_from(@end.at) } else { @leg_to(door.at) }
+  first = Opening { door: id, onward: :undecided(@end.at, door.opening) }
   Walk {
     end: Place { room: door.other_side(@end.room), at: door.at },
-    length: @length + @end.at.distance_to(door.at),
+    length: @length + leg,
     loss: @loss + door.loss(),
-    opening: @opening_on_to(door.at) else (id, door.at, door.at),
+    opening: @opening_on_to(door.at) else first,
   }
 }
 
@@ -124,6 +137,7 @@ proof fn closing_only_adds_loss(before: World, after: World, listener: Place, do
   claim if walk(after, listener, doors) is some(closed) {
     walk(before, listener, doors) is some(open)
       and open.end == closed.end
+      and open.opening == closed.opening
       and open.length == closed.length
       and open.loss <= closed.loss
   }
@@ -148,10 +162,9 @@ pub proof fn arrives_through_a_door(world: World, listener: Place, source: Sourc
 }
 
 pub spec fn enters_by_door(world: World, listener: Place, heard: Walk) -> Bool {
-  heard.opening is some((id, at, _))
-    and world.doors.get(id) is some(door)
+  heard.opening is some(first)
+    and world.doors.get(first.door) is some(door)
     and door.joins(listener.room)
-    and door.at == at
 }
 
 proof fn keeps_its_opening(world: World, listener: Place, doors: [DoorId]) {
@@ -162,58 +175,62 @@ proof fn keeps_its_opening(world: World, listener: Place, doors: [DoorId]) {
   if doors.size > 0 { keeps_its_opening(world, listener, doors[..doors.size - 1]) }
 }
 
-// The first of a path's doors that the listener isn't standing on.
-spec fn first_stop(world: World, ear: Point, doors: [DoorId]) -> Point? {
-  door = try world.doors.get(try doors.last())
-  if first_stop(world, ear, doors[..doors.size - 1]) is some(stop) { return stop }
-  if door.at != ear { door.at } else { none }
+// The first point that isn't `skipped`, of a path's doors after its first.
+spec fn first_stop(world: World, skipped: Point?, doors: [DoorId]) -> Point? {
+  if doors.size < 2 { return none }
+  door = try world.doors.get(doors[doors.size - 1])
+  if first_stop(world, skipped, doors[..doors.size - 1]) is some(stop) { return stop }
+  if door.at != skipped { door.at } else { none }
 }
 
-// True if a player who wants to follow `heard` back to its source has to walk to `target` first.
-pub spec fn leads_to(
+// True if, after its first opening, `heard` goes to `next` and then to `beyond`.
+pub spec fn goes_on_to(
   world: World,
   listener: Place,
   source: Source,
   heard: Walk,
-  target: Point,
+  next: Point,
+  beyond: Point,
 ) -> Bool {
   opaque
   any path: DoorPath {
     arrival(world, listener, path, source) == heard
-      and target == (first_stop(world, listener.at, path.doors) else source.at)
+      and next == (first_stop(world, none, path.doors) else source.at)
+      and beyond == (first_stop(world, next, path.doors) else source.at)
   }
 }
 
-// A listener on the very point of a sound's opening hears it from where its path goes next.
-pub proof fn beyond_is_the_next_stop(world: World, listener: Place, source: Source, heard: Walk) {
+// The stops that a sound's direction is worked out from are where its path goes next.
+pub proof fn stops_are_on_the_path(world: World, listener: Place, source: Source, heard: Walk) {
   require is_loudest(world, listener, source, heard)
-  claim if heard.opening is some((_, at, beyond)) and at == listener.at {
-    leads_to(world, listener, source, heard, beyond)
+  claim if heard.opening is some(first) {
+    first.onward is :stops(next, beyond)
+      and goes_on_to(world, listener, source, heard, next, beyond)
   }
 
   prove every path: DoorPath {
-    if arrival(world, listener, path, source) == heard
-        and heard.opening is some((_, at, beyond))
-        and at == listener.at {
-      leads_to(world, listener, source, heard, beyond)
+    if arrival(world, listener, path, source) == heard and heard.opening is some(first) {
+      first.onward is :stops(next, beyond)
+        and goes_on_to(world, listener, source, heard, next, beyond)
     }
   } by {
-    keeps_its_first_stop(world, listener, path.doors)
+    keeps_its_stops(world, listener, path.doors)
   }
 }
 
-proof fn keeps_its_first_stop(world: World, listener: Place, doors: [DoorId]) {
+proof fn keeps_its_stops(world: World, listener: Place, doors: [DoorId]) {
   claim if walk(world, listener, doors) is some(last) {
-    stop = first_stop(world, listener.at, doors)
-    match last.opening {
+    match last.opening?.onward {
       none => doors.size == 0
-      some((_, at, beyond)) => at != listener.at or (stop != at and beyond == (stop else at))
+      some(:undecided(_, _)) => doors.size == 1
+      some(:stops(next, beyond)) => {
+        other = first_stop(world, next, doors)
+        first_stop(world, none, doors) == next and other != next and beyond == (other else next)
+      }
     }
   }
 
-  if doors.size > 0 {
-    keeps_its_first_stop(world, listener, doors[..doors.size - 1])
-  }
+  if doors.size > 0 { keeps_its_stops(world, listener, doors[..doors.size - 1]) }
 }
 
 pub proof fn straight_is_loudest(world: World, listener: Place, source: Source) {

@@ -1,9 +1,10 @@
 // Words the reply to a call.
 import ./acoustics
+import ./crossing
 import ./frame { Answer, Answers, Call, Outcome }
 import ./paths
 import ./route { Route }
-import ./space { Point, Pose }
+import ./space { Offset, Point, Pose }
 import ./world { Door, Place, World }
 
 pub type Loudness = Decimal(1)  // in decibels
@@ -12,7 +13,7 @@ pub fn line(world: World, pose: Pose, call: Call, outcome: Outcome) -> Text {
   // A sound is sent with the direction of the door that it names, and with its route's loudness.
   claim if outcome.answer() is some(answer) and answer.has_real_opening(world) {
     if answer.route is some(route) {
-      direction = pose.direction_to(aim(world, pose.at, call.at, route))
+      direction = pose.direction_of(aim(world, pose.at, call.at, route))
       (azimuth, elevation) = (fixed(direction.azimuth, 1), fixed(direction.elevation, 1))
       result.starts_with(
         "heard {call.name} azimuth={azimuth} elevation={elevation} loudness={loudness(route).text()} "
@@ -53,7 +54,7 @@ fn describe(world: World, pose: Pose, call: Call, answer: Answer) -> Text {
   }
 
   route = answer.route else return "silent {call.name}"
-  direction = pose.direction_to(route.apparent_position(pose.at, call.at))
+  direction = pose.direction_of(route.apparent_position(world, pose.at, call.at))
   straight_length = answer.listener.at.distance_to(answer.source.at)
   muffling = acoustics.muffling(route.length, straight_length, route.door_loss)
 
@@ -65,13 +66,22 @@ fn describe(world: World, pose: Pose, call: Call, answer: Answer) -> Text {
   text
 }
 
-// The point that a sound's direction has to lead to.
-spec fn aim(world: World, ear: Point, source: Point, route: Route) -> Point {
-  opening = route.opening else return source
-  if world.doors.get(opening.door) is some(door) and door.at != ear {
-    door.at
+// The place that a sound's direction has to lead to.
+spec fn aim(world: World, ear: Point, source: Point, route: Route) -> Offset {
+  if route.opening is some(first)
+      and first.onward is :stops(next, beyond)
+      and world.doors.get(first.door) is some(door) {
+    if door.opening.holds(ear) {
+      return ear.offset_to(if next == ear { beyond } else { next })
+    }
+
+    if door.opening.is_point() {
+      ear.offset_to(door.at)
+    } else {
+      crossing.heading(ear, door.opening, next)
+    }
   } else {
-    opening.beyond
+    ear.offset_to(source)
   }
 }
 

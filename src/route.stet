@@ -1,16 +1,22 @@
 // A way for sound to reach the listener, in straight lines from door to door. It's traced backward,
 // from the listener outward, so that every source in a frame can share the same routes.
+//
+// It crosses its first opening wherever is shortest, and passes every other door at its point.
 import ./acoustics
+import ./crossing
 import ./paths { Walk }
-import ./space { Point }
-import ./world { Door, DoorId, Place }
+import ./space { Bounds, Offset, Point }
+import ./world { Door, DoorId, Place, World }
 
 // The door through which a sound enters the listener's room.
-pub data Opening {
-  door: DoorId,
-  at: Point,
-  beyond: Point,  // where the route goes next, which is `at` until it has gone anywhere
-}
+pub data Opening { door: DoorId, onward: Onward }
+
+pub type Onward =
+  // The route has only reached the opening, and where it crosses depends on where it goes next.
+  // Until then, its length is the least that it can be: to the nearest point of `bounds`.
+  | undecided(ear: Point, bounds: Bounds)
+  // `beyond` is the first other point after the next stop, and is `next` until there is one.
+  | stops(next: Point, beyond: Point)
 
 pub type Route {
   pub readonly end: Place,
@@ -22,8 +28,7 @@ pub type Route {
   claim @attenuation == acoustics.fading(@length) + @door_loss * 10
 
 pub spec fn Route.walk(self) -> Walk {
-  opening = @opening.map(first => (first.door, first.at, first.beyond))
-  Walk { end: @end, length: @length, loss: @door_loss, opening }
+  Walk { end: @end, length: @length, loss: @door_loss, opening: @opening }
 }
 
 pub fn Route.start(listener: Place) -> Route {
@@ -42,43 +47,58 @@ pub fn Route.start(listener: Place) -> Route {
 pub fn Route.to(self, point: Point) -> Route {
   claim result.walk() == @walk().to(point)
 
-  @extended(Place { room: @end.room, at: point }, 0, @opening)
+  @extended(Place { room: @end.room, at: point }, @leg_to(point), 0, @opening?.continued_to(point))
 }
 
 // Continues through a door of the room where the route ends.
 pub fn Route.through(self, id: DoorId, door: Door) -> Route {
   claim result.walk() == @walk().through(id, door)
 
-  opening = @opening else Opening { door: id, at: door.at, beyond: door.at }
-  @extended(Place { room: door.other_side(@end.room), at: door.at }, door.loss(), opening)
+  end = Place { room: door.other_side(@end.room), at: door.at }
+  if @opening is some(first) {
+    @extended(end, @leg_to(door.at), door.loss(), first.continued_to(door.at))
+  } else {
+    first = Opening { door: id, onward: :undecided(@end.at, door.opening) }
+    @extended(end, door.opening.distance_from(@end.at), door.loss(), first)
+  }
 }
 
-fn Route.extended(self, end: Place, loss: Size, opening: Opening?) -> Route {
-  length = @length + @end.at.distance_to(end.at)
+// How much longer the route gets by going on to `point`.
+fn Route.leg_to(self, point: Point) -> Size {
+  if @opening?.onward is some(:undecided(ear, bounds)) and not bounds.is_point() {
+    crossing.length(ear, bounds, @end.at, point) - bounds.distance_from(ear)
+  } else {
+    @end.at.distance_to(point)
+  }
+}
+
+fn Route.extended(self, end: Place, leg: Size, loss: Size, opening: Opening?) -> Route {
+  length = @length + leg
   door_loss = @door_loss + loss
-  Route {
-    end,
-    length,
-    door_loss,
-    attenuation: acoustics.attenuation(length, door_loss),
-    opening: opening.map(first => first.continued_to(end.at)),
+  Route { end, length, door_loss, attenuation: acoustics.attenuation(length, door_loss), opening }
+}
+
+fn Opening.continued_to(self, point: Point) -> Opening {
+  match @onward {
+    :undecided(_, _) => Opening { ..self, onward: :stops(point, point) }
+    :stops(next, beyond) if beyond == next => Opening { ..self, onward: :stops(next, point) }
+    :stops(_, _) => self
   }
 }
 
-fn Opening.continued_to(self, next: Point) -> Opening {
-  if @beyond == @at { Opening { ..self, beyond: next } } else { self }
-}
-
-// Where a sound on this route seems to be. A listener who stands in the very middle of the opening
-// hears it from beyond.
-pub fn Route.apparent_position(self, listener: Point, source: Point) -> Point {
-  claim result == match @walk().opening {
-    some((_, door, beyond)) => if listener != door { door } else { beyond }
-    none => source
+// Where a sound on this route seems to be, from an ear that may have moved since it was found. A
+// listener who stands in the opening hears it from where the route goes next.
+pub fn Route.apparent_position(self, world: World, ear: Point, source: Point) -> Offset {
+  first = @opening else return ear.offset_to(source)
+  :stops(next, beyond) = first.onward else panic("a route that's heard has reached its source")
+  door = world.doors[first.door]
+  if door.opening.holds(ear) {
+    ear.offset_to(if next != ear { next } else { beyond })
+  } else if door.opening.is_point() {
+    ear.offset_to(door.at)
+  } else {
+    crossing.heading(ear, door.opening, next)
   }
-
-  opening = @opening else return source
-  if listener == opening.at { opening.beyond } else { opening.at }
 }
 
 pub fn Route.is_audible(self) -> Bool { acoustics.is_audible(@attenuation) }
@@ -91,6 +111,7 @@ pub fn Route.is_heard_over(self, other: Route) -> Bool {
 
 // True if `other` can't be heard over this route, however the two go on. Being louder so far isn't
 // enough: a shortcut through a closed door wins nearby, and loses to an open detour farther away.
+// An undecided route is never dominated, since nothing else reaches its door as soon.
 pub fn Route.dominates(self, other: Route) -> Bool {
   @length <= other.length and @door_loss <= other.door_loss and @end == other.end
 }

@@ -82,7 +82,8 @@ test "a player who follows a sound through open doorways reaches it" (
   if loudest(world, player, sound.source()) is none { return }
   for _ in 0..5 {
     opening = loudest(world, player, sound.source())?.opening else break
-    player = Place { room: world.doors[opening.door].other_side(player.room), at: opening.at }
+    door = world.doors[opening.door]
+    player = Place { room: door.other_side(player.room), at: door.at }
   }
 
   expect player.room == sound.room
@@ -104,7 +105,7 @@ test "of two routes that are equally loud, the shorter one gives the door" {
   gaps = offsets.map(along => Gap { wall: 0, along, closed_loss: 0, open: 100 })
   (ear, sound) = (Place { room: 0, at: point(0, 5) }, Source { rooms: [1], at: point(19, 5) })
   expect gaps.all(gap => loudest(house([gap]), ear, sound)?.attenuation == 256)
-  expect loudest(house(gaps), ear, sound)?.opening?.at == point(10, 5)
+  expect loudest(house(gaps), ear, sound)?.opening?.door == offsets.find(5)
 }
 
 test "of two equally loud routes from a door's two sides, the shorter one gives the door" {

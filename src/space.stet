@@ -47,8 +47,6 @@ pub data Pose { at: Point, facing: F64 }
 // In degrees from straight ahead. Right and up are positive.
 pub data Direction { azimuth: F64, elevation: F64 }
 
-pub fn Pose.direction_to(self, target: Point) -> Direction { @direction_of(@at.offset_to(target)) }
-
 pub fn Pose.direction_of(self, offset: Offset) -> Direction {
   (east, north, up) = (F64(offset.east), F64(offset.north), F64(offset.up))
   across = east.hypot(north)
@@ -84,6 +82,8 @@ pub fn Bounds.holds(self, point: Point) -> Bool {
 }
 
 pub fn Bounds.holds_all(self, other: Bounds) -> Bool { @holds(other.low) and @holds(other.high) }
+
+pub fn Bounds.is_point(self) -> Bool { @low == @high }
 
 // How far it is to the nearest point of the box.
 pub fn Bounds.distance_from(self, point: Point) -> Size {

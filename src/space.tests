@@ -8,7 +8,7 @@ test "rounding never makes a detour shorter than the straight line" (a: Point, b
 }
 
 fn heard_from(target: Point, facing: F64) -> (F64, F64) {
-  direction = Pose { at: point(0, 0, 0), facing }.direction_to(target)
+  direction = Pose { at: point(0, 0, 0), facing }.direction_of(point(0, 0, 0).offset_to(target))
   (direction.azimuth.round_to(6), direction.elevation.round_to(6))
 }
 
@@ -24,7 +24,7 @@ test "a direction is relative to the way that the listener faces" {
 
 test "a direction that's right behind the listener stays in range" {
   pose = Pose { at: point(0, 0), facing: 179.99999999999997 }
-  expect pose.direction_to(point(0, 1)).azimuth == 180.0
+  expect pose.direction_of(pose.at.offset_to(point(0, 1))).azimuth == 180.0
 }
 
 test "turning to a direction and walking leads to its target" (
@@ -36,7 +36,7 @@ test "turning to a direction and walking leads to its target" (
   facing = each(F64(whole_degrees), any_degrees)
   if not facing.is_finite() { return }  // The server refuses it.
 
-  direction = Pose { at, facing }.direction_to(target)
+  direction = Pose { at, facing }.direction_of(at.offset_to(target))
   expect -180.0 <= direction.azimuth <= 180.0
 
   bearing = (facing % 360.0 + direction.azimuth).to_radians()
