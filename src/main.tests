@@ -226,6 +226,30 @@ test "an opening can be a whole wall, or in a floor" with scenarios {
   })
 }
 
+test "a sound in plain view comes straight, though a bent way is as short to the millimeter"
+    with scenarios {
+  with_server(() => {
+    beside = "door beside hall kitchen 4 {each("2 1.5 20 4 0 0 4 3 3", "3 1.5 20")}"
+    in_view = "door in_view hall kitchen 4 4 1.5 20 4 3.001 0 4 6 3"
+    _ = send("game", home[..2] + each([beside[..], in_view], [in_view, beside[..]]))
+    expect hear("3.9 3 1.5", "8 3.06 1.5") == "89.2 0.0 -12.3 12.0 0.00 in_view"
+  })
+}
+
+test "a sound doesn't come by way of a door that it only passes close to" with scenarios {
+  with_server(() => {
+    _ = send(
+      "game",
+      home[..3] + [
+        "door passed kitchen gallery 5 6 1.5 20",
+        "door wide hall kitchen 4 3 1.5 20 4 0 0 4 6 3",
+        "close wide",
+      ],
+    )
+    expect hear("3.5 6 1.5", "6 5.96 1.5") == "90.9 0.0 -28.0 7.3 0.69 wide"
+  })
+}
+
 fn hear_earlier(listener: Str, sound: Str) -> Text {
   reply = send("game", ["ask beacon background 0 {sound}", "frame {listener} 0"])[0]
   expect field(reply, "status") == "earlier"
@@ -501,6 +525,23 @@ test "a sound on any door, wall, floor or corner is heard as the model says" (
         expect_to_point_at_its_door(replies[n], world, ear, 0.0, sound, stops)
       }
     }
+  })
+}
+
+test "rooms that are joined all along their wall sound like one room" (
+  others: [Gap; 8],
+  ear: Spot,
+  sound: Spot,
+) with scenarios {
+  with_server(() => {
+    size = fixtures.Reach { back: 5, forward: 5, is_tall: true }
+    join = Gap { wall: 0, along: 5, closed_loss: 20, open: 100, size }
+    _ = send("game", [lines_that_build(house(others[..] + [join])).join("\n")])
+    _ = send("one room", ["room both 0 0 0 20 10 3"])
+
+    (from, to) = (Spot { ..ear, room: 0 }.place().at, Spot { ..sound, room: 1 }.place().at)
+    lines = "ask s navigation 900 {in_meters(to)}\nframe {in_meters(from)} 0"
+    expect send("game", [lines])[0].starts_with(send("one room", [lines])[0].cut_text("status").0)
   })
 }
 

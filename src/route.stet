@@ -63,6 +63,11 @@ pub fn Route.through(self, id: DoorId, door: Door) -> Route {
   }
 }
 
+// True if where the route crosses its first opening still depends on where it goes next.
+pub fn Route.is_undecided(self) -> Bool {
+  @opening?.onward is some(:undecided(_, bounds)) and not bounds.is_point()
+}
+
 // How much longer the route gets by going on to `point`.
 fn Route.leg_to(self, point: Point) -> Size {
   if @opening?.onward is some(:undecided(ear, bounds)) and not bounds.is_point() {

@@ -5,6 +5,7 @@
 // path, it has to keep several routes for each door (see `Route.dominates`).
 part proofs/search, proofs/ending
 
+import ./crossing
 import ./paths { DoorPath, Walk }
 import ./route { Route }
 import ./world { Door, DoorId, Place, Source, World }
@@ -150,7 +151,7 @@ pub fn Search.find(self, source: Source) -> Finding {
     return if direct is some(route) { :heard(route) } else { :silent }
   }
 
-  candidate = @best_so_far(source)
+  candidate = @in_plain_view(source) else @best_so_far(source)
   proof settled_is_loudest(self, source, candidate)
   best = candidate else {
     return if @progress.leads.is_empty() { :silent } else { :unknown }
@@ -159,6 +160,21 @@ pub fn Search.find(self, source: Source) -> Finding {
   // A tie waits too, so that the answer doesn't depend on how far other sources took the search.
   if @progress.leads.peek() is some(lead) and not best.is_heard_over(lead.route) { return :unknown }
   :heard(best)
+}
+
+// Nothing is louder than a sound in plain view, but a way that bends could round to the same
+// length, and come from another direction.
+fn Search.in_plain_view(self, source: Source) -> Route? {
+  doors = @world.rooms[@listener.room].doors
+  id = try doors.first_where(id => shows(@world.doors[id], @listener, source))
+  better(none, Route.start(@listener).through(id, @world.doors[id]), source)
+}
+
+pub fn shows(door: Door, listener: Place, source: Source) -> Bool {
+  not door.opening.is_point()
+    and source.rooms.has(door.other_side(listener.room))
+    and door.loss() == 0
+    and crossing.is_straight(listener.at, door.opening, source.at)
 }
 
 fn Search.best_so_far(self, source: Source) -> Route? {
@@ -193,5 +209,14 @@ fn better(best: Route?, route: Route, source: Source) -> Route? {
   if not source.rooms.has(route.end.room) { return best }
   whole = route.to(source.at)
   if not whole.is_audible() { return best }
-  if best is some(other) and not whole.is_heard_over(other) { best } else { whole }
+  other = best else return whole
+
+  // A route that leaves the source's room and comes back can round to the same length as one that
+  // doesn't. Its next stop mustn't decide where the opening is crossed.
+  wins_ties = route.is_undecided() and route.opening?.door == other.opening?.door
+  if whole.is_heard_over(other) or (wins_ties and not other.is_heard_over(whole)) {
+    whole
+  } else {
+    best
+  }
 }
