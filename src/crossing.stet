@@ -47,49 +47,58 @@ pub fn length(ear: Point, opening: Bounds, door: Point, next: Point) -> Size {
   // mustn't take it outside.
   least = max(straight, opening.distance_from(ear))
   most = max(least, ear.distance_to(door) + door.distance_to(next))
-  place = bend(ear, opening, next)
-  ticks = place.distance_to(ear.offset_to(ear)) + place.distance_to(ear.offset_to(next))
-  (ticks / F64(ticks_per_mm)).ceil().to_int_clamped(least, most)
+  bend(ear, opening, next).length.ceil().to_int_clamped(least, most)
 }
 
 // Where the way heads from the ear.
 pub fn heading(ear: Point, opening: Bounds, next: Point) -> Offset {
-  if is_straight(ear, opening, next) { ear.offset_to(next) } else { bend(ear, opening, next) }
+  if is_straight(ear, opening, next) { return ear.offset_to(next) }
+
+  (east, north, up) = bend(ear, opening, next).place
+  (low, high) = (ear.offset_to(opening.low), ear.offset_to(opening.high))
+  Offset {
+    east: (east * F64(ticks_per_mm)).to_int_clamped(low.east, high.east),
+    north: (north * F64(ticks_per_mm)).to_int_clamped(low.north, high.north),
+    up: (up * F64(ticks_per_mm)).to_int_clamped(low.up, high.up),
+  }
 }
 
-// The place in the opening that makes the way shortest.
-fn bend(ear: Point, opening: Bounds, next: Point) -> Offset {
+// The place in the opening that makes the way shortest, in millimeters from the ear.
+data Bend { place: (F64, F64, F64), length: F64 }
+
+fn bend(ear: Point, opening: Bounds, next: Point) -> Bend {
   (x, y, z) = spans(ear, opening, next)
   if x.low == x.high {
-    (east, north, up) = bend_on_plane(x, y, z)
-    Offset { east, north, up }
+    bend_on_plane(x, y, z)
   } else if y.low == y.high {
-    (north, east, up) = bend_on_plane(y, x, z)
-    Offset { east, north, up }
+    Bend { place: (north, east, up), length: whole } = bend_on_plane(y, x, z)
+    Bend { place: (east, north, up), length: whole }
   } else {
-    (up, east, north) = bend_on_plane(z, x, y)
-    Offset { east, north, up }
+    Bend { place: (up, east, north), length: whole } = bend_on_plane(z, x, y)
+    Bend { place: (east, north, up), length: whole }
   }
 }
 
 // The length is convex, so if the best place is beyond one side, the best within that side is on
 // it. This finds the best place on the whole plane, then within the width, and then within the
 // height too, which may move it along the width again.
-fn bend_on_plane(depth: Span, width: Span, height: Span) -> (Int, Int, Int) {
-  deep = (depth.low - depth.ear) * ticks_per_mm
+fn bend_on_plane(depth: Span, width: Span, height: Span) -> Bend {
+  deep = F64(depth.low - depth.ear)
   to_plane = depth.legs(deep)
   trial = width.best_place(to_plane)
   high = height.best_place(to_plane.plus(width.legs(trial)))
-  wide = width.best_place(to_plane.plus(height.legs(high)))
-  (deep, wide, high)
+  to_line = to_plane.plus(height.legs(high))
+  wide = width.best_place(to_line)
+  Legs { before, after } = to_line.plus(width.legs(wide))
+  Bend { place: (deep, wide, high), length: before.sqrt() + after.sqrt() }
 }
 
 // The squared lengths of the way before and after its bend, counting just some of the axes.
 data Legs { before: F64, after: F64 }
 
-fn Span.legs(self, place: Int) -> Legs {
-  (before, after) = (F64(place), F64((@next - @ear) * ticks_per_mm - place))
-  Legs { before: before * before, after: after * after }
+fn Span.legs(self, place: F64) -> Legs {
+  rest = F64(@next - @ear) - place
+  Legs { before: place * place, after: rest * rest }
 }
 
 fn Legs.plus(self, other: Legs) -> Legs {
@@ -97,10 +106,14 @@ fn Legs.plus(self, other: Legs) -> Legs {
 }
 
 // Given the legs on the other axes, the way is shortest if they share this axis in proportion. The
-// result is in ticks from the ear, and stops at the opening's sides.
-fn Span.best_place(self, others: Legs) -> Int {
+// result stops at the opening's sides.
+fn Span.best_place(self, others: Legs) -> F64 {
   (before, after) = (others.before.sqrt(), others.after.sqrt())
-  share = if before == 0.0 { 0.0 } else { before / (before + after) }
-  ideal = share * F64((@next - @ear) * ticks_per_mm)
-  ideal.to_int_clamped((@low - @ear) * ticks_per_mm, (@high - @ear) * ticks_per_mm)
+  (low, high) = (F64(@low - @ear), F64(@high - @ear))
+  (part, whole) = (before * F64(@next - @ear), if before == 0.0 { 1.0 } else { before + after })
+
+  // Most ways stop at a side. Testing for that before dividing makes a bend about twice as fast.
+  if part <= low * whole { return low }
+  if part >= high * whole { return high }
+  part / whole
 }

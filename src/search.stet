@@ -205,7 +205,7 @@ fn Search.best_so_far(self, source: Source) -> Route? {
 }
 
 // Returns `best`, unless `route` can go straight on to the source and be heard over it.
-fn better(best: Route?, route: Route, source: Source) -> Route? {
+inline fn better(best: Route?, route: Route, source: Source) -> Route? {
   if not source.rooms.has(route.end.room) { return best }
   whole = route.to(source.at)
   if not whole.is_audible() { return best }
