@@ -23,6 +23,17 @@ pub proof fn longer_is_never_louder(short: Int, long: Int) {
   claim if short <= long { fading(short) <= fading(long) }
 }
 
+// No two points of a world are 400 km apart.
+const is_audible_at_400_km: Bool = is_audible(attenuation(400_000_000, 0))
+
+pub proof fn distance_alone_never_silences(length: Int) {
+  require length <= 400_000_000
+  claim fading(length) <= hearing_range * 10
+
+  prove is_audible_at_400_km
+  prove is_audible(attenuation(400_000_000, 0))
+}
+
 const are_steps_sorted: Bool = fading_steps.is_sorted()
 
 // How much quieter a sound is than at 1 m, in tenths of a decibel, after `length` millimeters and

@@ -1,4 +1,6 @@
 // The shortest way from a listener's ear, through a flat opening, to the next stop of a route.
+part proofs/crossing
+
 import ./space { Bounds, Offset, Point, ticks_per_mm }
 
 // Where the ear, the next stop and the opening's two sides are on one axis.
@@ -13,8 +15,28 @@ fn spans(ear: Point, opening: Bounds, next: Point) -> (Span, Span, Span) {
   )
 }
 
+pub spec data Fraction { part: Int, whole: Int }
+
+// True if the place that's this much of the way from the ear to the next stop is in the opening.
+pub spec fn is_in_opening_at(ear: Point, opening: Bounds, next: Point, share: Fraction) -> Bool {
+  opaque
+  Bounds { low, high } = opening
+  share.whole > 0
+    and 0 <= share.part <= share.whole
+    and share.lands_between(ear.x, next.x, low.x, high.x)
+    and share.lands_between(ear.y, next.y, low.y, high.y)
+    and share.lands_between(ear.z, next.z, low.z, high.z)
+}
+
+spec fn Fraction.lands_between(self, from: Int, to: Int, low: Int, high: Int) -> Bool {
+  (low - from) * @whole <= (to - from) * @part <= (high - from) * @whole
+}
+
 // True if the straight line from the ear to the next stop touches the opening. This is exact.
 pub fn is_straight(ear: Point, opening: Bounds, next: Point) -> Bool {
+  claim result == any share: Fraction { is_in_opening_at(ear, opening, next, share) }
+
+  proof straight_is_exact(ear, opening, next)
   (east, north, up) = spans(ear, opening, next)
   (x, y, z) = (east.stretch(), north.stretch(), up.stretch())
   x.is_reached() and y.is_reached() and z.is_reached() and x.meets(y) and y.meets(z) and z.meets(x)
@@ -32,7 +54,7 @@ fn Span.stretch(self) -> Stretch {
   }
 }
 
-fn Stretch.is_reached(self) -> Bool { @start <= @whole and @end >= 0 }
+fn Stretch.is_reached(self) -> Bool { max(@start, 0) <= min(@end, @whole) }
 
 fn Stretch.meets(self, other: Stretch) -> Bool {
   @start * other.whole <= other.end * @whole and other.start * @whole <= @end * other.whole
@@ -40,6 +62,13 @@ fn Stretch.meets(self, other: Stretch) -> Bool {
 
 // The length of the whole way, rounded up to a millimeter. `door` is the door's own point.
 pub fn length(ear: Point, opening: Bounds, door: Point, next: Point) -> Size {
+  claim result >= ear.distance_to(next) and result >= opening.distance_from(ear)
+  claim if opening.holds(door) { result <= ear.distance_to(door) + door.distance_to(next) }
+  claim if is_straight(ear, opening, next) { result == ear.distance_to(next) }
+
+  proof space.detour_is_no_shorter(ear, door, next)
+  proof space.box_is_no_farther(ear, opening, door)
+  proof space.box_is_no_farther(ear, opening, next)
   straight = ear.distance_to(next)
   if is_straight(ear, opening, next) { return straight }
 
@@ -52,6 +81,13 @@ pub fn length(ear: Point, opening: Bounds, door: Point, next: Point) -> Size {
 
 // Where the way heads from the ear.
 pub fn heading(ear: Point, opening: Bounds, next: Point) -> Offset {
+  // It always leads through the opening.
+  claim if is_straight(ear, opening, next) {
+    result == ear.offset_to(next)
+  } else {
+    opening.holds_offset(ear, result)
+  }
+
   if is_straight(ear, opening, next) { return ear.offset_to(next) }
 
   (east, north, up) = bend(ear, opening, next).place

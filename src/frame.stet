@@ -128,6 +128,8 @@ pub spec fn Answer.is_right(self, world: World) -> Bool {
   world.are_rooms_of_sound(@source.rooms, @source.at)
     and paths.is_loudest(world, @listener, @source, heard)
     and (not @source.rooms.has(@listener.room) or heard is none or heard == straight)
+    and (not search.is_in_plain_view(world, @listener, @source)
+      or (@route is some(route) and search.is_unobstructed(world, @listener, @source, route)))
 }
 
 // True if working the sound out again, for the same places, couldn't make it louder.
@@ -142,7 +144,7 @@ pub spec fn Answer.has_real_opening(self, world: World) -> Bool {
   if @source.rooms.has(@listener.room) {
     route.opening is none
   } else {
-    paths.enters_by_door(world, @listener, route.walk())
+    paths.enters_by_door(world, @listener, route.walk()) and route.walk().is_decided()
   }
 }
 
@@ -154,6 +156,7 @@ pub proof fn fresh_answer_has_real_opening(world: World, outcome: Outcome) {
       and answer.route is some(route)
       and not answer.source.rooms.has(answer.listener.room) {
     paths.arrives_through_a_door(world, answer.listener, answer.source, route.walk())
+    paths.stops_are_on_the_path(world, answer.listener, answer.source, route.walk())
   }
 }
 

@@ -3,6 +3,7 @@
 import ./acoustics
 import ./crossing
 import ./route { Opening }
+import ./search
 import ./space { Point }
 import ./world { Door, DoorId, Place, RoomId, Source, World, hearing_range }
 
@@ -20,6 +21,8 @@ spec fn Walk.opening_on_to(self, point: Point) -> Opening? {
 
 // The way through a first opening that has a size takes the place of the way up to it.
 spec fn Walk.leg_to(self, point: Point) -> Int {
+  claim result >= 0
+
   if @opening?.onward is some(:undecided(ear, bounds)) and bounds.low != bounds.high {
     crossing.length(ear, bounds, @end.at, point) - bounds.distance_from(ear)
   } else {
@@ -50,6 +53,8 @@ pub spec fn Walk.through(self, id: DoorId, door: Door) -> Walk {
     opening: @opening_on_to(door.at) else first,
   }
 }
+
+pub spec fn Walk.is_decided(self) -> Bool { @opening?.onward is some(:stops(_, _)) }
 
 pub spec fn Walk.attenuation(self) -> Int { acoustics.fading(@length) + @loss * 10 }
 
@@ -249,13 +254,45 @@ pub proof fn straight_is_loudest(world: World, listener: Place, source: Source) 
   }
 }
 
-proof fn is_no_shortcut(world: World, listener: Place, doors: [DoorId], point: Point) {
+pub proof fn plain_view_is_loudest(world: World, listener: Place, source: Source, id: DoorId) {
+  require id < world.doors.size, world.doors[id].joins(listener.room)
+  require search.shows(world.doors[id], listener, source)
+
+  spec straight = start(listener).through(id, world.doors[id]).to(source.at)
+  claim if straight.is_audible() { is_loudest(world, listener, source, straight) }
+
+  prove arrival(world, listener, DoorPath { doors: [id] }, source) == straight
+  prove every path: DoorPath {
+    if walk(world, listener, path.doors) is some(last) {
+      straight.attenuation() <= last.to(source.at).attenuation()
+    }
+  } by {
+    is_no_shortcut(world, listener, path.doors, source.at)
+  }
+}
+
+pub proof fn is_no_shortcut(world: World, listener: Place, doors: [DoorId], point: Point) {
   claim if walk(world, listener, doors) is some(last) {
     last.loss >= 0 and listener.at.distance_to(point) <= last.to(point).length
   }
 
-  if doors.size > 0 and walk(world, listener, doors) is some(last) {
+  if doors.last() is some(id) and walk(world, listener, doors) is some(last) {
     is_no_shortcut(world, listener, doors[..doors.size - 1], last.end.at)
+    keeps_its_opening(world, listener, doors[..doors.size - 1])
     space.detour_is_no_shorter(listener.at, last.end.at, point)
+    first_door_is_between(listener, id, world.doors[id], point)
   }
+}
+
+// A way through a first door is between the straight line and the way by the door's point. It's
+// just the latter if the door has no size.
+pub proof fn first_door_is_between(listener: Place, id: DoorId, door: Door, point: Point) {
+  require door.opening.holds(door.at)
+
+  spec length = start(listener).through(id, door).to(point).length
+  spec by_its_point = listener.at.distance_to(door.at) + door.at.distance_to(point)
+  claim listener.at.distance_to(point) <= length <= by_its_point
+  claim if door.opening.is_point() { length == by_its_point }
+
+  space.detour_is_no_shorter(listener.at, door.at, point)
 }

@@ -110,6 +110,41 @@ pub proof fn sound_on_a_door_comes_straight(world: World, answer: Answer, door: 
   paths.straight_is_loudest(world, answer.listener, answer.source)
 }
 
+// A sound from another room points through the opening of the door that it names, and never at the
+// wall beside it, wherever the listener has moved to since it was worked out.
+pub proof fn sound_points_through_its_door(world: World, route: Route, ear: Point, source: Point) {
+  claim if route.opening is some(first)
+      and first.onward is :stops(next, _)
+      and world.doors.get(first.door) is some(door) {
+    place = route.apparent_position(world, ear, source)
+    door.opening.holds(ear)
+      or door.opening.holds_offset(ear, place)
+      or (place == ear.offset_to(next) and crossing.is_straight(ear, door.opening, next))
+  }
+}
+
+// A sound in the next room, in plain view through a fully open door that has a size, has the
+// direction, the length and the loss that it would have with no wall in between.
+pub proof fn plain_view_is_like_no_wall(world: World, answer: Answer, door: Door) {
+  spec ear = answer.listener.at
+  spec sound = answer.source.at
+
+  require answer.is_right(world), world.doors.has(door), door.joins(answer.listener.room)
+  require door.open == 100, door.opening.low != door.opening.high
+  require world.has_sound_in(door.other_side(answer.listener.room), sound)
+  require crossing.is_straight(ear, door.opening, sound)
+
+  claim answer.route is some(route)
+    and route.length == ear.distance_to(sound)
+    and route.door_loss == 0
+    and route.apparent_position(world, ear, sound) == ear.offset_to(sound)
+
+  acoustics.distance_alone_never_silences(ear.distance_to(sound))
+  if answer.source.rooms.has(answer.listener.room) {
+    paths.straight_is_loudest(world, answer.listener, answer.source)
+  }
+}
+
 // One frame's question about a sound, and all that the reply depended on.
 pub spec data Asking {
   world: World,

@@ -3,12 +3,14 @@
 // One search serves a whole frame. It spreads outward a step at a time, loudest route first, so it
 // only goes as far as the faintest sound that there's time for. Unlike a search for a shortest
 // path, it has to keep several routes for each door (see `Route.dominates`).
-part proofs/search, proofs/ending
+part proofs/search, proofs/first_doors, proofs/ending
 
 import ./crossing
 import ./paths { DoorPath, Walk }
 import ./route { Route }
+import ./space { Point }
 import ./world { Door, DoorId, Place, Source, World }
+import ./acoustics
 
 // A door keeps at most 242 routes, one for each side and each loss. So once there are more leads
 // than this for each door, some have been beaten while they waited, and are worth dropping.
@@ -36,6 +38,7 @@ fn Progress.offer(edit self, door: DoorId, route: Route) {
   claim @leads.size <= old @leads.size + 1 and @followed == old @followed
   claim covers(@found[door], route.walk())
   claim @only_gained(old self, Lead { door, route })
+  claim if covers(old @found[door], route.walk()) { @found == old @found }
 
   if not route.is_audible() or @found[door].any(known => known.dominates(route)) { return }
   @found[door].retain(known => not route.dominates(known))
@@ -47,8 +50,11 @@ fn Progress.offer(edit self, door: DoorId, route: Route) {
 fn Progress.follow(edit self, world: World, listener: ProofOnly<Place>, route: Route) {
   proved require @found.size == world.doors.size, is_real(world, listener, route.walk())
   proved require comes_after(route, @followed), end_at_their_doors(@found, world)
+  proved require come_straight_to_first_doors(@found, world, listener)
+  proved require route.walk() == paths.start(listener)
+    or is_followed(@found, world, paths.start(listener))
   claim @leads.size <= old @leads.size + 64 and @followed == old @followed
-  claim end_at_their_doors(@found, world)
+  claim end_at_their_doors(@found, world), come_straight_to_first_doors(@found, world, listener)
   claim @grew_from(old self, world, listener)
   claim is_followed(@found, world, route.walk())
 
@@ -62,6 +68,7 @@ fn Progress.follow(edit self, world: World, listener: ProofOnly<Place>, route: R
     }
 
     proof step_is_real(world, listener, route.walk(), door)
+    proof detour_is_covered(old @found, world, listener, route.walk(), door)
     @offer(door, route.through(door, world.doors[door]))
   }
 }
@@ -75,6 +82,7 @@ pub type Search { pub readonly world: read World, pub readonly listener: Place, 
   claim @progress.is_valid(@world, @listener, none)
   claim end_at_their_doors(@progress.found, @world),
     take_different_slots(@world, @progress.followed)
+  claim come_straight_to_first_doors(@progress.found, @world, @listener)
   claim @progress.leads.size <= 250 * @world.doors.size
 
 pub spec fn Search.has_leads(self) -> Bool { @progress.leads.size > 0 }
@@ -135,10 +143,32 @@ pub spec fn Search.is_loudest(self, source: Source, route: Route?) -> Bool {
   paths.is_loudest(@world, @listener, source, heard)
 }
 
+// True if a sound in the next room is in plain view through a door that takes nothing off it.
+pub spec fn is_in_plain_view(world: World, listener: Place, source: Source) -> Bool {
+  opaque
+  not source.rooms.has(listener.room)
+    and any door in world.doors { door.joins(listener.room) and shows(door, listener, source) }
+}
+
+// True if a route is the straight line through such a door.
+pub spec fn is_unobstructed(world: World, listener: Place, source: Source, route: Route) -> Bool {
+  opaque
+  route.length == listener.at.distance_to(source.at)
+    and route.door_loss == 0
+    and route.opening is some(first)
+    and first.onward == :stops(source.at, source.at)
+    and world.doors.get(first.door) is some(door)
+    and shows(door, listener, source)
+}
+
 pub fn Search.find(self, source: Source) -> Finding {
   claim if result is :heard(route) { @is_loudest(source, route) }
   claim if result is :heard(route) and source.rooms.has(@listener.room) {
     route.walk() == paths.start(@listener).to(source.at)
+  }
+
+  claim if is_in_plain_view(@world, @listener, source) and result is not :unknown {
+    result is :heard(route) and is_unobstructed(@world, @listener, source, route)
   }
 
   claim if result is :silent { @is_loudest(source, none) }
@@ -151,8 +181,10 @@ pub fn Search.find(self, source: Source) -> Finding {
     return if direct is some(route) { :heard(route) } else { :silent }
   }
 
-  candidate = @in_plain_view(source) else @best_so_far(source)
-  proof settled_is_loudest(self, source, candidate)
+  in_view = @in_plain_view(source)
+  candidate = in_view else @best_so_far(source)
+  proof if in_view is none { settled_is_loudest(self, source, candidate) }
+  proof acoustics.distance_alone_never_silences(@listener.at.distance_to(source.at))
   best = candidate else {
     return if @progress.leads.is_empty() { :silent } else { :unknown }
   }
@@ -165,8 +197,17 @@ pub fn Search.find(self, source: Source) -> Finding {
 // Nothing is louder than a sound in plain view, but a way that bends could round to the same
 // length, and come from another direction.
 fn Search.in_plain_view(self, source: Source) -> Route? {
+  claim if result is some(route) {
+    @is_loudest(source, route) and is_unobstructed(@world, @listener, source, route)
+  }
+
+  claim if result is none and is_in_plain_view(@world, @listener, source) {
+    not paths.start(@listener).to(source.at).is_audible()
+  }
+
   doors = @world.rooms[@listener.room].doors
   id = try doors.first_where(id => shows(@world.doors[id], @listener, source))
+  proof paths.plain_view_is_loudest(@world, @listener, source, id)
   better(none, Route.start(@listener).through(id, @world.doors[id]), source)
 }
 

@@ -81,6 +81,13 @@ pub fn Bounds.holds(self, point: Point) -> Bool {
   @low.x <= point.x <= @high.x and @low.y <= point.y <= @high.y and @low.z <= point.z <= @high.z
 }
 
+pub spec fn Bounds.holds_offset(self, from: Point, offset: Offset) -> Bool {
+  (low, high) = (from.offset_to(@low), from.offset_to(@high))
+  low.east <= offset.east <= high.east
+    and low.north <= offset.north <= high.north
+    and low.up <= offset.up <= high.up
+}
+
 pub fn Bounds.holds_all(self, other: Bounds) -> Bool { @holds(other.low) and @holds(other.high) }
 
 pub fn Bounds.is_point(self) -> Bool { @low == @high }

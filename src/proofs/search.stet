@@ -123,6 +123,7 @@ proof fn loud_path_is_covered(search: Search, doors: [DoorId], walk: Walk) {
     } by {
       // The route is louder than every lead, so it can't be one, and has been followed.
       prove is_followed(search.progress.found, search.world, route.walk())
+      stays_as_short(search, doors[..doors.size - 1], before, route, search.world.doors[id].at)
       step_is_covered(search.progress.found, search.world, route, before, id)
     }
   }
@@ -131,6 +132,8 @@ proof fn loud_path_is_covered(search: Search, doors: [DoorId], walk: Walk) {
 proof fn step_is_covered(found: [List<Route>], world: World, route: Route, walk: Walk, id: DoorId) {
   require is_followed(found, world, route.walk()), is_as_good(route, walk)
   require id < world.doors.size, world.doors[id].joins(walk.end.room)
+  require route.walk().through(id, world.doors[id]).length
+    <= walk.through(id, world.doors[id]).length
   claim covers(found[id], walk.through(id, world.doors[id]))
 }
 
@@ -175,6 +178,11 @@ proof fn no_path_is_louder(search: Search, source: Source, best: Route?, doors: 
       and doors.last() is some(door)
       and not matches(best, walk, source) {
     loud_path_is_covered(search, doors, walk)
+    prove every route in search.progress.found[door] {
+      if is_as_good(route, walk) { matches(best, walk, source) }
+    } by {
+      stays_as_short(search, doors, walk, route, source.at)
+    }
   }
 }
 

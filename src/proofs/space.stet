@@ -30,3 +30,26 @@ proof fn product_bounds_root(root: Int, a: Int, b: Int, first: Int, second: Int)
   // The bounds are applied to one factor at a time.
   prove first * first * b <= square(first * second)
 }
+
+// A box is no farther than `to` if, on each axis, some of it is on the way there.
+pub proof fn box_is_no_farther(from: Point, box: Bounds, to: Point) {
+  claim if is_on_the_way(from.x, to.x, box.low.x, box.high.x)
+      and is_on_the_way(from.y, to.y, box.low.y, box.high.y)
+      and is_on_the_way(from.z, to.z, box.low.z, box.high.z) {
+    box.distance_from(from) <= from.distance_to(to)
+  }
+
+  side_is_no_farther(from.x, to.x, box.low.x, box.high.x)
+  side_is_no_farther(from.y, to.y, box.low.y, box.high.y)
+  side_is_no_farther(from.z, to.z, box.low.z, box.high.z)
+}
+
+spec fn is_on_the_way(from: Int, to: Int, low: Int, high: Int) -> Bool {
+  low <= max(from, to) and min(from, to) <= high
+}
+
+proof fn side_is_no_farther(from: Int, to: Int, low: Int, high: Int) {
+  claim if is_on_the_way(from, to, low, high) {
+    square(max(low, min(from, high)) - from) <= square(to - from)
+  }
+}
