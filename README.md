@@ -47,7 +47,7 @@ with it. Positions are in meters, to the nearest millimeter: x is east, y is nor
 | Command | What it does | Reply |
 |-|-|-|
 | `room NAME X Y Z X Y Z` | Adds a box with these opposite corners. Rooms may touch, but not overlap. | `ok` |
-| `door NAME ROOM ROOM X Y Z LOSS` | Adds an open door, at a point where the two rooms touch. When it's closed, it takes LOSS decibels off a sound: a whole number up to 120. | `ok` |
+| `door NAME ROOM ROOM X Y Z LOSS [X Y Z X Y Z]` | Adds an open door, at a point where the two rooms touch. When it's closed, it takes LOSS decibels off a sound: a whole number up to 120. The last six numbers give it a size (see below). | `ok` |
 | `close DOOR` | Closes a door. | `ok` |
 | `open DOOR [PERCENT]` | Sets how far open a door is: a whole number from 0 to the default of 100. | `ok` |
 | `ask NAME IMPORTANCE DEADLINE X Y Z` | Asks about a sound in the next frame. IMPORTANCE is `navigation` or `background`. DEADLINE is 0 or more milliseconds from when the server reads this line. | None yet |
@@ -57,7 +57,7 @@ Sound passes only through doors, and never through walls. A door is any opening,
 a stairwell. Put its point where a player should walk: in the middle, at ear height. If walls are
 thick, have the rooms meet in the middle of them.
 
-To mark a door, put a sound on its very point, to the millimeter. That sound is in both of the door's
+To mark a door, put a sound on its point, or anywhere in its opening. It's then in both of the door's
 rooms, whether it's open or closed. A listener in either hears it in a straight line, with no loss and
 no `door` field, and any other hears its loudest route from either. Anywhere else on a wall, a sound
 is in just one room, so put it a millimeter inside the room that should hear it.
@@ -86,6 +86,7 @@ and then the background sounds, each in order of deadline.
 
 Opening any door further, or adding one, drops every earlier answer. Closing one doesn't, so an earlier
 answer can be too loud. It also keeps its loudness while the listener or the sound moves within a room.
+It keeps its door and its next stop too, but its direction is from where the listener is now.
 
 A refused line gets `error REASON` followed by that line, as in `error unknown_door close attic`, and
 the connection carries on. src/refusal.stet lists the reasons. A refused frame drops its calls, and
@@ -93,6 +94,33 @@ still ends with `done`. After `error unknown_command`, `error line_too_long` or 
 the server closes the connection. It also closes one that's silent for 60 s, so a paused game should
 send an empty frame now and then. Keep your sending side open until `done`: a game that closes it is
 taken to have left, and is disconnected, if its frame needs a large search (see below).
+
+## Doors with a size
+
+A door with no size is a point, so sounds swing as a player walks past it. To give it a size, add two
+opposite corners of its opening. This one is 1 m wide and 2 m high:
+
+    door kitchen_door hall kitchen 4 3 1.5 25 4 2.5 0 4 3.5 2
+
+An opening is a rectangle in a wall or a floor, edges included. It may be as thin as a line or a point,
+and may overlap others. Both corners must be where the rooms touch (`door_not_between_rooms`), and it
+must hold the door's point (`point_outside_opening`). It keeps its size however far the door is open.
+
+A route crosses its first opening, the one that it enters the listener's room by, wherever makes the
+way shortest to its next stop: the next door's point, or else the sound. It goes straight if it can,
+and otherwise bends around an edge or a corner. The sound comes from that crossing place, or for a
+listener who stands in the opening, from where the route goes next. **Only the first opening's size
+shapes a route.** It passes every other door at that door's point.
+
+**A player who follows a sound walks toward an opening's edge.** So make the opening narrower than the
+real doorway, by half the player's width on each side.
+
+To make an L-shaped room, join two boxes by a door with no loss, whose opening is all of the side that
+they share. If players will follow sounds around the inner corner, stop the opening short of it.
+
+    room long 0 0 0 10 4 3
+    room short 0 4 0 4 10 3
+    door join long short 2 4 1.5 0 0 4 0 4 4 3
 
 ## Limits and speed
 
@@ -111,6 +139,9 @@ them are navigation cues, and every deadline is 2 ms.
 | 1,024 rooms, most doors ajar by different amounts | 1,024 | 70 ms |
 | A maze built to be slow, with a cue that can't be heard | 1,024 | 16 s, while other games carry on |
 
+Giving every door a size adds up to about 15%. The worst case that we know of has 64 windows in one
+wall of the listener's room, and 1,024 sounds behind it, out of view. That goes from 3 ms to 6 ms.
+
 The server counts 16 MB for each game, and takes as many as fit in half of its memory. That covers a
 search of 32,000 routes, where ordinary worlds of 1,024 rooms needed up to 13,000. A larger search
 waits in line, and one runs at a time for each 2 GB of memory, or just one if there's less. Its cues
@@ -128,15 +159,20 @@ These are proved for every world, from its rooms and doors to the wording of eac
 the calls that return, so they don't cover a game that's disconnected.
 
 - **Routes.** A fresh or late answer follows a real path through the doors as they are at its frame,
-  and no path is louder. It's `silent` only if no path can be heard.
+  and no path is louder. It's `silent` only if no path can be heard. Where a path bends in its first
+  opening, that part's length is only proved to be between the straight line's and that by way of the
+  door's point.
 - **Direction.** A sound that's heard from another room names a door of the listener's room, which
   for a new answer is the one that its path arrives through. The azimuth and elevation that it's sent
-  are those of that door, from where the listener is and faces now, even in an earlier answer. If the
-  listener is on the door's very point, a new answer has those of the next point on its path.
-  Turning a point into two angles is only tested.
-- **Sounds on doors.** A sound is in the room that its point is in, in the rooms of every door at that
-  point, and in no other. A new answer for a sound on a door of the listener's room follows the
-  straight line, through no door and with no door's loss.
+  lead through that door's opening, from where the listener is and faces now, even in an earlier
+  answer. If the listener is in the opening, a new answer has those of the next point on its path.
+  Turning a place into two angles is only tested.
+- **Plain view.** If the straight line to a sound in the next room touches the opening of a fully open
+  door, a new answer has that line's direction and length, and no door's loss. That leaves out an
+  opening that's just a point, where the way is always two legs, each rounded up to a millimeter.
+- **Sounds on doors.** A sound is in the room that its point is in, in the rooms of every door whose
+  opening holds it, and in no other. A new answer for a sound on a door of the listener's room follows
+  the straight line, through no door and with no door's loss.
 - **Closing doors.** `open` and `close` move just the door that they name. Unless a door has opened
   further or been added, a sound is sent no louder than in the last frame, and a silent one stays
   silent, whether either answer is new or earlier. That's for a listener and a source that are where
@@ -159,6 +195,7 @@ The proofs take as given whether a box holds a point, and the table of fading. T
 both the search and the server's replies are compared with a model that shares neither. These are
 also only tested:
 
+- that a way bends at the best place in its opening, and has that place's length
 - the angles, the delay, the muffling, and writing numbers other than the loudness
 - that the shorter of two equally loud routes is the one that's heard
 - that a background sound in the listener's room, or on one of its doors, always gets a new answer
@@ -177,4 +214,5 @@ Each number's range is checked as it's read.
 - src/search.stet finds the loudest of the routes in src/route.stet. src/paths.stet defines what
   that means, and src/proofs/ has the longer proofs.
 - src/world.stet has the rooms and doors, src/space.stet the geometry, and src/acoustics.stet the physics.
+  src/crossing.stet finds the shortest way through an opening.
 - test/run.stet runs the built server on the largest worlds, and test/memory.stet on the hungriest.

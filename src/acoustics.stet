@@ -31,7 +31,6 @@ pub proof fn distance_alone_never_silences(length: Int) {
   claim fading(length) <= hearing_range * 10
 
   prove is_audible_at_400_km
-  prove is_audible(attenuation(400_000_000, 0))
 }
 
 const are_steps_sorted: Bool = fading_steps.is_sorted()

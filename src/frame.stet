@@ -156,7 +156,6 @@ pub proof fn fresh_answer_has_real_opening(world: World, outcome: Outcome) {
       and answer.route is some(route)
       and not answer.source.rooms.has(answer.listener.room) {
     paths.arrives_through_a_door(world, answer.listener, answer.source, route.walk())
-    paths.stops_are_on_the_path(world, answer.listener, answer.source, route.walk())
   }
 }
 

@@ -276,11 +276,9 @@ pub proof fn is_no_shortcut(world: World, listener: Place, doors: [DoorId], poin
     last.loss >= 0 and listener.at.distance_to(point) <= last.to(point).length
   }
 
-  if doors.last() is some(id) and walk(world, listener, doors) is some(last) {
+  if doors.size > 0 and walk(world, listener, doors) is some(last) {
     is_no_shortcut(world, listener, doors[..doors.size - 1], last.end.at)
-    keeps_its_opening(world, listener, doors[..doors.size - 1])
     space.detour_is_no_shorter(listener.at, last.end.at, point)
-    first_door_is_between(listener, id, world.doors[id], point)
   }
 }
 

@@ -25,17 +25,19 @@ pub fn play(game: net.Conn, lines: Str) -> List<Text> {
 }
 
 // A square of 10 m rooms, with an open door in every wall between two of them.
-pub fn grid(side: Int) -> Text {
+pub fn grid(side: Int, has_sizes: Bool = false) -> Text {
   var lines = ""
   for x in 0..side * 10 by 10 {
     for y in 0..side * 10 by 10 {
       lines.add("room r{x}.{y} {x} {y} 0 {x + 10} {y + 10} 3\n")
       if x > 0 {
-        lines.add("door w{x}.{y} r{x}.{y} r{x - 10}.{y} {x} {y + 3} 1 20\n")
+        size = if has_sizes { " {x} {y + 2} 0 {x} {y + 4} 2" } else { "" }
+        lines.add("door w{x}.{y} r{x}.{y} r{x - 10}.{y} {x} {y + 3} 1 20{size}\n")
       }
 
       if y > 0 {
-        lines.add("door s{x}.{y} r{x}.{y} r{x}.{y - 10} {x + 6} {y} 1 20\n")
+        size = if has_sizes { " {x + 5} {y} 0 {x + 7} {y} 2" } else { "" }
+        lines.add("door s{x}.{y} r{x}.{y} r{x}.{y - 10} {x + 6} {y} 1 20{size}\n")
       }
     }
   }

@@ -14,9 +14,9 @@ fn full_frame(deadline_ms: Int) -> Text {
   lines + "frame 1 1 1 0\n"
 }
 
-fn check_largest_frames(port: net.Port) {
+fn check_largest_frames(port: net.Port, has_sizes: Bool) {
   game = net.connect("127.0.0.1", port)
-  relaxed = play(game, grid(32) + full_frame(60_000))
+  relaxed = play(game, grid(32, has_sizes) + full_frame(60_000))
   check(relaxed.size == 1024, "every call is answered")
   check(relaxed.all(line => line.starts_with("heard") and line.ends_with("fresh")), "all are heard")
 
@@ -24,6 +24,28 @@ fn check_largest_frames(port: net.Port) {
   check(hurried.size == 1024, "every hurried call is answered")
   check(hurried[..8].all(line => line.contains(" cue") and line.ends_with("late")), "cues go first")
   check(hurried[8].contains("status=earlier age="), "the farthest sound gets its earlier answer")
+}
+
+// The two worlds take turns, and each counts its quickest frame, since the machine may be busy.
+fn check_sizes_cost_little(port: net.Port) {
+  (plain, sized) = (net.connect("127.0.0.1", port), net.connect("127.0.0.1", port))
+  _ = play(plain, grid(32) + "frame 1 1 1 0\n")
+  _ = play(sized, grid(32, has_sizes: true) + "frame 1 1 1 0\n")
+
+  var plain_took = 1m, sized_took = 1m
+  for _ in 0..100 {
+    plain_took = min(plain_took, time_full_frame(plain))
+    sized_took = min(sized_took, time_full_frame(sized))
+  }
+
+  check(sized_took < plain_took * 2, "doors with sizes take about as long")
+}
+
+fn time_full_frame(game: net.Conn) -> Duration {
+  lines = full_frame(60_000)
+  start = Clock.monotonic()
+  _ = play(game, lines)
+  Clock.monotonic() - start
 }
 
 fn check_beacons_on_the_doors_of_the_largest_world(port: net.Port) {
@@ -116,7 +138,8 @@ fn check_slow_game_holds_up_no_other(port: net.Port) {
 
 fn main() {
   (server, port) = games.start_server()
-  check_largest_frames(port)
+  for has_sizes in [false, true] { check_largest_frames(port, has_sizes) }
+  check_sizes_cost_little(port)
   check_beacons_on_the_doors_of_the_largest_world(port)
   check_game_that_has_finished_sending_is_answered(port)
   check_cue_leaves_before_background_search(port)

@@ -70,5 +70,7 @@ proof fn stays_as_short(search: Search, doors: [DoorId], walk: Walk, route: Rout
   (id, earlier) = (doors[doors.size - 1], doors[..doors.size - 1])
   door = search.world.doors[id]
   paths.is_no_shortcut(search.world, search.listener, earlier, door.at)
+
+  // The prover doesn't need this, but it's why an undecided route stays ahead.
   paths.first_door_is_between(search.listener, id, door, point)
 }
