@@ -1,9 +1,11 @@
 # Notes
 
 ## Open questions
-- Is a sound that's exactly in line with a door with no size "in plain view"? Its two legs have always
-  been rounded up separately, so its way can be 1 mm longer than with no wall, and a world with no sizes
-  has to keep its answers. So rule 10 leaves out an opening that's just a point, even one sent as corners.
+- Should an earlier answer outlive the very door that it names? Removing a door is meant to leave the
+  earlier answers in place, but that one would point at what's now wall, against rule 1. So it's dropped,
+  even if another opening overlaps the place, and its sound is `missed` until there's time for it.
+- Should a sound that was on a removed door keep its earlier answer? It's now in fewer rooms, unless
+  another opening holds it, and an answer is only reused for just the same rooms. So it's `missed` too.
 
 ## Rules that must always hold
 1. A sound that I hear from another room points through the opening of the door that it names, and never
@@ -19,8 +21,12 @@
 9. While a sound and I stay still, a reply is never louder than the last frame's, unless a door was
    opened further or added in between. That goes for earlier answers too.
 10. A sound in the next room, in plain view through a fully open door, has the direction, loudness, delay
-    and muffling that it would have with no wall between us.
+    and muffling that it would have with no wall between us. That leaves out an opening that's just a
+    point, even one sent as corners.
 11. A world whose doors have no sizes gets exactly the answers that it did before doors could have them.
+12. Removing a door never makes a sound louder, while that sound and I stay still.
+13. After a door is removed, a new answer is what it would be if that door had never been sent. Where routes
+    tie exactly, either will do.
 
 ## Other rules
 - A sound has one route, the loudest. Of two that are equal to a tenth of a decibel, the shorter wins.
@@ -47,9 +53,10 @@
 - An earlier answer is reused only if the last frame gave it, the listener is still in the same room, and
   the source is in just the same rooms. It has no greatest age.
 - Once `open` leaves any door more open than it was, or `door` adds one, no answer from before that is
-  reused, even a silent one, and even if the door closes again. Earlier answers survive every other
-  change to the world and any refused command, so one can stay loud behind a door that has closed.
-- Rules 2 and 9 count staying still from when the last frame's answer was worked out. An earlier answer
+  reused, even a silent one, and even if the door closes again. `remove` drops those that name its door.
+  Earlier answers survive every other change to the world and any refused command, so one can stay loud
+  behind a door that has closed, or after a door farther along its route is removed.
+- Rules 2, 9 and 12 count staying still from when the last frame's answer was worked out. An earlier answer
   keeps its loudness after a move within a room, so the next new answer can be louder.
 - A new room can take in a listener or a sound that's on its floor or its wall, which counts as moving.
 - A refused frame doesn't count as the last frame, so the answers from before it can still be reused.
@@ -64,4 +71,4 @@
   taken to have left.
 - A game that leaves with over about 100 KB of commands unread may keep its place in line until it's
   next sent a reply, since TCP holds its close back behind them.
-- Rooms and doors can't be moved or removed. A game connects again for a new level.
+- Rooms can't be moved or removed. A game connects again for a new level.
