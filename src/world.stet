@@ -9,7 +9,7 @@ pub const max_doors_per_room = 64
 // A sound that has lost more decibels than this can't be heard.
 pub const hearing_range = 120
 
-// These are positions in `World.rooms` and `World.doors`.
+// These are positions in `World.rooms` and `World.doors`, so removing a door renumbers later ones.
 pub type RoomId = Size
 pub type DoorId = Size
 
@@ -111,6 +111,22 @@ pub fn World.swing_door(edit self, id: DoorId, open: Percent) {
   claim @rooms == old @rooms
 
   @doors[id].open = open
+}
+
+// The other doors keep their order, so the world is just as if this one had never been added.
+pub fn World.remove_door(edit self, id: DoorId) {
+  require id < @doors.size
+
+  @doors.remove(id)
+  for edit room in @rooms {
+    room.doors.retain(door => door != id)
+    for edit door in room.doors { door = renumbered(door, id) }
+  }
+}
+
+// A door's id once another has been removed.
+pub fn renumbered(door: DoorId, removed: DoorId) -> DoorId {
+  if door > removed { door - 1 } else { door }
 }
 
 fn World.room_named(self, name: Str) -> RoomId {

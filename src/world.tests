@@ -1,4 +1,4 @@
-import ./fixtures { box, new_door, point }
+import ./fixtures { Gap, box, house, new_door, point }
 
 test "rooms may touch, but not overlap or share a name" {
   var world = World()
@@ -68,4 +68,26 @@ test "a room and a world each have a limited number of doors" {
   }
 
   expect world.add_door(new_door("x", "r64", "r65", point(65, 0))) fails :too_many_doors
+
+  world.remove_door(0)
+  world.add_door(new_door("x", "r64", "r65", point(65, 0)))
+  expect world.add_door(new_door("y", "r64", "r65", point(65, 0))) fails :too_many_doors
+}
+
+test "removing doors leaves the world that would have been built without them" (
+  gaps: [Gap; 12],
+  removals: [u8; 12],
+) {
+  var world = house(gaps), numbers = List.filled_by(gaps.size, n => n)
+  for removal in removals {
+    world.remove_door(world.door_named("d{numbers.remove(removal % numbers.size)}"))
+
+    var expected = house([])
+    for id, n in numbers {
+      expected.add_door(gaps[n].door("d{n}"))
+      expected.swing_door(id, gaps[n].open)
+    }
+
+    expect world == expected
+  }
 }
