@@ -4,7 +4,7 @@ import ./paths { Walk }
 import ./route { Route }
 import ./search { Search }
 import ./space { Point }
-import ./world { Place, Source, World }
+import ./world { DoorId, Place, Source, World }
 
 // How many leads are followed between two looks at the clock.
 const leads_per_step = 8
@@ -22,6 +22,12 @@ pub data Answer { listener: Place, source: Source, route: Route?, made: Monotoni
 
 // The latest answer for each sound, by its name.
 pub type Answers = Map<Text, Answer>
+
+// An answer that names a removed door would point at what's now wall. Every other answer stays.
+pub fn forget_door(edit answers: Answers, removed: DoorId) {
+  answers.retain((_, answer) => answer.route?.opening?.door != removed)
+  for _, edit answer in answers { answer.route = answer.route?.after_removing(removed) }
+}
 
 pub type Outcome =
   | fresh(answer: Answer, is_late: Bool)

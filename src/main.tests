@@ -250,8 +250,12 @@ test "a sound doesn't come by way of a door that it only passes close to" with s
   })
 }
 
+fn hear_hurried(listener: Str, sound: Str) -> Text {
+  send("game", ["ask beacon background 0 {sound}", "frame {listener} 0"])[0]
+}
+
 fn hear_earlier(listener: Str, sound: Str) -> Text {
-  reply = send("game", ["ask beacon background 0 {sound}", "frame {listener} 0"])[0]
+  reply = hear_hurried(listener, sound)
   expect field(reply, "status") == "earlier"
   figures(reply)
 }
@@ -395,6 +399,155 @@ test "a new room takes in a listener and a sound that are on its floor" with sce
     expect hear_beacon("3 1 3", "5 1 3") == "silent beacon status=fresh"
     _ = send("game", ["room attic 0 0 3 10 6 5"])
     expect field(hear_beacon("3 1 3", "5 1 3"), "loudness") == "-6.0"
+  })
+}
+
+fn expect_ok(lines: [Str]) {
+  expect send("game", lines) == List<Text>.filled(lines.size, "ok")
+}
+
+const the_short_way = "63.4 0.0 -14.6 15.7 0.03 kitchen_door"
+const the_long_way = "0.0 0.0 -22.9 40.8 0.32 west_arch"
+
+test "as doors are removed, a sound goes the long way, and then stops" with scenarios {
+  with_server(() => {
+    expect_ok(sized_home)
+    expect hear("3 2 1.5", "8 1 1.5") == the_short_way
+    expect_ok(["open kitchen_door {each(0, 50, 100)}", "remove kitchen_door"])
+    expect hear("3 2 1.5", "8 1 1.5") == the_long_way
+    expect_ok(["remove east_arch"])
+    expect hear_beacon("3 2 1.5", "8 1 1.5") == "silent beacon status=fresh"
+  })
+}
+
+test "a call that's waiting when a door is removed is answered without that door" with scenarios {
+  with_server(() => {
+    expect_ok(sized_home)
+    replies =
+      send("game", ["ask s navigation 1000 8 1 1.5", "remove kitchen_door", "frame 3 2 1.5 0"])
+    expect replies[0] == "ok" and figures(replies[1]) == the_long_way and replies[2] == "done"
+  })
+}
+
+test "removing a door leaves the others as they were" with scenarios {
+  with_server(() => {
+    expect_ok(sized_home + ["open east_arch 50", "remove kitchen_door"])
+    expect hear("3 2 1.5", "8 1 1.5") == "0.0 0.0 -32.9 40.8 0.62 west_arch"
+    expect_ok(["open east_arch"])
+    expect hear("3 2 1.5", "8 1 1.5") == the_long_way
+  })
+}
+
+test "a door is moved by removing it and adding it, which drops earlier answers" with scenarios {
+  with_server(() => {
+    expect_ok(sized_home)
+    _ = hear("1 4 1.5", "5 7 1.5")
+    expect_ok([
+      "close kitchen_door",
+      "remove kitchen_door",
+      "door kitchen_door hall kitchen 4 1 1.5 40 4 0.5 0 4 1.5 2",
+    ])
+    expect hear_hurried("1 4 1.5", "5 7 1.5") == "missed beacon"
+    expect hear("2 1 1.5", "8 1 1.5") == "90.0 0.0 -15.6 17.5 0.00 kitchen_door"
+  })
+}
+
+test "a sound on a removed door is in one room, unless another opening holds it" with scenarios {
+  with_server(() => {
+    expect_ok(sized_home + ["door hatch hall kitchen 4 3.2 1 10 4 3 1 4 4 2"])
+    (first, second) = each(("hatch", "kitchen_door"), ("kitchen_door", "hatch"))
+    expect_ok(["remove {first}"])
+    expect hear("6 3 1.5", "4 3 1.5") == "-90.0 0.0 -6.0 5.8 0.00"
+    expect_ok(["remove {second}"])
+    expect hear("6 3 1.5", "4 3 1.5") == "18.4 0.0 -22.5 39.1 0.43 east_arch"
+  })
+}
+
+test "an earlier answer carries on, from its own door, as others are removed" with scenarios {
+  with_server(() => {
+    first = send("game", sized_home + ["ask beacon background 1000 5 7 1.5", "frame 1 4 1.5 0"])[6]
+    expect figures(first) == "45.0 0.0 -14.1 14.8 0.01 west_arch"
+    for door in each(["kitchen_door", "east_arch"], ["east_arch", "kitchen_door"]) {
+      expect_ok(["remove {door}"])
+      expect hear_earlier("1 4 1.5", "5 7 1.5") == figures(first)
+    }
+  })
+}
+
+test "an earlier answer outlives a door farther along its route, and so does a silence"
+    with scenarios {
+  with_server(() => {
+    expect_ok(sized_home + ["remove kitchen_door", "door hatch hall gallery 3.5 6 1.5 10"])
+    before = hear("1 2 1.5", "8 1 1.5")
+    expect_ok(["remove east_arch"])
+    expect hear_earlier("1 2 1.5", "8 1 1.5") == before
+
+    expect hear_beacon("1 2 1.5", "8 1 1.5") == "silent beacon status=fresh"
+    expect_ok(["remove hatch"])
+    expect hear_hurried("1 2 1.5", "8 1 1.5").starts_with("silent beacon status=earlier ")
+  })
+}
+
+test "no earlier answer points at the wall where a door was" with scenarios {
+  with_server(() => {
+    // The door is the first or the last that was sent, and the sound is behind it or on it.
+    doors = sized_home[3..]
+    expect_ok(sized_home[..3] + each(copy doors, doors.reversed()))
+    sound = each("1 3 1.5", "4 3 1.5")
+    expect hear("6 3 1.5", sound).starts_with("-90.0 0.0 ")
+    expect_ok(["remove kitchen_door"])
+    expect hear_hurried("6 3 1.5", sound) == "missed beacon"
+  })
+}
+
+test "a sound on a removed door keeps its earlier answer while it's in the same rooms"
+    with scenarios {
+  with_server(() => {
+    expect_ok(sized_home + ["door hatch hall kitchen 4 3 1.5 10"])
+    before = hear("8 7 1.5", "4 3 1.5")
+    expect_ok(["remove kitchen_door"])
+    expect hear_earlier("8 7 1.5", "4 3 1.5") == before
+    expect_ok(["remove hatch"])
+    expect hear_hurried("8 7 1.5", "4 3 1.5") == "missed beacon"
+  })
+}
+
+test "remove takes the name of one door, and otherwise changes nothing" with scenarios {
+  with_server(() => {
+    expect_ok(sized_home)
+    _ = hear("3 2 1.5", "8 1 1.5")
+    refusals = [
+      ("wrong_arguments", "remove"),
+      ("wrong_arguments", "remove west_arch east_arch"),
+      ("unknown_door", "remove attic"),
+      ("unknown_door", "remove hall"),
+      ("unknown_door", "remove a=b"),
+    ]
+    for (reason, line) in refusals { expect send("game", [line]) == ["error {reason} {line}"] }
+    expect hear_earlier("3 2 1.5", "8 1 1.5") == the_short_way
+
+    expect_ok(["remove kitchen_door"])
+    for line in ["remove kitchen_door", "open kitchen_door", "close kitchen_door"] {
+      expect send("game", [line]) == ["error unknown_door {line}"]
+    }
+
+    expect hear("3 2 1.5", "8 1 1.5") == the_long_way
+  })
+}
+
+fn window(number: Int) -> Text { "door w{number} hall kitchen 4 1 1.5 10" }
+
+test "a removed door stops counting, however often it's sent again" with scenarios {
+  with_server(() => {
+    expect_ok(sized_home)
+    for number in 1..=62 { expect_ok([window(number)]) }
+    expect send("game", [window(63)]) == ["error too_many_doors {window(63)}"]
+    expect_ok(["remove w1", window(63)])
+    for _ in 0..50 {
+      expect send("game", ["remove w63\n{window(63)}\n".repeat(100)]) == List.filled(200, "ok")
+    }
+
+    expect send("game", [window(1)]) == ["error too_many_doors {window(1)}"]
   })
 }
 

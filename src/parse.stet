@@ -47,6 +47,12 @@ pub fn close(words: [Str]) -> Swing {
   Swing { door: name, open: 0 }
 }
 
+// remove DOOR
+pub fn remove(words: [Str]) -> Text {
+  [name] = words else fail Refusal.wrong_arguments
+  name
+}
+
 // ask NAME IMPORTANCE DEADLINE X Y Z
 pub fn ask(words: [Str], now: MonotonicTime) -> Call {
   claim if succeeds {

@@ -6,7 +6,7 @@ import ./acoustics
 import ./crossing
 import ./paths { Walk }
 import ./space { Bounds, Offset, Point }
-import ./world { Door, DoorId, Place, World }
+import ./world { Door, DoorId, Place, World, renumbered }
 
 // The door through which a sound enters the listener's room.
 pub data Opening { door: DoorId, onward: Onward }
@@ -89,6 +89,12 @@ fn Opening.continued_to(self, point: Point) -> Opening {
     :stops(next, beyond) if beyond == next => Opening { ..self, onward: :stops(next, point) }
     :stops(_, _) => self
   }
+}
+
+// The same route, once a door other than its opening has been removed.
+pub fn Route.after_removing(self, removed: DoorId) -> Route {
+  first = @opening else return self
+  Route { ..self, opening: Opening { ..first, door: renumbered(first.door, removed) } }
 }
 
 // Where a sound on this route seems to be, from an ear that may have moved since it was found. A

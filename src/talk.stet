@@ -8,7 +8,7 @@ import ./parse
 import ./paths
 import ./refusal { Refusal }
 import ./report
-import ./world { Door, Percent, World }
+import ./world { Door, DoorId, Percent, World }
 
 const max_line_size = 512
 const max_calls_per_frame = 1024
@@ -43,7 +43,7 @@ type Game {
   // Reusing a quieter answer would make its sound jump up later, when no door had opened.
   claim every _, answer in @answers { answer.is_loud_enough(@world) }
 
-type Command = room | door | open | close | ask | frame
+type Command = room | door | open | close | remove | ask | frame
 
 pub fn handle_connection(edit connection: Connection) {
   claim never uses LargeSearches.join except [Game.run_frame]
@@ -128,6 +128,7 @@ fn Game.run(edit self, edit connection: Connection, command: Command, arguments:
     }
     :open => @swing_door(parse.open(arguments))
     :close => @swing_door(parse.close(arguments))
+    :remove => @remove_door(@world.door_named(parse.remove(arguments)))
     :ask => return @add_call(parse.ask(arguments, Clock.monotonic()))
     :frame => {
       unsent = @run_frame(edit connection, arguments)
@@ -152,6 +153,13 @@ fn Game.swing_door(edit self, swing: parse.Swing) {
   if swing.open > @world.doors[door].open { @answers.clear() }
   @world.swing_door(door, swing.open)
   proof answers_stay_loud_enough(old @world, @world, @answers)
+}
+
+fn Game.remove_door(edit self, id: DoorId) {
+  require id < @world.doors.size
+
+  @world.remove_door(id)
+  frame.forget_door(edit @answers, id)
 }
 
 proof fn answers_stay_loud_enough(before: World, after: World, answers: Answers) {
