@@ -658,6 +658,18 @@ fn expect_the_loudest_route(reply: Str, world: World, ear: Place, sound: Point) 
     .filter_map(arrival => arrival.next_stop)
 }
 
+// A point in each of a block's rooms, and in each wall, floor, edge and corner between them.
+fn sounds_all_over_a_block() -> List<Point> {
+  steps = [-5, 0, 5]
+  List.filled_by(27, n => fixtures.point(steps[n % 3], steps[n / 3 % 3], steps[n / 9]))
+}
+
+fn hear_all(connection: Str, ear: Point, sounds: [Point], terms: Str) -> List<Text> {
+  var lines = ""
+  for n, sound in sounds { lines.add("ask s{n} {terms} {in_meters(sound)}\n") }
+  send(connection, [lines + "frame {in_meters(ear)} 0"])
+}
+
 test "a sound on any door, wall, floor or corner is heard as the model says" (
   hatches: [Hatch; 12],
   cube: CubeNumber,
@@ -666,17 +678,72 @@ test "a sound on any door, wall, floor or corner is heard as the model says" (
     (world, ear) = (block(hatches), Place { room: cube, at: in_cube(cube, [2, 7, 4]) })
     expect send("game", [lines_that_build(world).join("\n")]).all(reply => reply == "ok")
 
-    steps = [-5, 0, 5]
-    sounds = List.filled_by(27, n => fixtures.point(steps[n % 3], steps[n / 3 % 3], steps[n / 9]))
-    var lines = ""
-    for n, sound in sounds { lines.add("ask s{n} navigation 900 {in_meters(sound)}\n") }
-
-    replies = send("game", [lines + "frame {in_meters(ear.at)} 0"])
+    sounds = sounds_all_over_a_block()
+    replies = hear_all("game", ear.at, sounds, "navigation 900")
     for n, sound in sounds {
       stops = expect_the_loudest_route(replies[n], world, ear, sound)
       if replies[n].starts_with("heard") {
         expect_to_point_at_its_door(replies[n], world, ear, 0.0, sound, stops)
       }
+    }
+  })
+}
+
+test "after each removal, every sound is no louder, and is as if the door had never been sent" (
+  hatches: [Hatch; 10],
+  cube: CubeNumber,
+  removals: [u8; 3],
+) with scenarios {
+  with_server(() => {
+    (ear, sounds) = (in_cube(cube, [2, 7, 4]), sounds_all_over_a_block())
+    var lines = lines_that_build(block(hatches)), names = List.filled_by(10, n => "d{n}")
+    _ = send("game", [lines.join("\n")])
+    var before = hear_all("game", ear, sounds, "navigation 900")
+    for removal in removals {
+      name = names.remove(removal % names.size)
+      expect_ok(["remove {name}"])
+      after = hear_all("game", ear, sounds, "navigation 900")
+      for n, reply in after {
+        if reply.starts_with("heard") {
+          expect number(reply, "loudness") <= number(before[n], "loudness")
+        }
+      }
+
+      lines.retain(line => line.words().get(1) != name)
+      _ = send("without {name}", [lines.join("\n")])
+      expect after == hear_all("without {name}", ear, sounds, "navigation 900")
+      before = after
+    }
+  })
+}
+
+test "a cave-in only cuts off the background sounds that named its doors, or were on them" (
+  hatches: [Hatch; 10],
+  cube: CubeNumber,
+  removals: [u8; 2],
+) with scenarios {
+  with_server(() => {
+    (ear, sounds, whole) = (in_cube(cube, [2, 7, 4]), sounds_all_over_a_block(), block(hatches))
+    _ = send("game", [lines_that_build(whole).join("\n")])
+    before = hear_all("game", ear, sounds, "background 900")
+
+    var world = block(hatches)
+    for removal in removals {
+      id = removal % world.doors.size
+      expect_ok(["remove {world.doors[id].name}"])
+      world.remove_door(id)
+    }
+
+    after = hear_all("game", ear, sounds, "background 0")
+    for n, sound in sounds {
+      door = field(before[n], "door")
+      fits = (door is none or world.doors.any(other => other.name == door))
+        and rooms_of_sound(world, sound) == rooms_of_sound(whole, sound)
+      if field(after[n], "status") == "earlier" {
+        expect fits and figures(after[n]) == figures(before[n])
+      }
+
+      if after[n].starts_with("missed") { expect not fits }
     }
   })
 }
@@ -763,27 +830,47 @@ test "a game that only reads the replies hears what the model does" (
 
 type Quarters = Int where 0 <= it <= 4
 
-type Event = swing(DoorNumber, Quarters) | shut(DoorNumber) | add_door(Gap) | add_shed | mistake
+type Event =
+  | swing(DoorNumber, Quarters)
+  | shut(DoorNumber)
+  | remove(DoorNumber)
+  | add_door(Gap)
+  | add_shed
+  | mistake
+
+fn find_door(world: World, door: Int) -> Size? {
+  world.doors.find_where(other => other.name == "d{door}")
+}
 
 // Carries out an event on the test's own world, and returns its lines and whether it opened a way.
 fn play_event(edit world: World, event: Event) -> (Text, Bool) {
   match event {
     :swing(door, quarters) => {
-      opens = quarters * 25 > world.doors[door].open
-      world.swing_door(door, quarters * 25)
-      ("open d{door} {quarters * 25}", opens)
+      line = "open d{door} {quarters * 25}"
+      id = find_door(world, door) else return (line, false)
+      opens = quarters * 25 > world.doors[id].open
+      world.swing_door(id, quarters * 25)
+      (line, opens)
     }
     :shut(door) => {
-      world.swing_door(door, 0)
+      if find_door(world, door) is some(id) { world.swing_door(id, 0) }
       ("close d{door}", false)
     }
+    :remove(door) => {
+      if find_door(world, door) is some(id) { world.remove_door(id) }
+      ("remove d{door}", false)
+    }
     :add_door(gap) => {
-      id = world.doors.size
-      world.add_door(gap.door("d{id}"))
-      (door_line(world.doors[id]), true)
+      var free = 0
+      while find_door(world, free) is not none { free += 1 }
+      world.add_door(gap.door("d{free}"))
+      (door_line(world.doors[world.doors.size - 1]), true)
     }
     :add_shed => ("room shed 50 0 0 51 1 1", false)
-    :mistake => ("open d0 101\nopen attic\ndoor d0 r0 r1 10 5 1 20\nframe 99 99 99 0", false)
+    :mistake => {
+      name = world.doors.first()?.name else "bad=name"
+      ("open d0 101\nopen attic\ndoor {name} r0 r1 10 5 1 20\nframe 99 99 99 0", false)
+    }
   }
 }
 

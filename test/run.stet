@@ -4,10 +4,10 @@ import server/listener
 import ./games { check, grid, play, read_frame }
 
 // A frame with a sound in each room of the largest grid. Those asked for last are navigation cues.
-fn full_frame(deadline_ms: Int) -> Text {
+fn full_frame(deadline_ms: Int, cue_count: Int = 8) -> Text {
   var lines = ""
   for n in reverse 0..1024 {
-    call = if n < 8 { "cue{n} navigation" } else { "hum{n} background" }
+    call = if n < cue_count { "cue{n} navigation" } else { "hum{n} background" }
     lines.add("ask {call} {deadline_ms} {n / 32 * 10 + 5} {n % 32 * 10 + 5} 1\n")
   }
 
@@ -64,6 +64,36 @@ fn check_beacons_on_the_doors_of_the_largest_world(port: net.Port) {
     "just the two beacons in the listener's room come straight",
   )
 }
+
+// Every door of the largest grid goes, but the one to the east of the listener's room.
+fn check_cave_in_of_the_largest_world(port: net.Port) {
+  (game, level) = (net.connect("127.0.0.1", port), grid(32, has_sizes: true))
+  doors = level.lines().filter(line => line.starts_with("door") and not line.contains(" w10.0 "))
+  cave_in = doors.map(line => "remove {line.words().list()[1]}\n").join("")
+
+  // A cue would finish the search, and then every sound would get a new answer.
+  (with_time, no_time) = (full_frame(60_000, cue_count: 0), full_frame(0, cue_count: 0))
+  before = play(game, level + with_time)
+  hurried = play(game, cave_in + no_time)
+  for n in 0..1024 {
+    if before[n].contains("door=s0.10 ") {
+      check(hurried[n].starts_with("missed"), "nothing is heard from a removed door")
+    } else {
+      check(hurried[n].starts_with(before[n].cut_text("status").0), "the background carries on")
+    }
+  }
+
+  relaxed = play(game, with_time)
+  check(relaxed.count(line => line.starts_with("silent")) == 1022, "just two rooms are heard")
+  rebuilt = play(game, doors.join("\n") + "\n" + with_time)
+  check(
+    rebuilt.map(from_loudness_to_muffling) == before.map(from_loudness_to_muffling),
+    "every door can be sent again",
+  )
+}
+
+// This leaves out the door and the direction, since routes may tie.
+fn from_loudness_to_muffling(reply: Str) -> Text { reply.words().list()[4..7].join(" ") }
 
 fn check_game_that_has_finished_sending_is_answered(port: net.Port) {
   game = net.connect("127.0.0.1", port)
@@ -141,6 +171,7 @@ fn main() {
   for has_sizes in [false, true] { check_largest_frames(port, has_sizes) }
   check_sizes_cost_little(port)
   check_beacons_on_the_doors_of_the_largest_world(port)
+  check_cave_in_of_the_largest_world(port)
   check_game_that_has_finished_sending_is_answered(port)
   check_cue_leaves_before_background_search(port)
   check_frame_ends_before_the_next_is_searched(port)
