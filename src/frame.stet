@@ -4,7 +4,7 @@ import ./paths { Walk }
 import ./route { Route }
 import ./search { Search }
 import ./space { Point }
-import ./world { DoorId, Place, Source, World }
+import ./world { Door, DoorId, Place, Source, World }
 
 // How many leads are followed between two looks at the clock.
 const leads_per_step = 8
@@ -25,8 +25,31 @@ pub type Answers = Map<Text, Answer>
 
 // An answer that names a removed door would point at what's now wall. Every other answer stays.
 pub fn forget_door(edit answers: Answers, removed: DoorId) {
+  claim only_forgets_door(old answers, answers, removed)
+
   answers.retain((_, answer) => answer.route?.opening?.door != removed)
-  for _, edit answer in answers { answer.route = answer.route?.after_removing(removed) }
+  spec kept = answers
+  for _, edit answer in answers {
+    invariant every name, was in kept {
+      answers.get(name) == if _rest.has(name) { was } else { was.after_removing(removed) }
+    }
+
+    answer.route = answer.route?.after_removing(removed)
+  }
+}
+
+spec fn Answer.after_removing(self, removed: DoorId) -> Answer {
+  Answer { ..self, route: @route?.after_removing(removed) }
+}
+
+pub spec fn only_forgets_door(before: Answers, after: Answers, removed: DoorId) -> Bool {
+  every name: Text {
+    if before.get(name) is some(was) and was.route?.opening?.door != removed {
+      after.get(name) == was.after_removing(removed)
+    } else {
+      not after.has(name)
+    }
+  }
 }
 
 pub type Outcome =
@@ -127,6 +150,8 @@ pub spec fn is_fair(
 }
 
 pub spec fn Answer.heard(self) -> Walk? { @route.map(route => route.walk()) }
+
+pub spec fn Answer.door(self, world: World) -> Door? { world.doors.get(try @route?.opening?.door) }
 
 pub spec fn Answer.is_right(self, world: World) -> Bool {
   heard = @heard()

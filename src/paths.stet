@@ -96,16 +96,17 @@ pub spec fn none_is_louder(world: World, listener: Place, source: Source, heard:
   }
 }
 
-pub proof fn order_of_rooms_is_ignored(
+// A sound that's in fewer rooms, such as one whose door was removed, is no louder.
+pub proof fn fewer_rooms_are_never_louder(
   world: World,
   listener: Place,
   a: Source,
   b: Source,
   heard: Walk?,
 ) {
-  require a.at == b.at, every room: RoomId { a.rooms.has(room) == b.rooms.has(room) }
-  require is_loudest(world, listener, a, heard)
-  claim is_loudest(world, listener, b, heard)
+  require a.at == b.at, every room in b.rooms { a.rooms.has(room) }
+  require none_is_louder(world, listener, a, heard)
+  claim none_is_louder(world, listener, b, heard)
 }
 
 // True if the worlds differ only in that some doors are less open `after`.
@@ -116,7 +117,16 @@ pub spec fn only_closes(before: World, after: World) -> Bool {
   }
 }
 
-// Whatever is heard after doors close was heard before, and at least as loudly.
+// True if each door that's there `after` was there before, and was at least as open.
+pub spec fn only_closes_or_removes(before: World, after: World) -> Bool {
+  every door in after.doors { before.doors.any(was => closes_to(was, door)) }
+}
+
+spec fn closes_to(was: Door, door: Door) -> Bool {
+  door.open <= was.open and door == Door { ..was, open: door.open }
+}
+
+// Whatever is heard after doors close or are removed was heard before, and at least as loudly.
 pub proof fn closing_is_never_louder(
   before: World,
   after: World,
@@ -124,12 +134,13 @@ pub proof fn closing_is_never_louder(
   source: Source,
   was: Walk?,
 ) {
-  require only_closes(before, after), none_is_louder(before, listener, source, was)
+  require only_closes_or_removes(before, after), none_is_louder(before, listener, source, was)
   claim none_is_louder(after, listener, source, was)
 
   prove every path: DoorPath {
     if arrival(after, listener, path, source) is some(closed) {
-      arrival(before, listener, path, source) is some(open)
+      same = DoorPath { doors: former_ids(before, after, path.doors) }
+      arrival(before, listener, same, source) is some(open)
         and open.attenuation() <= closed.attenuation()
     }
   } by {
@@ -137,12 +148,20 @@ pub proof fn closing_is_never_louder(
   }
 }
 
+// The ids that these doors had `before`.
+spec fn former_ids(before: World, after: World, doors: [DoorId]) -> [DoorId] {
+  id = doors.last() else return []
+  door = after.doors.get(id) else return []
+  former = before.doors.find_where(was => closes_to(was, door)) else return []
+  former_ids(before, after, doors[..doors.size - 1]) + [former]
+}
+
 proof fn closing_only_adds_loss(before: World, after: World, listener: Place, doors: [DoorId]) {
-  require only_closes(before, after)
+  require only_closes_or_removes(before, after)
   claim if walk(after, listener, doors) is some(closed) {
-    walk(before, listener, doors) is some(open)
+    walk(before, listener, former_ids(before, after, doors)) is some(open)
       and open.end == closed.end
-      and open.opening == closed.opening
+      and open.opening?.onward == closed.opening?.onward
       and open.length == closed.length
       and open.loss <= closed.loss
   }

@@ -154,8 +154,9 @@ pub spec data Asking {
   now: MonotonicTime,
 }
 
-// A sound gets an answer, new or earlier. Doors may then close and rooms be added, and it's asked
-// about again. Whichever kind of answer it then gets, it's sent as no louder, or stays silent.
+// A sound gets an answer, new or earlier. Doors may then close or be removed, and rooms be added,
+// and it's asked about again. Whichever kind of answer it then gets, it's sent as no louder, or
+// stays silent.
 pub proof fn closing_sends_nothing_louder(
   listener: Place,
   before: Asking,
@@ -169,8 +170,11 @@ pub proof fn closing_sends_nothing_louder(
 
   require every _, answer in before.earlier { answer.is_loud_enough(before.world) }
 
-  require paths.only_closes(before.world, after.world)
-  require before.outcome.answer() == was, after.earlier.get(after.call.name) == was
+  require paths.only_closes_or_removes(before.world, after.world)
+  require before.outcome.answer() == was
+  require if after.earlier.get(after.call.name) is some(kept) {
+    kept.route?.attenuation == was.route?.attenuation
+  }
 
   // Neither has moved since `was` was worked out, or been taken into a new room.
   spec at = was.source.at
@@ -182,9 +186,9 @@ pub proof fn closing_sends_nothing_louder(
     was.route is some(route) and loudness(now) <= loudness(route)
   }
 
-  if after.outcome is :fresh(now, _) and now.route is some(route) {
-    paths.order_of_rooms_is_ignored(after.world, listener, now.source, was.source, route.walk())
+  if after.outcome is :fresh(now, _) {
     paths.closing_is_never_louder(before.world, after.world, listener, was.source, was.heard())
+    paths.fewer_rooms_are_never_louder(after.world, listener, was.source, now.source, was.heard())
   }
 }
 

@@ -93,6 +93,9 @@ fn Opening.continued_to(self, point: Point) -> Opening {
 
 // The same route, once a door other than its opening has been removed.
 pub fn Route.after_removing(self, removed: DoorId) -> Route {
+  claim result.walk() == Walk { ..@walk(), opening: result.opening }
+  claim result.opening?.onward == @opening?.onward
+
   first = @opening else return self
   Route { ..self, opening: Opening { ..first, door: renumbered(first.door, removed) } }
 }

@@ -85,17 +85,39 @@ fn Game.run(edit self, edit connection: Connection, command: Command, arguments:
     fails Refusal and @world.doors == old @world.doors
   }
 
+  // `remove` takes out the door that it names, and no other.
+  claim if command is :remove {
+    if arguments.size == 1 and door is some(id) {
+      @world.doors == (old @world).doors.without(id)
+        and @world.has_rooms_of(old @world)
+        and frame.only_forgets_door(old @answers, @answers, id)
+    } else {
+      fails Refusal and identical(self, old self)
+    }
+  }
+
   // So these are what `report.closing_sends_nothing_louder` is about.
   claim if command is :close
       or (door is some(id) and percent is some(open) and open <= (old @world).doors[id].open) {
     paths.only_closes(old @world, @world)
   }
 
-  claim if command is not :room | :door { @world.rooms == old @world.rooms }
+  claim if command is :remove or paths.only_closes(old @world, @world) {
+    paths.only_closes_or_removes(old @world, @world)
+  }
+
+  claim if command is not :room | :door | :remove { @world.rooms == old @world.rooms }
   claim if command is :ask | :frame { identical(@world, old @world) }
 
-  // The last frame's answers are forgotten just when a door opens further or is added.
-  claim if command is not :frame {
+  // An answer that's kept names the same door as it did.
+  claim if command is :remove {
+    every name, answer in @answers {
+      (old @answers).get(name) is some(was) and answer.door(@world) == was.door(old @world)
+    }
+  }
+
+  // Otherwise, the last frame's answers are forgotten just when a door opens further or is added.
+  claim if command is not :frame | :remove {
     if paths.only_closes(old @world, @world) {
       identical(@answers, old @answers)
     } else {
@@ -159,12 +181,13 @@ fn Game.remove_door(edit self, id: DoorId) {
   require id < @world.doors.size
 
   @world.remove_door(id)
+  proof answers_stay_loud_enough(old @world, @world, @answers)
   frame.forget_door(edit @answers, id)
 }
 
 proof fn answers_stay_loud_enough(before: World, after: World, answers: Answers) {
   claim every _, answer in answers {
-    if paths.only_closes(before, after) and answer.is_loud_enough(before) {
+    if paths.only_closes_or_removes(before, after) and answer.is_loud_enough(before) {
       answer.is_loud_enough(after)
     }
   } by {

@@ -117,10 +117,28 @@ pub fn World.swing_door(edit self, id: DoorId, open: Percent) {
 pub fn World.remove_door(edit self, id: DoorId) {
   require id < @doors.size
 
+  claim @doors == (old @doors).without(id) and @has_rooms_of(old self)
+
   @doors.remove(id)
-  for edit room in @rooms {
-    room.doors.retain(door => door != id)
-    for edit door in room.doors { door = renumbered(door, id) }
+  for edit room in @rooms { room.remove_door(id) }
+}
+
+fn Room.remove_door(edit self, id: DoorId) {
+  claim @name == old @name and @bounds == old @bounds and @doors.size <= old @doors.size
+  claim every door in @doors {
+    (old @doors).has(if door < id { door } else { door + 1 })
+  }
+
+  claim every door in old @doors { door == id or @doors.has(renumbered(door, id)) }
+
+  @doors.retain(door => door != id)
+  for edit door in @doors { door = renumbered(door, id) }
+}
+
+// True if the rooms are the same, apart from the doors that they list.
+pub spec fn World.has_rooms_of(self, other: World) -> Bool {
+  @rooms.size == other.rooms.size and every id, room in @rooms {
+    room.name == other.rooms[id].name and room.bounds == other.rooms[id].bounds
   }
 }
 
