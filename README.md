@@ -50,6 +50,7 @@ with it. Positions are in meters, to the nearest millimeter: x is east, y is nor
 | `door NAME ROOM ROOM X Y Z LOSS [X Y Z X Y Z]` | Adds an open door, at a point where the two rooms touch. When it's closed, it takes LOSS decibels off a sound: a whole number up to 120. The last six numbers give it a size (see below). | `ok` |
 | `close DOOR` | Closes a door. | `ok` |
 | `open DOOR [PERCENT]` | Sets how far open a door is: a whole number from 0 to the default of 100. | `ok` |
+| `remove DOOR` | Takes a door out of the world, however far open it is (see below). | `ok` |
 | `ask NAME IMPORTANCE DEADLINE X Y Z` | Asks about a sound in the next frame. IMPORTANCE is `navigation` or `background`. DEADLINE is 0 or more milliseconds from when the server reads this line. | None yet |
 | `frame X Y Z FACING` | Answers those calls for a listener at this point, who faces this many degrees clockwise from north. | A line for each call, then `done` |
 
@@ -122,6 +123,24 @@ they share. If players will follow sounds around the inner corner, stop the open
     room short 0 4 0 4 10 3
     door join long short 2 4 1.5 0 0 4 0 4 4 3
 
+## Removing and moving doors
+
+A closed door still lets sound through. After `remove`, its place is wall again, except where another
+opening overlaps it, and each new answer is what it would be if the door had never been sent. That
+includes the calls that are already waiting for a frame. Rooms can't be removed.
+
+The door's name is free at once, and it no longer counts toward the limits. So to move a door, resize it
+or change its loss, remove it and send it again:
+
+    remove kitchen_door
+    door kitchen_door hall kitchen 4 1 1.5 40 4 0.5 0 4 1.5 2
+
+That adds a door like any other: it starts open, and drops every earlier answer.
+
+`remove` by itself leaves the earlier answers in place, so the background carries on through a cave-in.
+**But no answer is reused if it names the removed door,** since it would point at a wall, or if its sound
+was on that door and is now in fewer rooms. Such a sound is `missed` until a frame has time for it.
+
 ## Limits and speed
 
 A world has up to 1,024 rooms and 2,048 doors, with 64 doors to a room, within 100 km of the origin
@@ -141,6 +160,8 @@ them are navigation cues, and every deadline is 2 ms.
 
 Giving every door a size adds up to about 15%. The worst case that we know of has 64 windows in one
 wall of the listener's room, and 1,024 sounds behind it, out of view. That goes from 3 ms to 6 ms.
+
+Removing a door takes about 0.03 ms in the largest world, with 1,024 earlier answers.
 
 The server counts 16 MB for each game, and takes as many as fit in half of its memory. That covers a
 search of 32,000 routes, where ordinary worlds of 1,024 rooms needed up to 13,000. A larger search
@@ -173,12 +194,14 @@ the calls that return, so they don't cover a game that's disconnected.
 - **Sounds on doors.** A sound is in the room that its point is in, in the rooms of every door whose
   opening holds it, and in no other. A new answer for a sound on a door of the listener's room follows
   the straight line, through no door and with no door's loss.
-- **Closing doors.** `open` and `close` move just the door that they name. Unless a door has opened
+- **Closing and removing doors.** `open` and `close` move just the door that they name, and `remove`
+  takes out just that door, leaving the others, the rooms and the waiting calls. Unless a door has opened
   further or been added, a sound is sent no louder than in the last frame, and a silent one stays
   silent, whether either answer is new or earlier. That's for a listener and a source that are where
   the last frame's answer was worked out for, and haven't been taken into a new room.
 - **Forgetting.** Between frames, the last frame's answers are all dropped if a door opens further or
-  is added, and are otherwise all kept.
+  is added. Removing a door drops just those that name it, and the rest still name the same doors.
+  Otherwise they're all kept.
 - **Order.** A frame has one reply for each of its calls: navigation cues first, and then background
   sounds, each by deadline. It spends no step on a background sound while a cue is waiting, or
   searching for one within 0.25 ms of its deadline.
@@ -200,6 +223,8 @@ also only tested:
 - that the shorter of two equally loud routes is the one that's heard
 - that a background sound in the listener's room, or on one of its doors, always gets a new answer
 - that `room` and `door` build the world that they describe, and that a valid line isn't refused
+- that after `remove`, new replies are word for word those of a world that never had the door, and
+  that its name and its share of the limits are free
 - splitting a line into words, reading its positions, facing and deadline, and sending the replies
 - that a large search gets its turn, that a game that has left gives it up, and that heavy games
   leave room for an ordinary one

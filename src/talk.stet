@@ -36,7 +36,7 @@ pub fn line_for_large_searches(memory_limit: Size) -> Line {
 type Game {
   world: World = World(),
   calls: Map<Text, Call> = Map(),  // by name, waiting for the next frame
-  answers: Answers = Map(),        // from the last frame, until a door opens or is added
+  answers: Answers = Map(),        // from the last frame, while they may be reused
 }
   claim every name, call in @calls { call.name == name }
   claim every _, answer in @answers { answer.has_real_opening(@world) }
