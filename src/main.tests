@@ -717,6 +717,13 @@ test "after each removal, every sound is no louder, and is as if the door had ne
   })
 }
 
+// True if any door that the reply names is still there, and its sound is still in these rooms.
+fn outlives_removals(reply: Str, rooms: Set<Size>, world: World, sound: Point) -> Bool {
+  door = field(reply, "door")
+  (door is none or world.doors.any(other => other.name == door))
+    and rooms_of_sound(world, sound) == rooms
+}
+
 test "a cave-in only cuts off the background sounds that named its doors, or were on them" (
   hatches: [Hatch; 10],
   cube: CubeNumber,
@@ -736,9 +743,7 @@ test "a cave-in only cuts off the background sounds that named its doors, or wer
 
     after = hear_all("game", ear, sounds, "background 0")
     for n, sound in sounds {
-      door = field(before[n], "door")
-      fits = (door is none or world.doors.any(other => other.name == door))
-        and rooms_of_sound(world, sound) == rooms_of_sound(whole, sound)
+      fits = outlives_removals(before[n], rooms_of_sound(whole, sound), world, sound)
       if field(after[n], "status") == "earlier" {
         expect fits and figures(after[n]) == figures(before[n])
       }
@@ -883,6 +888,7 @@ test "a player who stands still hears a sound get louder only when a door opens 
   with_server(() => {
     (ear, at) = (inside(start), sound.place().at)
     var world = house(gaps), last_loudness: F64? = none
+    var last_reply = "", last_rooms = Set<Size>()
     _ = send("game", [lines_that_build(world).join("\n")])
     for (events, has_time) in turns {
       played = events.map(event => play_event(edit world, event))
@@ -893,15 +899,18 @@ test "a player who stands still hears a sound get louder only when a door opens 
         "frame {in_meters(ear.at)} 0",
       ])
       reply = replies[replies.size - 2]
+      is_kept = last_loudness is not none and outlives_removals(last_reply, last_rooms, world, at)
       if reply == "missed hum" {
-        expect not has_time and last_loudness is none
+        expect not has_time and not is_kept
         continue
       }
 
       loudness = if reply.starts_with("silent") { -1000.0 } else { number(reply, "loudness") }
       if last_loudness is some(last) { expect loudness <= last }
-      if field(reply, "status") == "earlier" { expect last_loudness == loudness }
+      if field(reply, "status") == "earlier" { expect is_kept and last_loudness == loudness }
       last_loudness = loudness
+      last_reply = reply
+      last_rooms = rooms_of_sound(world, at)
     }
   })
 }
