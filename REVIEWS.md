@@ -1,0 +1,51 @@
+# Reviews
+
+## 2027-01-08, of c1a6b86
+
+**No bug found.** All of this was tried on the built server:
+
+- 16,000 random games, with 2.3 million replies, against a model written for this review. They added, swung,
+  removed and moved doors, with listeners and sounds on walls, floors, corners and openings. The model
+  checked the order, each field but the age, and when an earlier answer is reused. Two directions differed,
+  both for a listener on a point door with another door 1 mm away, where routes tie to the millimeter.
+- Odd numbers and bytes, lines of 511 to 513 bytes, lines cut short or sent a byte at a time, 1,025 calls,
+  and rooms at the 100 km limit.
+- Twelve layouts at or near the limit on doors. The slowest frame took 0.4 s.
+- A full server, an idle game, games that leave during a search, and a restart during one. With 2 GB, 62
+  large searches at once were all answered, in 410 MB, while another game moved doors and played on.
+
+### For the owner to decide
+
+README.md or NOTES.md allows each of these, but each could hurt a player. The worst is first. `grid(32)` is
+in test/games.stet, `maze()` is in test/run.stet, and "the house" is README.md's three rooms with these doors:
+
+    door kitchen_door hall kitchen 4 3 1.5 25 4 2.5 0 4 3.5 2
+    door west_arch hall gallery 1 6 1.5 20 0 6 0 3 6 3
+    door east_arch kitchen gallery 8 6 1.5 20 7 6 0 9 6 3
+
+1. **A background sound that's sealed off may never stop.** In `grid(32)`, `ask drip background 1000 25 5 1`
+   and `frame 1 1 1 0` give -27.8 dB. Remove `w20.0`, `w30.0` and `s20.10`, which are all of its room's doors,
+   and ask each frame with a deadline of 1. All 600 frames, over 10 s, still said `heard` at -27.8 dB, with
+   `status=earlier`. With every third door closed, so did a deadline of 2. A cue there is `silent`.
+   Should an earlier answer have a greatest age?
+2. **A cue in plain view two rooms away can point well away from it.** Send `room a 0 0 0 4 20 3`,
+   `room b 4 0 0 8 20 3`, `room c 8 0 0 12 20 3`, `door ab a b 4 10 1.5 0 4 0 0 4 20 3` and
+   `door bc b c 8 10 1.5 0 8 0 0 8 20 3`, which make one open hall. From `4.1 1 1.5`, facing 0, a cue at
+   `9 1 1.5` is at 90.0 degrees and -13.8 dB. From 20 cm farther back, it's at 24.5 degrees and -25.6 dB.
+   Should the sizes of later openings count too?
+3. **One game can hold up another's cues for many seconds.** With 2 GB, a cue that takes 40 ms alone took
+   22 s in line behind two games of `maze()`. Its world was just a grid of 8 by 128 rooms, with doors of 3 or
+   6 dB and 70% of them ajar, which is enough for a large search. Behind a game that had left with 320 KB of
+   commands unread, it took 10 s.
+4. **The 100 ms delays add up, even for a game with a small search.** On one core, a frame of `grid(32)` that
+   takes 2.5 ms took 0.4 s as four games of `maze()` began to search, and 1.3 s with twelve. Sixty games on four
+   cores made it 1.5 s. That was just after the game had sent its level. After a second of play, the worst
+   was 57 ms.
+5. **A cave-in cuts out the background that came through that door** (NOTES.md's open questions). In the
+   house, from `3 2 1.5`, a background sound at `8 1 1.5` comes through `kitchen_door`. After
+   `remove kitchen_door` it's `missed` with a deadline of 0, though the ticket says that earlier answers stay.
+   So is a sound on that door, heard from `5 7 1.5`.
+6. **An earlier answer doesn't follow a sound that moves.** In the house, from `3.5 3 1.5`, a background sound
+   moves from `5 1 1.5` to `5 5 1.5`. With a deadline of 0 it stays at 135.0 degrees, where a new answer is 45.0.
+7. **A player in a door with no size can hear the next room from their feet.** In README.md's first
+   example, the kettle has an elevation of -90.0 from `4 3 1.7`.
