@@ -176,18 +176,18 @@ hold a core for about 100 ms at a stretch, which delays the other games on it.
 
 ## What's proved, and what's tested
 
-These are proved for every world, from its rooms and doors to the wording of each reply. They're about
-the calls that return, so they don't cover a game that's disconnected.
+These rules are proved for every world, for a game that stays connected. The proofs take one command
+or one frame at a time. It's only tested that each frame is handed the world, the waiting calls and the
+earlier answers just as the lines before it left them.
 
 - **Routes.** A fresh or late answer follows a real path through the doors as they are at its frame,
-  and no path is louder. It's `silent` only if no path can be heard. Where a path bends in its first
-  opening, that part's length is only proved to be between the straight line's and that by way of the
-  door's point.
+  and no path is louder. It's `silent` only if no path can be heard. A bend in a path's first opening
+  is only proved to be no shorter than going straight, and no longer than going by the door's point.
 - **Direction.** A sound that's heard from another room names a door of the listener's room, which
-  for a new answer is the one that its path arrives through. The azimuth and elevation that it's sent
-  lead through that door's opening, from where the listener is and faces now, even in an earlier
-  answer. If the listener is in the opening, a new answer has those of the next point on its path.
-  Turning a place into two angles is only tested.
+  for a new answer is the one that its path arrives through. Its direction leads through that door's
+  opening from where the listener is now, even in an earlier answer. If the listener is in the opening,
+  a new answer comes from the next point on its path. Turning that direction and the listener's facing
+  into an azimuth and an elevation is only tested.
 - **Plain view.** If the straight line to a sound in the next room touches the opening of a fully open
   door, a new answer has that line's direction and length, and no door's loss. That leaves out an
   opening that's just a point, where the way is always two legs, each rounded up to a millimeter.
@@ -203,8 +203,8 @@ the calls that return, so they don't cover a game that's disconnected.
   is added. Removing a door drops just those that name it, and the rest still name the same doors.
   Otherwise they're all kept.
 - **Order.** A frame has one reply for each of its calls: navigation cues first, and then background
-  sounds, each by deadline. It spends no step on a background sound while a cue is waiting, or
-  searching for one within 0.25 ms of its deadline.
+  sounds, each by deadline. It doesn't work on a background sound while a cue is waiting, and starts no
+  more searching for one from 0.25 ms before its deadline.
 - **Navigation cues** are never given an earlier answer, and are never missed.
 - **Labels.** A new answer is `late` exactly if the clock had reached its deadline when it was worked
   out. A background sound only goes without a new answer from 0.25 ms before its deadline. It then
@@ -212,22 +212,24 @@ the calls that return, so they don't cover a game that's disconnected.
   and is `missed` only if there's none. Its age is the time since that answer was worked out.
 - **A search ends.** A frame searches for at most 32 million steps, each of which ends, and between
   steps holds at most 250 waiting routes for each door. That's no promise about seconds or bytes.
-- **A paused game.** The server never waits for a game to read while that game has a place in line.
+- **A game that stops reading.** While a frame is being worked out, the server never waits for its game
+  to read, so that can't stall a large search that others are waiting behind.
 
-The proofs take as given whether a box holds a point, and the table of fading. Those are tested, and
-both the search and the server's replies are compared with a model that shares neither. These are
-also only tested:
+The proofs take as given whether a box holds a point, and how much a sound fades with distance. Those
+are tested, and both the search and the server's replies are compared with a model that shares neither.
+These are also only tested:
 
 - that a way bends at the best place in its opening, and has that place's length
-- the angles, the delay, the muffling, and writing numbers other than the loudness
+- the delay, the muffling, and writing numbers other than the loudness
+- that a sound in the listener's room has no `door` field
 - that the shorter of two equally loud routes is the one that's heard
 - that a background sound in the listener's room, or on one of its doors, always gets a new answer
 - that `room` and `door` build the world that they describe, and that a valid line isn't refused
 - that after `remove`, new replies are word for word those of a world that never had the door, and
   that its name and its share of the limits are free
 - splitting a line into words, reading its positions, facing and deadline, and sending the replies
-- that a large search gets its turn, that a game that has left gives it up, and that heavy games
-  leave room for an ordinary one
+- that a large search gets its turn, and gives it up when its frame ends or its game leaves
+- that heavy games leave room for an ordinary one
 - all timing and memory
 
 Each number's range is checked as it's read.
