@@ -2,7 +2,7 @@
 
 ## 2027-01-08, of c1a6b86
 
-**No bug found.** All of this was tried on the built server:
+**The review found no bug, but the gate then found one, which is below.** All of this was tried on the built server:
 
 - 16,000 random games, with 2.3 million replies, against a model written for this review. They added, swung,
   removed and moved doors, with listeners and sounds on walls, floors, corners and openings. The model
@@ -13,6 +13,14 @@
 - Twelve layouts at or near the limit on doors. The slowest frame took 0.4 s.
 - A full server, an idle game, games that leave during a search, and a restart during one. With 2 GB, 62
   large searches at once were all answered, in 410 MB, while another game moved doors and played on.
+
+### The bug that the gate found
+
+**A game that has just connected can wait 5 s behind another game's search.** In test/run.stet, one game asks
+for a cue in the vault of `maze()`, soon after other slow games. Twenty more then connect, and each sends
+`grid(3)` and one cue. They should be answered in milliseconds, since README.md says that games with small
+searches don't wait. In five runs of six, they took 5.0 s. The test allows them half as long as the slow
+search, so it passed whenever that took over 10 s.
 
 ### For the owner to decide
 
