@@ -65,6 +65,7 @@
 - Games share no world. Each connection has its own, and one listener.
 - A heavy game waits for memory, so its cues can be late by as long as the large searches ahead of it
   take. The line doesn't put cues ahead of other games' background sounds.
+- A game that has just connected is served like any other, however busy its core is.
 - The very largest searches may delay other games. A cue that's held up before it's read can still
   say `fresh`.
 - A game that closes its sending side is still answered, unless it needs a large search. It's then

@@ -22,6 +22,9 @@ for a cue in the vault of `maze()`, soon after other slow games. Twenty more the
 searches don't wait. In five runs of six, they took 5.0 s. The test allows them half as long as the slow
 search, so it passed whenever that took over 10 s.
 
+It's fixed, since nothing could land until the gate passed: the listener no longer queues new callers, and
+the twenty games take about 3 ms.
+
 ### For the owner to decide
 
 README.md or NOTES.md allows each of these, but each could hurt a player. The worst is first. `grid(32)` is
@@ -48,7 +51,8 @@ in test/games.stet, `maze()` is in test/run.stet, and "the house" is README.md's
 4. **The 100 ms delays add up, even for a game with a small search.** On one core, a frame of `grid(32)` that
    takes 2.5 ms took 0.4 s as four games of `maze()` began to search, and 1.3 s with twelve. Sixty games on four
    cores made it 1.5 s. That was just after the game had sent its level. After a second of play, the worst
-   was 57 ms.
+   was 57 ms. The fix above mostly cures this. In a new trial with twelve games on one core, or sixty on four,
+   a new game's worst frame fell from 0.7 s to 70 ms. A settled game's rose from 48 ms to 102 ms.
 5. **A cave-in cuts out the background that came through that door** (NOTES.md's open questions). In the
    house, from `3 2 1.5`, a background sound at `8 1 1.5` comes through `kitchen_door`. After
    `remove kitchen_door` it's `missed` with a deadline of 0, though the ticket says that earlier answers stay.

@@ -24,6 +24,9 @@ pub const options: listener.Options = listener.Options {
   files_per_connection: 0,
   memory_per_connection: small_game_memory,
   limits: tasks.Limits { cpu: :per_slice(10s), memory: large_game_memory },
+  // One long search makes its core look overloaded, and new games would then wait for seconds.
+  // Heavy games have a line of their own.
+  queues_new_callers: false,
 }
 
 // The listener gives games half of the memory, and the runtime starts to stop them at about two

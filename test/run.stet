@@ -1,4 +1,5 @@
 // Runs the built server on real sockets and a real clock, with the largest worlds and frames.
+import exec
 import net
 import server/listener
 import ./games { check, grid, play, read_frame }
@@ -144,12 +145,7 @@ fn check_frame_ends_before_the_next_is_searched(port: net.Port) {
   check(read_frame(game) == ["missed coins"], "the second frame is answered")
 }
 
-fn check_slow_game_holds_up_no_other(port: net.Port) {
-  slow = net.connect("127.0.0.1", port)
-  _ = play(slow, maze() + "frame 0 0 1 0\n")
-  start = Clock.monotonic()
-  slow.add("ask coins navigation 1 50.5 0.5 0.5\nframe 0 0 1 0\n".bytes)
-
+fn play_new_games(port: net.Port) {
   var games = List<net.Conn>()
   for _ in 0..20 { games.push(net.connect("127.0.0.1", port)) }
   for game in games {
@@ -159,11 +155,35 @@ fn check_slow_game_holds_up_no_other(port: net.Port) {
   for game in games {
     check(read_frame(game)[0].contains("door=w10.0"), "the exit is to the east")
   }
+}
 
+fn check_slow_game_holds_up_no_other(port: net.Port) {
+  slow = net.connect("127.0.0.1", port)
+  _ = play(slow, maze() + "frame 0 0 1 0\n")
+  start = Clock.monotonic()
+  slow.add("ask coins navigation 1 50.5 0.5 0.5\nframe 0 0 1 0\n".bytes)
+  play_new_games(port)
   others_took = Clock.monotonic() - start
 
   check(read_frame(slow) == ["silent coins status=late"], "the slow game is answered in the end")
   check(others_took * 2 < Clock.monotonic() - start, "the other games didn't wait for it")
+}
+
+// A listener that queues new callers only holds them up once a core has been busy for a while. So
+// this has one core, and several slow games in a row.
+fn check_new_games_start_on_a_busy_core() {
+  (server, port) = games.start_server([exec.EnvVar { name: "STET_CORES", value: "1" }])
+  for _ in 0..4 {
+    slow = net.connect("127.0.0.1", port)
+    _ = play(slow, maze() + "frame 0 0 1 0\n")
+    start = Clock.monotonic()
+    slow.add("ask coins background 1500 50.5 0.5 0.5\nframe 0 0 1 0\n".bytes)
+    play_new_games(port)
+    check(Clock.monotonic() - start < 1.4s, "the new games didn't wait for the search to end")
+    check(read_frame(slow) == ["missed coins"], "the search ran until its deadline")
+  }
+
+  games.stop_server(server)
 }
 
 fn main() {
@@ -177,4 +197,6 @@ fn main() {
   check_frame_ends_before_the_next_is_searched(port)
   check_slow_game_holds_up_no_other(port)
   games.stop_server(server)
+
+  check_new_games_start_on_a_busy_core()
 }
