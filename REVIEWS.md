@@ -61,3 +61,53 @@ in test/games.stet, `maze()` is in test/run.stet, and "the house" is README.md's
    moves from `5 1 1.5` to `5 5 1.5`. With a deadline of 0 it stays at 135.0 degrees, where a new answer is 45.0.
 7. **A player in a door with no size can hear the next room from their feet.** In README.md's first
    example, the kettle has an elevation of -90.0 from `4 3 1.7`.
+
+## 2027-01-08, of 4cc8978
+
+**This second review found no bug.** It looked where the first didn't, on the built server:
+
+- 4,000 random worlds that are full of ties, with 120,000 cues. Each got the same answer when it was asked
+  alone, when it was asked again with no time, and when the world was turned and moved 100 km. Sending the
+  doors in another order changed no loudness, delay or muffling. The 2,000 worlds with no sizes matched a
+  build of f7d7898, from before doors had them, word for word.
+- 400 players who followed a cue in 10 cm steps, through doors with sizes, some ajar or closed. All 391 who
+  could hear it reached it, and none walked into a wall.
+- Games that waited in line for up to 222 s, far past the idle limit, one with 60,000 more frames to send.
+  Games that paused, sent only `ask` lines, or stopped reading for 30 s at a time. None lost a reply.
+- Full servers of the hungriest world, with 2 GB and 4 GB, now that new callers aren't queued. Every game
+  got its reply, and an ordinary game's worst frame was 126 ms. Floods of cheap lines on its core cost it 3 ms.
+- The number of games from 32 MB to 2 GB, on one to four cores, and changing levels on a full server.
+  Half a million frames with ever new names, and then 10,000 connections, left the server at 3 MB.
+- Huge and tiny deadlines, a line that closes the connection in the middle of a long write, and `--listen`
+  with IPv6, port 0, a bad port and a port in use.
+
+### For the owner to decide
+
+README.md or NOTES.md allows each of these, but each could hurt a player. The worst is first. The worlds are
+those of the first review.
+
+1. **A cue can flicker between two doors as a player walks straight.** In the house, send
+   `open kitchen_door 75`, and ask for a cue at `8 1 1.5` from `2 Y 1.5`, facing 0. With Y at 0.8, 0.85, 0.9
+   and 1, its azimuth is 10.9, 50.5, 11.1 and 53.1, from `west_arch` and `kitchen_door` in turn, and its delay
+   jumps between 44 and 20 ms. In 2 cm steps, it changed doors eight times in 1.3 m. The two routes keep
+   tying to a tenth of a decibel. Should a sound keep its door until another is clearly louder?
+2. **A player who's pressed against a wall hears from its other side.** In the house, after
+   `close kitchen_door`, a cue at `6 1 1.5` is at 90.0 degrees and -6.0 dB from `4.001 1 1.5`. From `4 1 1.5`,
+   it's at -11.3 degrees and -23.8 dB, through `west_arch`, which isn't a door of the kitchen. Likewise, a cue
+   on the hall's ceiling at `2 3 3` is `silent` in the hall once `room loft 0 0 3 4 6 6` is added. README.md
+   only warns about a sound on a wall. Should it warn about listeners and ceilings too?
+3. **Opening one far door can cut out the background for good.** In `grid(32)`, send `close w310.310`,
+   `ask b background 1000 255 255 1` and `frame 1 1 1 0`. With a deadline of 1, it then gets that earlier
+   answer. After `open w310.310`, which isn't on its route, it was `missed` in all of 300 frames, on an idle
+   server. Should README.md tell a game to ask again with more time?
+4. **A cue that's a second late can say `fresh`.** In `maze()`, send `ask coins background 1000 50.5 0.5 0.5`
+   and `frame 0 0 1 0`, and 16 ms later `ask exit navigation 2 0 1 1` and the same frame. The cue waited 984 ms
+   behind the last frame's background sound, and said `fresh`. In `grid(32)` with 70% of its doors ajar, a
+   game that sent 60 frames a second without waiting was 0.6 s behind after 10 s, and its near cue always
+   said `fresh`. Should README.md tell a game to wait for `done`?
+5. **A background sound that's 2 m away in plain view can be `missed`.** In the house,
+   `ask k background 0 5 3 1.5` and `frame 3 3 1.5 0` give `missed k`.
+
+Two more gaps were settled by earlier tickets, and work as NOTES.md says. A game that closes its sending side
+during a large search gets no reply. A player who walked up to a background sound on earlier answers, and
+then stood still, heard it go from -12.9 dB to -3.0 dB in the frame that its door began to close.
