@@ -260,6 +260,15 @@ fn hear_earlier(listener: Str, sound: Str) -> Text {
   figures(reply)
 }
 
+test "a background sound in plain view in the next room is heard with no time" with scenarios {
+  with_server(() => {
+    expect_ok(sized_home)
+    reply = hear_hurried("3 3 1.5", "5 3 1.5")
+    expect figures(reply) == "90.0 0.0 -6.0 5.8 0.00 kitchen_door"
+    expect field(reply, "status") == "late"
+  })
+}
+
 test "an earlier answer keeps its next stop, and crosses its opening anew" with scenarios {
   with_server(() => {
     first = send("game", sized_home + ["ask beacon background 1000 8 1 1.5", "frame 2 1 1.5 0"])[6]
