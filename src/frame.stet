@@ -124,7 +124,9 @@ pub spec fn is_fair(
   outcome: Outcome,
   now: MonotonicTime,
 ) -> Bool {
-  may_go_without = call.importance is :background and call.deadline - now <= 250us
+  may_go_without = call.importance is :background
+    and call.deadline - now <= 250us
+    and not is_near_and_clear(world, listener, call.at)
   match outcome {
     :fresh(answer, is_late) => {
       answer.made == now
@@ -147,6 +149,13 @@ pub spec fn is_fair(
     }
     :outside => not world.rooms.any(room => room.bounds.holds(call.at))
   }
+}
+
+// True if a sound is in the listener's room, or is in plain view in the next.
+spec fn is_near_and_clear(world: World, listener: Place, at: Point) -> Bool {
+  opaque
+  source = world.locate_source(at) else return false
+  source.rooms.has(listener.room) or search.is_in_plain_view(world, listener, source)
 }
 
 pub spec fn Answer.heard(self) -> Walk? { @route.map(route => route.walk()) }
