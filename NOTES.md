@@ -49,7 +49,8 @@
 - A name can be asked about once in a frame. The second call is refused.
 - Calls with the same importance and deadline are answered in the order that they were sent.
 - A background sound that's out of time still gets a new answer if it needs no more searching, as in
-  the listener's own room. One that's always too faint for its deadline stays old, or `missed`.
+  the listener's own room, or in plain view in the next. One that's always too faint for its deadline
+  stays old, or `missed`.
 - An earlier answer is reused only if the last frame gave it, the listener is still in the same room, and
   the source is in just the same rooms. It has no greatest age.
 - Once `open` leaves any door more open than it was, or `door` adds one, no answer from before that is

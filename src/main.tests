@@ -275,8 +275,12 @@ test "an earlier answer keeps its next stop, and crosses its opening anew" with 
     kept = "-16.6 19.7 0.06 kitchen_door"
     expect figures(first) == "53.1 0.0 {kept}"
 
+    expect hear_earlier("3 5 1.5", each("8 1 1.5", "9 5 0")) == "146.3 0.0 {kept}"
+
+    // The next stop is in plain view from here, so the sound has to have moved or be shut off.
+    expect hear_earlier("0 5 1.5", "9 5 0") == "116.6 0.0 {kept}"
+    expect_ok(["close kitchen_door"])
     sound = each("8 1 1.5", "9 5 0")
-    expect hear_earlier("3 5 1.5", sound) == "146.3 0.0 {kept}"
     expect hear_earlier("0 5 1.5", sound) == "116.6 0.0 {kept}"
     expect hear_earlier("4 3.5 1.5", sound) == "122.0 0.0 {kept}"
   })
@@ -513,11 +517,11 @@ test "a sound on a removed door keeps its earlier answer while it's in the same 
     with scenarios {
   with_server(() => {
     expect_ok(sized_home + ["door hatch hall kitchen 4 3 1.5 10"])
-    before = hear("8 7 1.5", "4 3 1.5")
+    before = hear("7 7 1.5", "4 3 1.5")
     expect_ok(["remove kitchen_door"])
-    expect hear_earlier("8 7 1.5", "4 3 1.5") == before
+    expect hear_earlier("7 7 1.5", "4 3 1.5") == before
     expect_ok(["remove hatch"])
-    expect hear_hurried("8 7 1.5", "4 3 1.5") == "missed beacon"
+    expect hear_hurried("7 7 1.5", "4 3 1.5") == "missed beacon"
   })
 }
 

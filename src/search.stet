@@ -167,7 +167,7 @@ pub fn Search.find(self, source: Source) -> Finding {
     route.walk() == paths.start(@listener).to(source.at)
   }
 
-  claim if is_in_plain_view(@world, @listener, source) and result is not :unknown {
+  claim if is_in_plain_view(@world, @listener, source) {
     result is :heard(route) and is_unobstructed(@world, @listener, source, route)
   }
 
@@ -181,10 +181,11 @@ pub fn Search.find(self, source: Source) -> Finding {
     return if direct is some(route) { :heard(route) } else { :silent }
   }
 
-  in_view = @in_plain_view(source)
-  candidate = in_view else @best_so_far(source)
-  proof if in_view is none { settled_is_loudest(self, source, candidate) }
   proof acoustics.distance_alone_never_silences(@listener.at.distance_to(source.at))
+  if @in_plain_view(source) is some(route) { return :heard(route) }
+
+  candidate = @best_so_far(source)
+  proof settled_is_loudest(self, source, candidate)
   best = candidate else {
     return if @progress.leads.is_empty() { :silent } else { :unknown }
   }
