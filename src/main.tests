@@ -250,6 +250,34 @@ test "a sound doesn't come by way of a door that it only passes close to" with s
   })
 }
 
+const open_hall: List<Str> = [
+  "room a 0 0 0 4 20 3",
+  "room b 4 0 0 8 20 3",
+  "room c 8 0 0 12 20 3",
+  "door ab a b 4 10 1.5 0 4 0 0 4 20 3",
+  "door bc b c 8 10 1.5 0 8 0 0 8 20 3",
+]
+
+test "a cue in plain view two rooms away comes straight" with scenarios {
+  with_server(() => {
+    expect_ok(open_hall + [each("open bc", "close bc")])
+    expect hear("3.9 1 1.5", "9 1 1.5") == "90.0 0.0 -14.2 14.9 0.00 ab"
+    expect hear("4 1 1.5", "9 1 1.5") == "90.0 0.0 -14.0 14.6 0.00 ab"
+    expect_ok(["remove bc"])
+    expect hear_beacon("4 1 1.5", "9 1 1.5") == "silent beacon status=fresh"
+  })
+}
+
+test "plain view ends past an opening's edge, or at a door with any loss" with scenarios {
+  with_server(() => {
+    expect_ok(open_hall + ["room d 12 0 0 16 20 3", "door cd c d 12 3 1.5 20 12 1 0 12 5 2"])
+    expect hear("3.9 1 1.5", "14 1 1.5") == "90.0 0.0 -20.1 29.4 0.00 ab"
+    expect hear("3.9 1 1.5", "14 0.9 1.5") == "24.5 0.0 -26.4 60.8 0.26 ab"
+    expect_ok(["open cd 50"])
+    expect hear("3.9 1 1.5", "14 1 1.5") == "24.5 0.0 -36.4 60.6 0.58 ab"
+  })
+}
+
 fn hear_hurried(listener: Str, sound: Str) -> Text {
   send("game", ["ask beacon background 0 {sound}", "frame {listener} 0"])[0]
 }
