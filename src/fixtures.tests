@@ -132,3 +132,39 @@ pub fn block(hatches: [Hatch]) -> World {
 
   world
 }
+
+// A lattice is 3 by 3 by 2 rooms, each a 2 m cube, with a pane in each of the 33 sides that they
+// share. Everything is on whole meters, so straight lines often run along walls and touch edges.
+pub type Meters = Int where 0 <= it <= 2
+pub type Pane = whole | part(corners: [Meters; 4]) | shut(loss: Meters)
+
+pub fn lattice(panes: [Pane]) -> World {
+  var world = World(), count = 0
+  for n in 0..18 {
+    low = [n % 3 * 2, n / 3 % 3 * 2, n / 9 * 2]
+    world.add_room("r{n}", Bounds.around(moved(low, 0, [0, 0, 0]), moved(low, 0, [2, 2, 2])))
+    for axis in 0..3 {
+      if low[axis] == 0 { continue }
+      reach: [Meters; 4] = if panes[count] is :part(corners) { corners } else { [0, 0, 2, 2] }
+      at = moved(low, axis, [0, reach[0], reach[1]])
+      opening = Bounds.around(at, moved(low, axis, [0, reach[2], reach[3]]))
+      loss = if panes[count] is :shut(decibels) { decibels } else { 20 }
+      door = new_door("d{count}", "r{n}", "r{n - [1, 3, 9][axis]}", at, loss)
+      world.add_door(NewDoor { ..door, opening })
+      if panes[count] is :shut(_) { world.swing_door(count, 0) }
+      count += 1
+    }
+  }
+
+  world
+}
+
+// The first of the steps is along `axis`.
+fn moved(from: [Int; 3], axis: Axis, steps: [Int; 3]) -> Point {
+  meters = [0, 1, 2].map(n => from[n] + steps[(n + 3 - axis) % 3])
+  point(meters[0], meters[1], meters[2])
+}
+
+pub fn lattice_points() -> List<Point> {
+  List.filled_by(7 * 7 * 5, n => point(n % 7, n / 7 % 7, n / 49))
+}

@@ -1,8 +1,8 @@
 // These tests run the real main on a simulated network and clock.
 import tasks
 import server/scenarios { checkpoint, send_sigterm, wait, write_bytes }
-import ./fixtures { CubeNumber, Gap, Hatch, Spot, block, house, in_cube }
-import ./model { Trip, arrivals, rooms_of_sound, rounding }
+import ./fixtures { CubeNumber, Gap, Hatch, Pane, Spot, block, house, in_cube }
+import ./model { arrivals, rooms_of_sound, rounding }
 import ./space { Point }
 import ./world { Door, Percent, Place, World }
 
@@ -684,8 +684,7 @@ fn expect_to_point_at_its_door(
 
 // Returns the next stop of each route that the reply could be for.
 fn expect_the_loudest_route(reply: Str, world: World, ear: Place, sound: Point) -> List<Point> {
-  rooms = rooms_of_sound(world, sound).keys()
-  all = rooms.flat_map(room => arrivals(world, Trip { rooms: [room], at: sound }, ear))
+  all = arrivals(world, rooms_of_sound(world, sound).keys(), sound, ear)
   loudest = all.max_by(arrival => arrival.loudness)?.loudness else -1000.0
   if reply.starts_with("silent") {
     expect loudest < -120.0
@@ -808,6 +807,25 @@ test "rooms that are joined all along their wall sound like one room" (
     (from, to) = (Spot { ..ear, room: 0 }.place().at, Spot { ..sound, room: 1 }.place().at)
     lines = "ask s navigation 900 {in_meters(to)}\nframe {in_meters(from)} 0"
     expect send("game", [lines])[0].starts_with(send("one room", [lines])[0].cut_text("status").0)
+  })
+}
+
+test "every sound in plain view is heard as if there were no walls" (panes: [Pane; 33], spot: u8)
+    with scenarios {
+  with_server(() => {
+    (world, sounds) = (fixtures.lattice(panes), fixtures.lattice_points())
+    ear = world.locate(sounds[spot % sounds.size]) else panic("a lattice has no gaps")
+    _ = send("game", [lines_that_build(world).join("\n")])
+    _ = send("no walls", ["room all 0 0 0 6 6 4"])
+
+    replies = hear_all("game", ear.at, sounds, "navigation 900")
+    without_walls = hear_all("no walls", ear.at, sounds, "navigation 900")
+    for n, sound in sounds {
+      rooms = rooms_of_sound(world, sound).keys()
+      doors = model.doors_in_view(world, rooms, sound, ear)
+      if doors.is_empty() or rooms.has(ear.room) { continue }
+      expect doors.map(id => "{figures(without_walls[n])} d{id}").has(figures(replies[n]))
+    }
   })
 }
 

@@ -71,7 +71,49 @@ pub fn rooms_of_sound(world: World, at: Point) -> Set<Size> {
   rooms
 }
 
-pub data Trip {
+// The doors of the listener's room that a sound is in plain view through.
+pub fn doors_in_view(world: World, rooms: [Size], sound: Point, listener: Place) -> List<DoorId> {
+  rooms.flat_map(room => look(world, [room], 0.0, sound, listener))
+}
+
+// Follows the straight line from the sound, which has come through `rooms` in `share` of its way.
+fn look(world: World, rooms: [Size], share: F64, sound: Point, listener: Place) -> List<DoorId> {
+  var doors = List<DoorId>()
+  for id, door in world.doors {
+    for (near, far) in [door.rooms, (door.rooms.1, door.rooms.0)] {
+      if near != rooms.last() or rooms.has(far) { continue }
+      if door.opening.low == door.opening.high { continue }
+      if door.closed_loss > 0 and door.open < 100 { continue }
+      onward = reach(door.opening, sound, listener.at, share) else continue
+      if far == listener.room {
+        doors.push(id)
+      } else {
+        doors.append(look(world, rooms + [far], onward, sound, listener))
+      }
+    }
+  }
+
+  doors
+}
+
+// The least share of a line, from `share` on, that ends in a box. Equal fractions divide to equal
+// floats, so this is right at edges too.
+fn reach(box: Bounds, from: Point, to: Point, share: F64) -> F64? {
+  (low, high, whole) = (arrow(from, box.low), arrow(from, box.high), arrow(from, to))
+  var first = share, last = 1.0
+  for axis in 0..3 {
+    if whole[axis] == 0.0 {
+      if low[axis] > 0.0 or high[axis] < 0.0 { return none }
+    } else {
+      first = max(first, min(low[axis] / whole[axis], high[axis] / whole[axis]))
+      last = min(last, max(low[axis] / whole[axis], high[axis] / whole[axis]))
+    }
+  }
+
+  if first <= last { first } else { none }
+}
+
+data Trip {
   rooms: List<Size>,
   at: Point,
   meters: F64 = 0.0,
@@ -83,8 +125,18 @@ pub data Trip {
 pub data Arrival { loudness: F64, door: DoorId?, next_stop: Point? }
 
 // The model, which shares no code with the search. It goes the way that sound does, from the
-// source, along every route that doesn't visit a room twice.
-pub fn arrivals(world: World, trip: Trip, listener: Place) -> List<Arrival> {
+// source: straight if it can, and otherwise along every route that doesn't visit a room twice.
+pub fn arrivals(world: World, rooms: [Size], sound: Point, listener: Place) -> List<Arrival> {
+  doors = doors_in_view(world, rooms, sound, listener)
+  if doors.is_empty() or rooms.has(listener.room) {
+    return rooms.flat_map(room => travel(world, Trip { rooms: [room], at: sound }, listener))
+  }
+
+  loudness = -20.0 * max(meters(sound, listener.at), 1.0).log10()
+  doors.map(door => Arrival { loudness, door, next_stop: sound })
+}
+
+fn travel(world: World, trip: Trip, listener: Place) -> List<Arrival> {
   here = trip.rooms[trip.rooms.size - 1]
   if here == listener.room {
     length = if trip.door is some(id) and trip.previous is some(stop) {
@@ -111,7 +163,7 @@ pub fn arrivals(world: World, trip: Trip, listener: Place) -> List<Arrival> {
         previous: trip.at,
       }
 
-      all.append(arrivals(world, next, listener))
+      all.append(travel(world, next, listener))
     }
   }
 

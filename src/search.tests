@@ -1,5 +1,5 @@
 import ./fixtures { Gap, Spot, house, point }
-import ./model { Trip, arrivals, rounding }
+import ./model { arrivals, rounding }
 import ./world { Percent }
 
 fn loudest(world: World, listener: Place, source: Source) -> Route? {
@@ -14,7 +14,7 @@ test "the search finds the loudest route, and the door that it arrives through" 
   sound: Spot,
 ) {
   world = house(gaps)
-  all = arrivals(world, Trip { rooms: [sound.room], at: sound.source().at }, ear.place())
+  all = arrivals(world, [sound.room], sound.source().at, ear.place())
   route = loudest(world, ear.place(), sound.source()) else {
     expect all.all(arrival => arrival.loudness < -120.0)
     return
