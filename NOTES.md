@@ -20,9 +20,9 @@
 8. A sound anywhere in the opening of a door of my room always comes straight to me, whichever side I'm on.
 9. While a sound and I stay still, a reply is never louder than the last frame's, unless a door was
    opened further or added in between. That goes for earlier answers too.
-10. A sound in the next room, in plain view through a fully open door, has the direction, loudness, delay
-    and muffling that it would have with no wall between us. That leaves out an opening that's just a
-    point, even one sent as corners.
+10. A new answer for a sound in plain view, however many rooms away, has the direction, loudness, delay
+    and muffling that it would have with no walls between us. An opening that's just a point gives no
+    view, even one sent as corners.
 11. A world whose doors have no sizes gets exactly the answers that it did before doors could have them.
 12. Removing a door never makes a sound louder, while that sound and I stay still.
 13. After a door is removed, a new answer is what it would be if that door had never been sent. Where routes
@@ -31,6 +31,7 @@
 ## Other rules
 - A sound has one route, the loudest. Of two that are equal to a tenth of a decibel, the shorter wins.
   If they're also equal to the millimeter, one that's in plain view wins.
+- A line that runs along a wall has to meet its openings in order, for its sound to be in plain view.
 - A sound fades by 6 dB each time that its route doubles in length, beyond the first meter.
 - A door's loss is in proportion to how far it's closed, rounded up to a whole decibel.
 - A point on a floor between two rooms is in the upper one. On a wall, it's in the room with the

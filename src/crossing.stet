@@ -17,6 +17,10 @@ fn spans(ear: Point, opening: Bounds, next: Point) -> (Span, Span, Span) {
 
 pub spec data Fraction { part: Int, whole: Int }
 
+pub spec fn Fraction.is_at_most(self, other: Fraction) -> Bool {
+  @part * other.whole <= other.part * @whole
+}
+
 // True if the place that's this much of the way from the ear to the next stop is in the opening.
 pub spec fn is_in_opening_at(ear: Point, opening: Bounds, next: Point, share: Fraction) -> Bool {
   opaque
@@ -58,6 +62,57 @@ fn Stretch.is_reached(self) -> Bool { max(@start, 0) <= min(@end, @whole) }
 
 fn Stretch.meets(self, other: Stretch) -> Bool {
   @start * other.whole <= other.end * @whole and other.start * @whole <= @end * other.whole
+}
+
+// A place on the straight line, counted in equal steps from the ear. The number of steps is the
+// product of the line's spans, so that there's a mark wherever it reaches a whole millimeter.
+pub type Mark = i128
+
+pub spec fn share_at(ear: Point, next: Point, mark: Int) -> Fraction {
+  claim result.part == mark and result.whole > 0
+
+  Fraction { part: mark, whole: span(ear.x, next.x) * span(ear.y, next.y) * span(ear.z, next.z) }
+}
+
+spec fn span(from: Int, to: Int) -> Int { max(max(to - from, from - to), 1) }
+
+// The first mark, from `from` on, at which the straight line is in the opening.
+pub fn first_mark_in(ear: Point, opening: Bounds, next: Point, from: Mark) -> Mark? {
+  claim never panics
+  claim if result is some(mark) {
+    from <= mark and is_in_opening_at(ear, opening, next, share_at(ear, next, mark))
+  }
+
+  claim every share: Fraction {
+    if is_in_opening_at(ear, opening, next, share) and share_at(ear, next, from).is_at_most(share) {
+      result is some(mark) and share_at(ear, next, mark).is_at_most(share)
+    }
+  }
+
+  (east, north, up) = spans(ear, opening, next)
+  (x, y, z) = (east.stretch(), north.stretch(), up.stretch())
+  proof each_axis_holds(ear, opening, next)
+  if not (x.is_reached() and y.is_reached() and z.is_reached()) { return none }
+
+  (a, b, c) = (x.marks(y, z), y.marks(z, x), z.marks(x, y))
+  first = max(max(from, a.first), max(b.first, c.first))
+  proof {
+    count = share_at(ear, next, 0).whole
+    marks_are_exact(x, y, z, count, first)
+    marks_are_exact(y, z, x, count, first)
+    marks_are_exact(z, x, y, count, first)
+  }
+
+  if first <= min(a.last, min(b.last, c.last)) { first } else { none }
+}
+
+data Marks { first: Mark, last: Mark }
+
+// The marks of a stretch that the line reaches, given the stretches of the other two axes.
+fn Stretch.marks(self, second: Stretch, third: Stretch) -> Marks {
+  per_mm = i128(max(second.whole, 1) * max(third.whole, 1))
+  end = if @whole == 0 { 1 } else { min(@end, @whole) }
+  Marks { first: max(@start, 0) * per_mm, last: end * per_mm }
 }
 
 // The length of the whole way, rounded up to a millimeter. `door` is the door's own point.

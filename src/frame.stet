@@ -3,6 +3,7 @@
 import ./paths { Walk }
 import ./route { Route }
 import ./search { Search }
+import ./sight
 import ./space { Point }
 import ./world { Door, DoorId, Place, Source, World }
 
@@ -74,6 +75,7 @@ pub type Frame {
   pub readonly answered: Size = 0,
   pub readonly earlier: Answers,  // what the last frame gave
   pub readonly given: Answers = Map(),
+  has_begun_call: Bool = false,  // whether the next call to be answered has had a step already
 }
   claim @answered <= @calls.size
   claim every later, call in @calls {
@@ -155,7 +157,8 @@ pub spec fn is_fair(
 spec fn is_near_and_clear(world: World, listener: Place, at: Point) -> Bool {
   opaque
   source = world.locate_source(at) else return false
-  source.rooms.has(listener.room) or search.is_in_plain_view(world, listener, source)
+  source.rooms.has(listener.room)
+    or (world.is_next_door(listener, source) and sight.is_in_plain_view(world, listener, source))
 }
 
 pub spec fn Answer.heard(self) -> Walk? { @route.map(route => route.walk()) }
@@ -168,8 +171,9 @@ pub spec fn Answer.is_right(self, world: World) -> Bool {
   world.are_rooms_of_sound(@source.rooms, @source.at)
     and paths.is_loudest(world, @listener, @source, heard)
     and (not @source.rooms.has(@listener.room) or heard is none or heard == straight)
-    and (not search.is_in_plain_view(world, @listener, @source)
-      or (@route is some(route) and search.is_unobstructed(world, @listener, @source, route)))
+    and (@source.rooms.has(@listener.room)
+      or not sight.is_in_plain_view(world, @listener, @source)
+      or (heard is some(walk) and paths.is_unobstructed(world, @listener, @source, walk)))
 }
 
 // True if working the sound out again, for the same places, couldn't make it louder.
@@ -250,6 +254,7 @@ pub fn Frame.step(edit self, now: MonotonicTime, max_routes: Size? = none) -> St
 
   call = @calls.get(@answered) else return :finished
   outcome = @outcome(call, now) else {
+    @has_begun_call = true
     if max_routes is some(limit) and @search.route_count() >= limit { return :needs_memory }
     for count in 0..leads_per_step {
       invariant @search.work_left() <= old @search.work_left() - Int(count > 0)
@@ -262,6 +267,7 @@ pub fn Frame.step(edit self, now: MonotonicTime, max_routes: Size? = none) -> St
 
   if outcome is :fresh(answer, _) | :earlier(answer, _) { @given.put(call.name, answer) }
   @answered += 1
+  @has_begun_call = false
   :replied(call, outcome)
 }
 
@@ -275,10 +281,19 @@ fn Frame.outcome(self, call: Call, now: MonotonicTime) -> Outcome? {
   claim if result is none { @search.has_leads() }
 
   source = @search.world.locate_source(call.at) else return :outside
-  route: Route? = match @search.find(source) {
+
+  // With no time left, only a sound in the next room is worth looking for.
+  has_time = call.may_search(now)
+  looks_first = if has_time {
+    not @has_begun_call
+  } else {
+    @search.world.is_next_door(@search.listener, source)
+  }
+
+  route: Route? = match @search.find(source, looks_first) {
     :heard(loudest) => loudest
     :silent => none
-    :unknown if call.may_search(now) => return none
+    :unknown if has_time => return none
     :unknown => return @fall_back(call.name, source, now)
   }
 

@@ -1,4 +1,5 @@
-import ./fixtures { corridor, new_door, point }
+import ./fixtures { box, corridor, new_door, point }
+import ./world { NewDoor }
 
 const ear = Place { room: 0, at: point(5, 5) }
 
@@ -90,6 +91,41 @@ test "a sound on a door of the listener's room is never missed, on either side" 
   (room, bell) = (each(0, 1), Call { ..ask("bell", :background, 0, 0), at: point(10, 5) })
   listener = Place { room, at: point(room * 10 + 5, 5) }
   expect summary(game.play([bell], 0, listener)) == ["bell late"]
+}
+
+// Each wall of the corridor is taken away too, by a door whose point is in a corner.
+fn open_corridor() -> World {
+  var world = corridor(40)
+  for n in 1..40 {
+    door = new_door("gap{n}", "r{n - 1}", "r{n}", point(n * 10, 0))
+    world.add_door(NewDoor { ..door, opening: box(n * 10, 0, n * 10, 10) })
+  }
+
+  world
+}
+
+test "a cue in plain view takes no searching, even after a call that did" {
+  var world = open_corridor()
+  world.add_room("side", box(10, 10, 20, 20))
+  world.add_door(new_door("side", "r1", "side", point(15, 10)))
+  hidden = Call { ..ask("hidden", :navigation, 1, 0), at: point(15, 15) }
+  var frame = Frame(world, ear, [hidden, ask("exit", :navigation, 2, 39)], Map())
+  expect frame.step(time(0)) is :searched
+  while frame.answered == 0 { _ = frame.step(time(0)) }
+  expect frame.step(time(0)) is :replied(_, :fresh(_, false))
+}
+
+test "with no time, a far sound in plain view goes without, or else comes straight" {
+  var game = Game { world: open_corridor() }
+  fan = Call { ..ask("fan", :background, 0, 0), at: point(35, 9) }
+  near = ask("clock", :background, 0, 1)
+  expect summary(game.play([fan, near])) == ["fan missed", "clock late"]
+
+  // The search for this cue passes the fan.
+  game.world.swing_door(game.world.door_named("gap30"), 0)
+  replies = game.play([fan, ask("exit", :navigation, 0, 30)])
+  expect replies[1].outcome is :fresh(answer, true)
+    and answer.route?.opening?.onward == :stops(fan.at, fan.at)
 }
 
 test "a search that's too large waits, and background sounds still get their replies in time" {

@@ -3,7 +3,7 @@
 import ./acoustics
 import ./crossing
 import ./route { Opening }
-import ./search
+import ./sight
 import ./space { Point }
 import ./world { Door, DoorId, Place, RoomId, Source, World, hearing_range }
 
@@ -74,11 +74,23 @@ pub spec fn arrival(world: World, listener: Place, path: DoorPath, source: Sourc
   if source.rooms.has(last.end.room) { last.to(source.at) } else { none }
 }
 
-// True if some path gives `heard` and none is louder, or if `heard` is none and no path is audible.
+// True if `heard` is the straight line to a sound in plain view, and names its first door.
+pub spec fn is_unobstructed(world: World, listener: Place, source: Source, heard: Walk) -> Bool {
+  heard.length == listener.at.distance_to(source.at)
+    and heard.loss == 0
+    and heard.opening is some(first)
+    and first.onward == :stops(source.at, source.at)
+    and sight.is_seen_through(world, listener, source, first.door)
+}
+
+// True if a path or a plain view gives `heard` and none is louder, or if `heard` is none and none
+// of them is audible.
 pub spec fn is_loudest(world: World, listener: Place, source: Source, heard: Walk?) -> Bool {
   opaque
   is_real = if heard is some(best) {
-    best.is_audible() and any path: DoorPath { arrival(world, listener, path, source) == best }
+    best.is_audible()
+      and (is_unobstructed(world, listener, source, best)
+        or any path: DoorPath { arrival(world, listener, path, source) == best })
   } else {
     true
   }
@@ -86,14 +98,19 @@ pub spec fn is_loudest(world: World, listener: Place, source: Source, heard: Wal
   is_real and none_is_louder(world, listener, source, heard)
 }
 
-// True if `heard` is at least as loud as every audible path, whether or not any path gives it.
+// True if `heard` is at least as loud as every audible path, and as a plain view if there is one,
+// whether or not any of them gives it.
 pub spec fn none_is_louder(world: World, listener: Place, source: Source, heard: Walk?) -> Bool {
   opaque
-  every path: DoorPath {
-    if arrival(world, listener, path, source) is some(other) and other.is_audible() {
-      heard is some(best) and best.attenuation() <= other.attenuation()
+  (not sight.is_in_plain_view(world, listener, source)
+      or is_as_loud(heard, start(listener).to(source.at)))
+    and every path: DoorPath {
+      if arrival(world, listener, path, source) is some(other) { is_as_loud(heard, other) }
     }
-  }
+}
+
+spec fn is_as_loud(heard: Walk?, other: Walk) -> Bool {
+  not other.is_audible() or (heard is some(best) and best.attenuation() <= other.attenuation())
 }
 
 // A sound that's in fewer rooms, such as one whose door was removed, is no louder.
@@ -122,7 +139,7 @@ pub spec fn only_closes_or_removes(before: World, after: World) -> Bool {
   every door in after.doors { before.doors.any(was => closes_to(was, door)) }
 }
 
-spec fn closes_to(was: Door, door: Door) -> Bool {
+pub spec fn closes_to(was: Door, door: Door) -> Bool {
   door.open <= was.open and door == Door { ..was, open: door.open }
 }
 
@@ -137,6 +154,7 @@ pub proof fn closing_is_never_louder(
   require only_closes_or_removes(before, after), none_is_louder(before, listener, source, was)
   claim none_is_louder(after, listener, source, was)
 
+  sight.closing_reveals_nothing(before, after, listener, source)
   prove every path: DoorPath {
     if arrival(after, listener, path, source) is some(closed) {
       same = DoorPath { doors: former_ids(before, after, path.doors) }
@@ -175,6 +193,10 @@ proof fn closing_only_adds_loss(before: World, after: World, listener: Place, do
 pub proof fn arrives_through_a_door(world: World, listener: Place, source: Source, heard: Walk) {
   require is_loudest(world, listener, source, heard), not source.rooms.has(listener.room)
   claim enters_by_door(world, listener, heard)
+
+  if heard.opening is some(first) {
+    sight.first_door_is_clear(world, listener, source, first.door)
+  }
 
   prove every path: DoorPath {
     if arrival(world, listener, path, source) is some(whole) {
@@ -224,10 +246,11 @@ pub spec fn goes_on_to(
   }
 }
 
-// The stops that a sound's direction is worked out from are where its path goes next.
+// The stops that a sound's direction is worked out from are where its path goes next. In plain
+// view, both are the sound.
 pub proof fn stops_are_on_the_path(world: World, listener: Place, source: Source, heard: Walk) {
   require is_loudest(world, listener, source, heard)
-  claim if heard.opening is some(first) {
+  claim if heard.opening is some(first) and not is_unobstructed(world, listener, source, heard) {
     first.onward is :stops(next, beyond)
       and goes_on_to(world, listener, source, heard, next, beyond)
   }
@@ -273,14 +296,11 @@ pub proof fn straight_is_loudest(world: World, listener: Place, source: Source) 
   }
 }
 
-pub proof fn plain_view_is_loudest(world: World, listener: Place, source: Source, id: DoorId) {
-  require id < world.doors.size, world.doors[id].joins(listener.room)
-  require search.shows(world.doors[id], listener, source)
+pub proof fn plain_view_is_loudest(world: World, listener: Place, source: Source, straight: Walk) {
+  require is_unobstructed(world, listener, source, straight)
+  claim is_loudest(world, listener, source, straight)
 
-  spec straight = start(listener).through(id, world.doors[id]).to(source.at)
-  claim if straight.is_audible() { is_loudest(world, listener, source, straight) }
-
-  prove arrival(world, listener, DoorPath { doors: [id] }, source) == straight
+  acoustics.distance_alone_never_silences(straight.length)
   prove every path: DoorPath {
     if walk(world, listener, path.doors) is some(last) {
       straight.attenuation() <= last.to(source.at).attenuation()

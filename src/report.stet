@@ -4,6 +4,7 @@ import ./crossing
 import ./frame { Answer, Answers, Call, Outcome }
 import ./paths
 import ./route { Route }
+import ./sight
 import ./space { Offset, Point, Pose }
 import ./world { Door, Place, World }
 
@@ -123,16 +124,13 @@ pub proof fn sound_points_through_its_door(world: World, route: Route, ear: Poin
   }
 }
 
-// A sound in the next room, in plain view through a fully open door that has a size, has the
-// direction, the length and the loss that it would have with no wall in between.
-pub proof fn plain_view_is_like_no_wall(world: World, answer: Answer, door: Door) {
+// A sound in plain view, however many rooms away, has the direction, the length and the loss that
+// it would have with no walls in between.
+pub proof fn plain_view_is_like_no_wall(world: World, answer: Answer) {
   spec ear = answer.listener.at
   spec sound = answer.source.at
 
-  require answer.is_right(world), world.doors.has(door), door.joins(answer.listener.room)
-  require door.open == 100, door.opening.low != door.opening.high
-  require world.has_sound_in(door.other_side(answer.listener.room), sound)
-  require crossing.is_straight(ear, door.opening, sound)
+  require answer.is_right(world), sight.is_in_plain_view(world, answer.listener, answer.source)
 
   claim answer.route is some(route)
     and route.length == ear.distance_to(sound)
@@ -142,6 +140,8 @@ pub proof fn plain_view_is_like_no_wall(world: World, answer: Answer, door: Door
   acoustics.distance_alone_never_silences(ear.distance_to(sound))
   if answer.source.rooms.has(answer.listener.room) {
     paths.straight_is_loudest(world, answer.listener, answer.source)
+  } else if answer.route?.opening is some(first) {
+    sight.first_door_is_clear(world, answer.listener, answer.source, first.door)
   }
 }
 

@@ -1,7 +1,8 @@
 // A way for sound to reach the listener, in straight lines from door to door. It's traced backward,
 // from the listener outward, so that every source in a frame can share the same routes.
 //
-// It crosses its first opening wherever is shortest, and passes every other door at its point.
+// It crosses its first opening wherever is shortest, and passes every other door at its point. One
+// to a sound in plain view leaves those other doors out.
 import ./acoustics
 import ./crossing
 import ./paths { Walk }

@@ -5,9 +5,9 @@
 // path, it has to keep several routes for each door (see `Route.dominates`).
 part proofs/search, proofs/first_doors, proofs/ending
 
-import ./crossing
 import ./paths { DoorPath, Walk }
 import ./route { Route }
+import ./sight
 import ./space { Point }
 import ./world { Door, DoorId, Place, Source, World }
 import ./acoustics
@@ -143,32 +143,18 @@ pub spec fn Search.is_loudest(self, source: Source, route: Route?) -> Bool {
   paths.is_loudest(@world, @listener, source, heard)
 }
 
-// True if a sound in the next room is in plain view through a door that takes nothing off it.
-pub spec fn is_in_plain_view(world: World, listener: Place, source: Source) -> Bool {
-  opaque
-  not source.rooms.has(listener.room)
-    and any door in world.doors { door.joins(listener.room) and shows(door, listener, source) }
-}
-
-// True if a route is the straight line through such a door.
-pub spec fn is_unobstructed(world: World, listener: Place, source: Source, route: Route) -> Bool {
-  opaque
-  route.length == listener.at.distance_to(source.at)
-    and route.door_loss == 0
-    and route.opening is some(first)
-    and first.onward == :stops(source.at, source.at)
-    and world.doors.get(first.door) is some(door)
-    and shows(door, listener, source)
-}
-
-pub fn Search.find(self, source: Source) -> Finding {
+// Looking for a sound in plain view can take as long as several steps of the search. So unless
+// `looks_first`, that's left until the search has settled.
+pub fn Search.find(self, source: Source, looks_first: Bool = true) -> Finding {
   claim if result is :heard(route) { @is_loudest(source, route) }
   claim if result is :heard(route) and source.rooms.has(@listener.room) {
     route.walk() == paths.start(@listener).to(source.at)
   }
 
-  claim if is_in_plain_view(@world, @listener, source) {
-    result is :heard(route) and is_unobstructed(@world, @listener, source, route)
+  claim if sight.is_in_plain_view(@world, @listener, source)
+      and not source.rooms.has(@listener.room)
+      and (looks_first or result is not :unknown) {
+    result is :heard(route) and paths.is_unobstructed(@world, @listener, source, route.walk())
   }
 
   claim if result is :silent { @is_loudest(source, none) }
@@ -181,42 +167,36 @@ pub fn Search.find(self, source: Source) -> Finding {
     return if direct is some(route) { :heard(route) } else { :silent }
   }
 
-  proof acoustics.distance_alone_never_silences(@listener.at.distance_to(source.at))
-  if @in_plain_view(source) is some(route) { return :heard(route) }
+  if looks_first and @in_plain_view(source) is some(route) { return :heard(route) }
 
-  candidate = @best_so_far(source)
-  proof settled_is_loudest(self, source, candidate)
-  best = candidate else {
-    return if @progress.leads.is_empty() { :silent } else { :unknown }
-  }
+  best = @best_so_far(source)
+  if @may_improve_on(best) { return :unknown }
+  if not looks_first and @in_plain_view(source) is some(route) { return :heard(route) }
 
-  // A tie waits too, so that the answer doesn't depend on how far other sources took the search.
-  if @progress.leads.peek() is some(lead) and not best.is_heard_over(lead.route) { return :unknown }
-  :heard(best)
+  proof settled_is_loudest(self, source, best)
+  if best is some(route) { :heard(route) } else { :silent }
 }
 
-// Nothing is louder than a sound in plain view, but a way that bends could round to the same
-// length, and come from another direction.
+// A tie counts too, so that an answer doesn't depend on how far other sources took the search.
+fn Search.may_improve_on(self, best: Route?) -> Bool {
+  lead = @progress.leads.peek() else return false
+  not (best is some(route) and route.is_heard_over(lead.route))
+}
+
+// The doors after the first don't shape this route, so it goes from there straight to the source.
 fn Search.in_plain_view(self, source: Source) -> Route? {
+  proved require not source.rooms.has(@listener.room)
   claim if result is some(route) {
-    @is_loudest(source, route) and is_unobstructed(@world, @listener, source, route)
+    @is_loudest(source, route) and paths.is_unobstructed(@world, @listener, source, route.walk())
+  } else {
+    not sight.is_in_plain_view(@world, @listener, source)
   }
 
-  claim if result is none and is_in_plain_view(@world, @listener, source) {
-    not paths.start(@listener).to(source.at).is_audible()
-  }
-
-  doors = @world.rooms[@listener.room].doors
-  id = try doors.first_where(id => shows(@world.doors[id], @listener, source))
-  proof paths.plain_view_is_loudest(@world, @listener, source, id)
-  better(none, Route.start(@listener).through(id, @world.doors[id]), source)
-}
-
-pub fn shows(door: Door, listener: Place, source: Source) -> Bool {
-  not door.opening.is_point()
-    and source.rooms.has(door.other_side(listener.room))
-    and door.loss() == 0
-    and crossing.is_straight(listener.at, door.opening, source.at)
+  id = try sight.first_door(@world, @listener, source)
+  proof sight.first_door_is_clear(@world, @listener, source, id)
+  route = Route.start(@listener).through(id, @world.doors[id]).to(source.at)
+  proof paths.plain_view_is_loudest(@world, @listener, source, route.walk())
+  route
 }
 
 fn Search.best_so_far(self, source: Source) -> Route? {

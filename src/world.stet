@@ -214,6 +214,11 @@ pub fn World.locate_source(self, at: Point) -> Source? {
   Source { rooms, at }
 }
 
+// True if a door leads from the listener's room to one of the source's.
+pub fn World.is_next_door(self, listener: Place, source: Source) -> Bool {
+  @rooms[listener.room].doors.any(id => source.rooms.has(@doors[id].other_side(listener.room)))
+}
+
 fn World.rooms_around(self, at: Point) -> List<RoomId> {
   claim result.is_sorted() and every id: RoomId {
     result.has(id) == (id < @rooms.size and @rooms[id].bounds.holds(at))

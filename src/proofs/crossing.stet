@@ -53,3 +53,52 @@ proof fn sharing_is_meeting(a: Stretch, b: Stretch, share: Fraction) {
   require a.holds(share), b.holds(share)
   claim a.is_reached() and a.meets(b)
 }
+
+proof fn each_axis_holds(ear: Point, opening: Bounds, next: Point) {
+  spec axes = spans(ear, opening, next)
+  claim every share: Fraction {
+    is_in_opening_at(ear, opening, next, share)
+      == (share.whole > 0
+        and 0 <= share.part <= share.whole
+        and axes.0.stretch().holds(share)
+        and axes.1.stretch().holds(share)
+        and axes.2.stretch().holds(share))
+  }
+
+  claim every share: Fraction {
+    if is_in_opening_at(ear, opening, next, share) {
+      axes.0.stretch().is_reached()
+        and axes.1.stretch().is_reached()
+        and axes.2.stretch().is_reached()
+    }
+  } by {
+    sharing_is_meeting(axes.0.stretch(), axes.1.stretch(), share)
+    sharing_is_meeting(axes.1.stretch(), axes.2.stretch(), share)
+    sharing_is_meeting(axes.2.stretch(), axes.0.stretch(), share)
+  }
+}
+
+// On one axis, a mark is between the opening's sides just if it's one of the stretch's marks.
+proof fn marks_are_exact(stretch: Stretch, second: Stretch, third: Stretch, count: Int, mark: Int) {
+  require stretch.is_reached(), second.whole <= 200_000_000, third.whole <= 200_000_000
+  require count == max(stretch.whole, 1) * max(second.whole, 1) * max(third.whole, 1)
+
+  spec marks = stretch.marks(second, third)
+  spec place = Fraction { part: mark, whole: count }
+  claim if marks.first <= mark <= marks.last { 0 <= mark <= count and stretch.holds(place) }
+  claim every share: Fraction {
+    if share.whole > 0 and 0 <= share.part <= share.whole and stretch.holds(share) {
+      Fraction { part: marks.first, whole: count }.is_at_most(share)
+        and (mark <= marks.last or not place.is_at_most(share))
+    }
+  } by {
+    last = Fraction { part: marks.last, whole: count }
+    prove share.is_at_most(last)
+    if place.is_at_most(share) { shares_are_ordered(place, share, last) }
+  }
+}
+
+pub proof fn shares_are_ordered(a: Fraction, b: Fraction, c: Fraction) {
+  require a.whole > 0, b.whole > 0, c.whole > 0, a.is_at_most(b), b.is_at_most(c)
+  claim a.is_at_most(c)
+}
