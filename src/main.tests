@@ -250,6 +250,29 @@ test "a sound doesn't come by way of a door that it only passes close to" with s
   })
 }
 
+test "a cue changes doors just where the other way becomes louder" with scenarios {
+  with_server(() => {
+    expect_ok(sized_home + ["open kitchen_door 75"])
+    expect hear("2 0.85 1.5", "8 1 1.5") == "11.0 0.0 -23.7 44.5 0.30 west_arch"
+    expect hear("2 1.5 1.5", "8 1 1.5") == "63.4 0.0 -23.3 19.0 0.36 kitchen_door"
+
+    steps = List.filled_by(41, n => "2 {500 + n * 50}e-3 1.5")
+    there = steps.map(step => hear(step, "8 1 1.5"))
+    expect there.chunks_by(heard => heard.ends_with("west_arch")).size == 3
+    expect steps.reversed().map(step => hear(step, "8 1 1.5")) == there.reversed()
+  })
+}
+
+test "the louder of two doors with no size wins, though they round the same" with scenarios {
+  with_server(() => {
+    expect_ok(home + ["open kitchen_door 75"])
+    for (listener, door) in [("2 3.5 1.5", "kitchen_door"), ("2 3.6 1.5", "west_arch")] {
+      reply = hear_beacon(listener, "8 1 1.5")
+      expect field(reply, "door") == door and field(reply, "loudness") == "-23.3"
+    }
+  })
+}
+
 const open_hall: List<Str> = [
   "room a 0 0 0 4 20 3",
   "room b 4 0 0 8 20 3",
