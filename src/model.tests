@@ -122,7 +122,7 @@ data Trip {
   previous: Point? = none,  // where it was before that door
 }
 
-pub data Arrival { loudness: F64, door: DoorId?, next_stop: Point? }
+pub data Arrival { loudness: F64, meters: F64, door: DoorId?, next_stop: Point? }
 
 // The model, which shares no code with the search. It goes the way that sound does, from the
 // source: straight if it can, and otherwise along every route that doesn't visit a room twice.
@@ -132,8 +132,9 @@ pub fn arrivals(world: World, rooms: [Size], sound: Point, listener: Place) -> L
     return rooms.flat_map(room => travel(world, Trip { rooms: [room], at: sound }, listener))
   }
 
-  loudness = -20.0 * max(meters(sound, listener.at), 1.0).log10()
-  doors.map(door => Arrival { loudness, door, next_stop: sound })
+  length = meters(sound, listener.at)
+  loudness = -20.0 * max(length, 1.0).log10()
+  doors.map(door => Arrival { loudness, meters: length, door, next_stop: sound })
 }
 
 fn travel(world: World, trip: Trip, listener: Place) -> List<Arrival> {
@@ -147,7 +148,7 @@ fn travel(world: World, trip: Trip, listener: Place) -> List<Arrival> {
     }
 
     loudness = -20.0 * max(length, 1.0).log10() - trip.loss
-    return [Arrival { loudness, door: trip.door, next_stop: trip.previous }]
+    return [Arrival { loudness, meters: length, door: trip.door, next_stop: trip.previous }]
   }
 
   var all = List<Arrival>()

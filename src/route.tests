@@ -23,3 +23,33 @@ test "a shortcut through a closed door wins nearby, and an open detour wins far 
   expect shortcut.is_heard_over(detour) and not shortcut.dominates(detour)
   expect detour.to(point(50, 0)).is_heard_over(shortcut.to(point(50, 0)))
 }
+
+type Millimeters = Int where 0 <= it <= 100_000
+type Loss = Int where 0 <= it <= 40
+
+fn route_of(length: Int, loss: Int) -> Route {
+  origin.through(0, door(Point { ..origin.end.at, x: i32(length) }, loss))
+}
+
+fn exact_decibels(route: Route) -> F64 {
+  -20.0 * max(F64(route.length) / 1000.0, 1.0).log10() - F64(route.door_loss)
+}
+
+test "of two routes that nearly tie, the louder is heard, or if neither is, the shorter" (
+  length: Millimeters,
+  loss: Loss,
+  other_loss: Loss,
+) {
+  route = route_of(length, loss)
+  tying_length = F64(length) * F64(10).pow(F64(loss - other_loss) / 20.0)
+  for step in -60..=60 {
+    other_length = (tying_length * (1.0 + F64(step) / 5000.0)).to_int() else panic("it's finite")
+    other = route_of(other_length, other_loss)
+    lead = exact_decibels(route) - exact_decibels(other)
+    if loss == other_loss {
+      expect route.is_heard_over(other) == (length < other_length)
+    } else if lead.abs() > 0.001 {
+      expect route.is_heard_over(other) == (lead > 0.0)
+    }
+  }
+}

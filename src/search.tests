@@ -1,4 +1,4 @@
-import ./fixtures { Gap, Spot, house, point }
+import ./fixtures { Gap, Offset, RoomNumber, Spot, house, point }
 import ./model { arrivals, rounding }
 import ./world { Percent }
 
@@ -26,6 +26,31 @@ test "the search finds the loudest route, and the door that it arrives through" 
     arrival => arrival.door == route.opening?.door
       and (arrival.loudness - loudness).abs() <= rounding
   )
+}
+
+// Every wall has two doors with small losses, so that many routes nearly tie.
+test "a sound comes through the door that's loudest before rounding" (
+  doors: [(Offset, Offset); 14],
+  ear: Spot,
+  room: RoomNumber,
+) {
+  world = house(List.filled_by(14, n => Gap {
+    wall: n / 2,
+    along: doors[n].0,
+    closed_loss: doors[n].1 % 3,
+    open: 0,
+  }))
+
+  for n in 0..121 {
+    sound = Spot { room, x: n % 11, y: n / 11 }.source()
+    all = arrivals(world, [room], sound.at, ear.place())
+    door = loudest(world, ear.place(), sound)?.opening?.door
+    best = all.max_by(arrival => arrival.loudness) else panic("every room has doors")
+
+    // The ticket allows 0.001 dB, and each of up to six legs is rounded up to a millimeter.
+    slack = 0.001 + 20.0 * (1.0 + 0.006 / max(best.meters, 1.0)).log10()
+    expect all.any(arrival => arrival.door == door and arrival.loudness >= best.loudness - slack)
+  }
 }
 
 test "closing a door, even partway, never makes a sound louder" (
