@@ -23,14 +23,14 @@
 10. A new answer for a sound in plain view, however many rooms away, has the direction, loudness, delay
     and muffling that it would have with no walls between us. An opening that's just a point gives no
     view, even one sent as corners.
-11. A world whose doors have no sizes gets exactly the answers that it did before doors could have them.
-12. Removing a door never makes a sound louder, while that sound and I stay still.
-13. After a door is removed, a new answer is what it would be if that door had never been sent. Where routes
+11. Removing a door never makes a sound louder, while that sound and I stay still.
+12. After a door is removed, a new answer is what it would be if that door had never been sent. Where routes
     tie exactly, either will do.
 
 ## Other rules
-- A sound has one route, the loudest. Of two that are equal to a tenth of a decibel, the shorter wins.
-  If they're also equal to the millimeter, one that's in plain view wins.
+- A sound has one route, the loudest before rounding to a tenth of a decibel, whatever was asked before.
+  Each leg's length is still rounded up to a millimeter. Of two that are equally loud, the shorter wins, and
+  then one that's in plain view. If their door losses differ and they're within 0.001 dB, either will do.
 - A line that runs along a wall has to meet its openings in order, for its sound to be in plain view.
 - A sound fades by 6 dB each time that its route doubles in length, beyond the first meter.
 - A door's loss is in proportion to how far it's closed, rounded up to a whole decibel.
@@ -58,7 +58,7 @@
   reused, even a silent one, and even if the door closes again. `remove` drops those that name its door.
   Earlier answers survive every other change to the world and any refused command, so one can stay loud
   behind a door that has closed, or after a door farther along its route is removed.
-- Rules 2, 9 and 12 count staying still from when the last frame's answer was worked out. An earlier answer
+- Rules 2, 9 and 11 count staying still from when the last frame's answer was worked out. An earlier answer
   keeps its loudness after a move within a room, so the next new answer can be louder.
 - A new room can take in a listener or a sound that's on its floor or its wall, which counts as moving.
 - A refused frame doesn't count as the last frame, so the answers from before it can still be reused.

@@ -52,6 +52,33 @@ fn count_reached(steps: [Int], length: Int) -> Size {
   steps.partition_point(step => step <= length)
 }
 
+// For each door loss, how many times longer a route would have to be to lose as much, in
+// millionths. Each 20 dB is exactly ten times, so that routes which are equally loud still tie.
+const length_factors: List<Size> = List.filled_by(hearing_range + 1, loss => length_factor(loss))
+
+fn length_factor(loss: Int) -> Size {
+  factor = 1_000_000.0 * F64(10).pow(F64(loss % 20) / 20.0)
+  (factor.round().to_int() else panic("it's under ten million")) * Int(10).pow(loss / 20)
+}
+
+pub spec fn unrounded(length: Int, door_loss: Int) -> Int {
+  opaque
+  max(length, 1000) * length_factors[max(0, min(door_loss, hearing_range))]
+}
+
+pub proof fn longer_is_never_louder_unrounded(short: Int, long: Int, door_loss: Int) {
+  about unrounded(short, door_loss), unrounded(long, door_loss)
+  claim if short <= long { unrounded(short, door_loss) <= unrounded(long, door_loss) }
+}
+
+// The length, in nanometers, at which a sound with no doors in its way would be just as quiet. This
+// tells apart audible routes whose attenuation rounds to the same tenth of a decibel.
+pub fn equivalent_length(length: Size, door_loss: Size) -> i128 {
+  claim result == unrounded(length, door_loss)
+
+  i128(max(length, 1000)) * length_factors[min(door_loss, hearing_range)]
+}
+
 pub fn is_audible(attenuation: Int) -> Bool { attenuation <= hearing_range * 10 }
 
 pub fn delay_ms(length: Size) -> F64 { F64(length) / millimeters_per_ms }

@@ -181,6 +181,12 @@ pub spec fn Answer.is_loud_enough(self, world: World) -> Bool {
   paths.none_is_louder(world, @listener, @source, @heard())
 }
 
+pub proof fn renumbering_keeps_loudness(world: World, answers: Answers, removed: DoorId) {
+  claim every _, answer in answers {
+    if answer.is_loud_enough(world) { answer.after_removing(removed).is_loud_enough(world) }
+  }
+}
+
 // True if a sound from another room has a door of the listener's room as its opening, and no other
 // sound has one. Unlike `is_right`, this stays true as the world changes.
 pub spec fn Answer.has_real_opening(self, world: World) -> Bool {

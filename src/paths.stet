@@ -58,6 +58,13 @@ pub spec fn Walk.is_decided(self) -> Bool { @opening?.onward is some(:stops(_, _
 
 pub spec fn Walk.attenuation(self) -> Int { acoustics.fading(@length) + @loss * 10 }
 
+// This is before rounding to a tenth of a decibel.
+pub spec fn Walk.is_as_loud_as(self, other: Walk) -> Bool {
+  @attenuation() < other.attenuation()
+    or (@attenuation() == other.attenuation()
+      and acoustics.unrounded(@length, @loss) <= acoustics.unrounded(other.length, other.loss))
+}
+
 pub spec fn Walk.is_audible(self) -> Bool { @attenuation() <= hearing_range * 10 }
 
 // This is none unless each door leads on from the room that the one before it led to.
@@ -103,14 +110,14 @@ pub spec fn is_loudest(world: World, listener: Place, source: Source, heard: Wal
 pub spec fn none_is_louder(world: World, listener: Place, source: Source, heard: Walk?) -> Bool {
   opaque
   (not sight.is_in_plain_view(world, listener, source)
-      or is_as_loud(heard, start(listener).to(source.at)))
+      or is_no_quieter(heard, start(listener).to(source.at)))
     and every path: DoorPath {
-      if arrival(world, listener, path, source) is some(other) { is_as_loud(heard, other) }
+      if arrival(world, listener, path, source) is some(other) { is_no_quieter(heard, other) }
     }
 }
 
-spec fn is_as_loud(heard: Walk?, other: Walk) -> Bool {
-  not other.is_audible() or (heard is some(best) and best.attenuation() <= other.attenuation())
+spec fn is_no_quieter(heard: Walk?, other: Walk) -> Bool {
+  not other.is_audible() or (heard is some(best) and best.is_as_loud_as(other))
 }
 
 // A sound that's in fewer rooms, such as one whose door was removed, is no louder.
@@ -158,8 +165,7 @@ pub proof fn closing_is_never_louder(
   prove every path: DoorPath {
     if arrival(after, listener, path, source) is some(closed) {
       same = DoorPath { doors: former_ids(before, after, path.doors) }
-      arrival(before, listener, same, source) is some(open)
-        and open.attenuation() <= closed.attenuation()
+      arrival(before, listener, same, source) is some(open) and open.is_as_loud_as(closed)
     }
   } by {
     closing_only_adds_loss(before, after, listener, path.doors)
@@ -289,7 +295,7 @@ pub proof fn straight_is_loudest(world: World, listener: Place, source: Source) 
   prove arrival(world, listener, DoorPath { doors: [] }, source) == straight
   prove every path: DoorPath {
     if walk(world, listener, path.doors) is some(last) {
-      straight.attenuation() <= last.to(source.at).attenuation()
+      straight.is_as_loud_as(last.to(source.at))
     }
   } by {
     is_no_shortcut(world, listener, path.doors, source.at)
@@ -303,7 +309,7 @@ pub proof fn plain_view_is_loudest(world: World, listener: Place, source: Source
   acoustics.distance_alone_never_silences(straight.length)
   prove every path: DoorPath {
     if walk(world, listener, path.doors) is some(last) {
-      straight.attenuation() <= last.to(source.at).attenuation()
+      straight.is_as_loud_as(last.to(source.at))
     }
   } by {
     is_no_shortcut(world, listener, path.doors, source.at)

@@ -118,10 +118,19 @@ pub fn Route.apparent_position(self, world: World, ear: Point, source: Point) ->
 
 pub fn Route.is_audible(self) -> Bool { acoustics.is_audible(@attenuation) }
 
-// The listener hears the louder of two routes, or if they're equally loud, the one that arrives
-// first.
+// The listener hears the louder of two routes, however slightly, or if they're equally loud, the
+// one that arrives first.
 pub fn Route.is_heard_over(self, other: Route) -> Bool {
-  @attenuation < other.attenuation or (@attenuation == other.attenuation and @length < other.length)
+  claim result
+    == (not other.walk().is_as_loud_as(@walk())
+      or (@walk().is_as_loud_as(other.walk()) and @length < other.length))
+
+  if @attenuation != other.attenuation { return @attenuation < other.attenuation }
+  if @door_loss == other.door_loss { return @length < other.length }
+
+  own = acoustics.equivalent_length(@length, @door_loss)
+  others = acoustics.equivalent_length(other.length, other.door_loss)
+  own < others or (own == others and @length < other.length)
 }
 
 // True if `other` can't be heard over this route, however the two go on. Being louder so far isn't

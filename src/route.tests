@@ -53,3 +53,9 @@ test "of two routes that nearly tie, the louder is heard, or if neither is, the 
     }
   }
 }
+
+test "of two routes that are exactly as loud, the shorter is heard" {
+  loss = each(0..40)
+  (short, long) = (route_of(1500, loss + 20), route_of(15_000, loss))
+  expect short.is_heard_over(long) and not long.is_heard_over(short)
+}

@@ -214,7 +214,7 @@ fn Search.best_so_far(self, source: Source) -> Route? {
     spec before = best
     for count, route in @progress.found[door] {
       invariant if before is some(first) {
-        best is some(now) and now.attenuation <= first.attenuation
+        best is some(now) and now.walk().is_as_loud_as(first.walk())
       }
 
       invariant every seen in @progress.found[door][..count] { matches(best, seen.walk(), source) }

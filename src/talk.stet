@@ -185,6 +185,7 @@ fn Game.remove_door(edit self, id: DoorId) {
 
   @world.remove_door(id)
   proof answers_stay_loud_enough(old @world, @world, @answers)
+  proof frame.renumbering_keeps_loudness(@world, @answers, id)
   frame.forget_door(edit @answers, id)
 }
 

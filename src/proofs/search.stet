@@ -108,9 +108,7 @@ proof fn following_restores(
 
 proof fn loud_path_is_covered(search: Search, doors: [DoorId], walk: Walk) {
   require paths.walk(search.world, search.listener, doors) == walk, walk.is_audible()
-  require every lead in search.progress.leads.items() {
-    walk.attenuation() < lead.route.attenuation
-  }
+  require every lead in search.progress.leads.items() { not lead.route.walk().is_as_loud_as(walk) }
 
   claim if doors.last() is some(door) { covers(search.progress.found[door], walk) }
 
@@ -142,7 +140,7 @@ spec fn matches(best: Route?, walk: Walk, source: Source) -> Bool {
   whole = walk.to(source.at)
   not source.rooms.has(walk.end.room)
     or not whole.is_audible()
-    or (best is some(route) and route.attenuation <= whole.attenuation())
+    or (best is some(route) and route.walk().is_as_loud_as(whole))
 }
 
 spec fn Search.is_best_so_far(self, best: Route?, source: Source) -> Bool {
@@ -164,7 +162,7 @@ spec fn Search.reaches(self, best: Route?, source: Source) -> Bool {
 
 spec fn Search.is_settled(self, best: Route?) -> Bool {
   every lead in @progress.leads.items() {
-    best is some(route) and route.attenuation <= lead.route.attenuation
+    best is some(route) and route.walk().is_as_loud_as(lead.route.walk())
   }
 }
 
