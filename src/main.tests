@@ -552,6 +552,57 @@ test "an earlier answer outlives a door farther along its route, and so does a s
   })
 }
 
+test "a background sound that's sealed off stops within a second" with scenarios {
+  with_server(() => {
+    (ear, sound) = ("3 2 1.5", "8 1 1.5")
+    with_time = ["ask beacon background 1000 {sound}", "frame {ear} 0"].join("\n")
+    expect_ok(sized_home + ["remove kitchen_door"])
+    expect figures(send("game", [with_time])[0]) == the_long_way
+    wait(1.2s)
+    expect hear_earlier(ear, sound) == the_long_way
+    expect_ok(["remove east_arch"])
+    expect hear_earlier(ear, sound) == the_long_way
+    wait(1.2s)
+    expect hear_hurried(ear, sound) == "missed beacon"
+
+    expect send("game", [with_time])[0] == "silent beacon status=fresh"
+    expect hear_hurried(ear, sound).starts_with("silent beacon status=earlier ")
+  })
+}
+
+const bell_by_the_arch = "45.0 0.0 -14.1 14.8 0.01 west_arch"
+
+fn expect_bell_by_the_arch() {
+  replies = send("game", ["ask beacon background 1000 5 7 1.5", "frame 1 4 1.5 0"])
+  expect figures(replies[0]) == bell_by_the_arch
+}
+
+test "a second change doesn't give an earlier answer more time" with scenarios {
+  with_server(() => {
+    expect_ok(sized_home)
+    expect_bell_by_the_arch()
+    for door in ["west_arch", "east_arch"] {
+      since = checkpoint()
+      expect_ok(["close {door}"])
+      expect hear_earlier("1 4 1.5", "5 7 1.5") == bell_by_the_arch
+      wait(600ms - (checkpoint().at - since.at) * 1ms)
+    }
+
+    expect hear_hurried("1 4 1.5", "5 7 1.5") == "missed beacon"
+  })
+}
+
+test "a command that leaves the doors as they were isn't a change" with scenarios {
+  with_server(() => {
+    expect_ok(sized_home + ["close east_arch"])
+    expect_bell_by_the_arch()
+    expect send("game", ["close east_arch", "open west_arch", "remove attic"])
+      == ["ok", "ok", "error unknown_door remove attic"]
+    wait(1.2s)
+    expect hear_earlier("1 4 1.5", "5 7 1.5") == bell_by_the_arch
+  })
+}
+
 test "no earlier answer points at the wall where a door was" with scenarios {
   with_server(() => {
     // The door is the first or the last that was sent, and the sound is behind it or on it.
