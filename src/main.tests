@@ -1048,6 +1048,46 @@ test "a player who stands still hears a sound get louder only when a door opens 
   })
 }
 
+test "an earlier answer lasts until a second after the first change to any door" (
+  gaps: [Gap; 10],
+  turns: [(Event, Quarters, Bool); 12],
+) with scenarios {
+  with_server(() => {
+    // The sound is three rooms away, and one door always gives the search somewhere to go.
+    var world = house(gaps)
+    world.add_door(Gap { wall: 0, along: 5, closed_loss: 0, open: 100 }.door("fixed"))
+    _ = send("game", [lines_that_build(world).join("\n")])
+
+    var last_reply: Text? = none, changed_at: Int? = none
+    for (event, pause, asks_again) in turns {
+      (now, doors) = (checkpoint().at, copy world.doors)
+      (lines, opens) = play_event(edit world, event)
+      if world.doors != doors { changed_at = changed_at else now }
+
+      has_time = last_reply is none or (asks_again and pause == 0)
+      ask = "ask hum background {if has_time { 900 } else { 0 }} 25 15 1"
+      replies = send("game", [lines, ask, "frame 5 5 1 0"])
+      reply = replies[replies.size - 2]
+      if has_time {
+        changed_at = none
+      } else {
+        is_kept = not opens
+          and last_reply is some(last)
+          and outlives_removals(last, Set.of([5]), world, fixtures.point(25, 15))
+        is_recent = now - (changed_at else now) < 1000
+        expect if is_kept and is_recent {
+          field(reply, "status") == "earlier"
+        } else {
+          reply == "missed hum"
+        }
+      }
+
+      last_reply = if reply == "missed hum" { none } else { reply }
+      wait(pause * 300ms)
+    }
+  })
+}
+
 test "a frame has a limited number of calls" with scenarios {
   with_server(() => {
     asks = List.filled_by(1025, n => "ask s{n} background 1 1 1 1").join("\n")
