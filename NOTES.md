@@ -1,11 +1,7 @@
 # Notes
 
 ## Open questions
-- Should an earlier answer outlive the very door that it names? Removing a door is meant to leave the
-  earlier answers in place, but that one would point at what's now wall, against rule 1. So it's dropped,
-  even if another opening overlaps the place, and its sound is `missed` until there's time for it.
-- Should a sound that was on a removed door keep its earlier answer? It's now in fewer rooms, unless
-  another opening holds it, and an answer is only reused for just the same rooms. So it's `missed` too.
+None.
 
 ## Rules that must always hold
 1. A sound that I hear from another room points through the opening of the door that it names, and never
@@ -26,6 +22,7 @@
 11. Removing a door never makes a sound louder, while that sound and I stay still.
 12. After a door is removed, a new answer is what it would be if that door had never been sent. Where routes
     tie exactly, either will do.
+13. From a second after a door changes, nothing that I'm told is from before that change.
 
 ## Other rules
 - A sound has one route, the loudest before rounding to a tenth of a decibel, whatever was asked before.
@@ -53,11 +50,13 @@
   the listener's own room, or in plain view in the next. One that's always too faint for its deadline
   stays old, or `missed`.
 - An earlier answer is reused only if the last frame gave it, the listener is still in the same room, and
-  the source is in just the same rooms. It has no greatest age.
+  the source is in just the same rooms. While the doors stay as they are, it has no greatest age.
 - Once `open` leaves any door more open than it was, or `door` adds one, no answer from before that is
-  reused, even a silent one, and even if the door closes again. `remove` drops those that name its door.
-  Earlier answers survive every other change to the world and any refused command, so one can stay loud
-  behind a door that has closed, or after a door farther along its route is removed.
+  reused, even a silent one, and even if the door closes again. `remove` drops those that name its door,
+  even if another opening overlaps the place.
+- Once any door is removed or left less open, even if its loss stays the same, an answer from before is
+  reused for under 1,000 ms more. That runs from when the server reads the line to when it words the reply.
+  Adding a room isn't a change.
 - Rules 2, 9 and 11 count staying still from when the last frame's answer was worked out. An earlier answer
   keeps its loudness after a move within a room, so the next new answer can be louder.
 - A new room can take in a listener or a sound that's on its floor or its wall, which counts as moving.

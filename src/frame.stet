@@ -13,20 +13,51 @@ const leads_per_step = 8
 // The search for a background sound stops this long before its deadline, to leave time to reply.
 const time_to_reply = 250us
 
+// How long an answer may still be reused after a door closes any further, or is removed.
+const reuse_after_change = 1s
+
 pub type Importance = navigation | background
 
 // A game's question about one source.
 pub data Call { name: Text, importance: Importance, deadline: MonotonicTime, at: Point }
 
 // What was worked out for a source. It has no route if it can't be heard.
-pub data Answer { listener: Place, source: Source, route: Route?, made: MonotonicTime }
+pub data Answer {
+  listener: Place,
+  source: Source,
+  route: Route?,
+  made: MonotonicTime,
+  outdated: MonotonicTime? = none,  // when a door first changed after that
+}
 
 // The latest answer for each sound, by its name.
 pub type Answers = Map<Text, Answer>
 
-// An answer that names a removed door would point at what's now wall. Every other answer stays.
-pub fn forget_door(edit answers: Answers, removed: DoorId) {
-  claim only_forgets_door(old answers, answers, removed)
+// A door has changed. That gives no more time to an answer that was outdated already.
+pub fn outdate(edit answers: Answers, now: MonotonicTime) {
+  claim only_outdates(old answers, answers, now)
+
+  for _, edit answer in answers {
+    invariant every name, was in old answers {
+      answers.get(name) == if _rest.has(name) { was } else { was.after_change(now) }
+    }
+
+    answer.outdated = answer.outdated else now
+  }
+}
+
+spec fn Answer.after_change(self, now: MonotonicTime) -> Answer {
+  Answer { ..self, outdated: @outdated else now }
+}
+
+pub spec fn only_outdates(before: Answers, after: Answers, now: MonotonicTime) -> Bool {
+  every name: Text { after.get(name) == before.get(name)?.after_change(now) }
+}
+
+// An answer that names a removed door would point at what's now wall. Every other answer stays, but
+// is outdated.
+pub fn forget_door(edit answers: Answers, removed: DoorId, now: MonotonicTime) {
+  claim only_forgets_door(old answers, answers, removed, now)
 
   answers.retain((_, answer) => answer.route?.opening?.door != removed)
   spec kept = answers
@@ -37,16 +68,23 @@ pub fn forget_door(edit answers: Answers, removed: DoorId) {
 
     answer.route = answer.route?.after_removing(removed)
   }
+
+  outdate(edit answers, now)
 }
 
 spec fn Answer.after_removing(self, removed: DoorId) -> Answer {
   Answer { ..self, route: @route?.after_removing(removed) }
 }
 
-pub spec fn only_forgets_door(before: Answers, after: Answers, removed: DoorId) -> Bool {
+pub spec fn only_forgets_door(
+  before: Answers,
+  after: Answers,
+  removed: DoorId,
+  now: MonotonicTime,
+) -> Bool {
   every name: Text {
     if before.get(name) is some(was) and was.route?.opening?.door != removed {
-      after.get(name) == was.after_removing(removed)
+      after.get(name) == was.after_removing(removed).after_change(now)
     } else {
       not after.has(name)
     }
@@ -132,6 +170,7 @@ pub spec fn is_fair(
   match outcome {
     :fresh(answer, is_late) => {
       answer.made == now
+        and answer.outdated is none
         and is_late == (call.deadline <= now)
         and answer.listener == listener
         and answer.source.at == call.at
@@ -141,13 +180,15 @@ pub spec fn is_fair(
       may_go_without
         and earlier.get(call.name) == answer
         and answer.has_rooms_of(world, listener, call)
+        and answer.is_recent_enough(now)
         and age == now - answer.made
     }
     :missed => {
       may_go_without
         and world.rooms.any(room => room.bounds.holds(call.at))
         and not (earlier.get(call.name) is some(answer)
-          and answer.has_rooms_of(world, listener, call))
+          and answer.has_rooms_of(world, listener, call)
+          and answer.is_recent_enough(now))
     }
     :outside => not world.rooms.any(room => room.bounds.holds(call.at))
   }
@@ -181,9 +222,16 @@ pub spec fn Answer.is_loud_enough(self, world: World) -> Bool {
   paths.none_is_louder(world, @listener, @source, @heard())
 }
 
-pub proof fn renumbering_keeps_loudness(world: World, answers: Answers, removed: DoorId) {
+pub proof fn renumbering_keeps_loudness(
+  world: World,
+  answers: Answers,
+  removed: DoorId,
+  now: MonotonicTime,
+) {
   claim every _, answer in answers {
-    if answer.is_loud_enough(world) { answer.after_removing(removed).is_loud_enough(world) }
+    if answer.is_loud_enough(world) {
+      answer.after_removing(removed).after_change(now).is_loud_enough(world)
+    }
   }
 }
 
@@ -212,6 +260,12 @@ pub proof fn fresh_answer_has_real_opening(world: World, outcome: Outcome) {
 // True if the listener and the source are in the rooms that this was worked out for.
 pub spec fn Answer.has_rooms_of(self, world: World, listener: Place, call: Call) -> Bool {
   @listener.room == listener.room and world.are_rooms_of_sound(@source.rooms, call.at)
+}
+
+// True unless a door changed after this was worked out, and a second or more ago.
+spec fn Answer.is_recent_enough(self, now: MonotonicTime) -> Bool {
+  changed = @outdated else return true
+  now - changed < 1000ms
 }
 
 // Replies to the next call, or else searches a little further for it. Given `max_routes`, it only
@@ -309,6 +363,8 @@ fn Frame.outcome(self, call: Call, now: MonotonicTime) -> Outcome? {
 // Once the listener or the source has changed rooms, an earlier answer would name the wrong door.
 fn Frame.fall_back(self, name: Str, source: Source, now: MonotonicTime) -> Outcome {
   answer = @earlier.get(name) else return :missed
+  if answer.outdated is some(since) and now - since >= reuse_after_change { return :missed }
+
   fits = answer.listener.room == @search.listener.room
     and answer.source.rooms.all(room => source.rooms.has(room))
     and source.rooms.all(room => answer.source.rooms.has(room))

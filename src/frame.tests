@@ -186,6 +186,19 @@ test "a louder answer from before a door closed doesn't come back" {
   expect replies[0].outcome is :earlier(answer, _) and answer.route?.door_loss == 20
 }
 
+test "an outdated answer ends at just a second, even partway through a frame" {
+  var game = Game {}
+  rain = ask("rain", :background, 0, 39)
+  _ = game.play([Call { ..rain, deadline: time(50) }])
+  outdate(edit game.answers, time(5000))
+  outdate(edit game.answers, time(5500))
+  expect game.play([rain], 5999)[0].outcome is :earlier(_, _)
+
+  // This cue takes one step.
+  expect summary(game.play([rain, ask("exit", :navigation, 0, 2)], 5999))
+    == ["exit late", "rain missed"]
+}
+
 test "an answer isn't reused once the listener or the source has changed rooms" {
   var game = Game {}
   _ = game.play([ask("rain", :background, 5, 4)])

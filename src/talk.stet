@@ -63,7 +63,7 @@ pub fn handle_connection(edit connection: Connection) {
 
     // A frame writes straight to the socket, so any replies that `send` held back have to go first.
     if command is :frame { connection.flush() }
-    game.run(edit connection, command, words[1..]) catch Refusal(refusal) {
+    game.run(edit connection, command, words[1..], Clock.monotonic()) catch Refusal(refusal) {
       connection.send("error {refusal.name} {words.join(" ")}\n")
     }
 
@@ -76,7 +76,13 @@ pub fn handle_connection(edit connection: Connection) {
   }
 }
 
-fn Game.run(edit self, edit connection: Connection, command: Command, arguments: [Str]) {
+fn Game.run(
+  edit self,
+  edit connection: Connection,
+  command: Command,
+  arguments: [Str],
+  now: MonotonicTime,
+) {
   // `open` and `close` move the door that they name, and no other, to where they say.
   spec door = (old @world).doors.find_where(door => door.name == arguments.first())
   spec percent = percent_asked_for(command, arguments)
@@ -93,7 +99,7 @@ fn Game.run(edit self, edit connection: Connection, command: Command, arguments:
     if arguments.size == 1 and door is some(id) {
       @world.doors == (old @world).doors.without(id)
         and @world.has_rooms_of(old @world)
-        and frame.only_forgets_door(old @answers, @answers, id)
+        and frame.only_forgets_door(old @answers, @answers, id, now)
     } else {
       fails Refusal and identical(self, old self)
     }
@@ -121,10 +127,20 @@ fn Game.run(edit self, edit connection: Connection, command: Command, arguments:
 
   // Otherwise, the last frame's answers are forgotten just when a door opens further or is added.
   claim if command is not :frame | :remove {
-    if paths.only_closes(old @world, @world) {
+    if @world.doors == old @world.doors {
       identical(@answers, old @answers)
+    } else if paths.only_closes(old @world, @world) {
+      frame.only_outdates(old @answers, @answers, now)
     } else {
       @answers.is_empty()
+    }
+  }
+
+  // However a door changes, each answer that's kept has its last second running from then at
+  // latest.
+  claim if @world.doors != old @world.doors {
+    every name, answer in @answers {
+      (old @answers).get(name) is some(was) and answer.outdated == (was.outdated else now)
     }
   }
 
@@ -151,10 +167,10 @@ fn Game.run(edit self, edit connection: Connection, command: Command, arguments:
       @world.add_door(parse.door(arguments))
       @answers.clear()
     }
-    :open => @swing_door(parse.open(arguments))
-    :close => @swing_door(parse.close(arguments))
-    :remove => @remove_door(@world.door_named(parse.remove(arguments)))
-    :ask => return @add_call(parse.ask(arguments, Clock.monotonic()))
+    :open => @swing_door(parse.open(arguments), now)
+    :close => @swing_door(parse.close(arguments), now)
+    :remove => @remove_door(@world.door_named(parse.remove(arguments)), now)
+    :ask => return @add_call(parse.ask(arguments, now))
     :frame => {
       unsent = @run_frame(edit connection, arguments)
       return connection.send(unsent)
@@ -173,20 +189,21 @@ spec fn percent_asked_for(command: Command, arguments: [Str]) -> Percent? {
   }
 }
 
-fn Game.swing_door(edit self, swing: parse.Swing) {
+fn Game.swing_door(edit self, swing: parse.Swing, now: MonotonicTime) {
   door = @world.door_named(swing.door)
   if swing.open > @world.doors[door].open { @answers.clear() }
+  if swing.open < @world.doors[door].open { frame.outdate(edit @answers, now) }
   @world.swing_door(door, swing.open)
   proof answers_stay_loud_enough(old @world, @world, @answers)
 }
 
-fn Game.remove_door(edit self, id: DoorId) {
+fn Game.remove_door(edit self, id: DoorId, now: MonotonicTime) {
   require id < @world.doors.size
 
   @world.remove_door(id)
   proof answers_stay_loud_enough(old @world, @world, @answers)
-  proof frame.renumbering_keeps_loudness(@world, @answers, id)
-  frame.forget_door(edit @answers, id)
+  proof frame.renumbering_keeps_loudness(@world, @answers, id, now)
+  frame.forget_door(edit @answers, id, now)
 }
 
 proof fn answers_stay_loud_enough(before: World, after: World, answers: Answers) {
