@@ -89,6 +89,11 @@ Opening any door further, or adding one, drops every earlier answer. Closing one
 answer can be too loud. It also keeps its loudness while the listener or the sound moves within a room.
 It keeps its door and its next stop too, but its direction is from where the listener is now.
 
+**Each frame's search starts afresh.** So a background sound that's too faint for its deadline stays
+`missed`, or its earlier answer grows old, however many frames ask for it. That can begin when any door
+changes, even one that's far from its route. To get it back, ask for it once with a longer deadline, and
+later frames will reuse that answer. **The next frame's cues wait for that search.**
+
 A refused line gets `error REASON` followed by that line, as in `error unknown_door close attic`, and
 the connection carries on. src/refusal.stet lists the reasons. A refused frame drops its calls, and
 still ends with `done`. After `error unknown_command`, `error line_too_long` or `error server_full`,

@@ -168,6 +168,15 @@ test "an earlier answer goes on aging until there's time for a new one" {
   expect summary(game.play([ask("rain", :background, 0, 2)], 65)) == ["rain 15 ms old"]
 }
 
+test "a sound that's too faint for its deadline stays missed, until it's once given more time" {
+  var game = Game {}
+  turns = [(2, "missed"), (2, "missed"), (2, "missed"), (50, "fresh"), (2, "ms old")]
+  for n, (time_ms, ending) in turns {
+    replies = game.play([ask("wind", :background, n * 100 + time_ms, 20)], n * 100)
+    expect summary(replies)[0].ends_with(ending)
+  }
+}
+
 test "a navigation cue hears a door close at once, even with no time" {
   var game = Game {}
   before = game.play([ask("exit", each(Importance.all), 5, 2)])
