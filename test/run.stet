@@ -96,6 +96,26 @@ fn check_cave_in_of_the_largest_world(port: net.Port) {
 // This leaves out the door and the direction, since routes may tie.
 fn from_loudness_to_muffling(reply: Str) -> Text { reply.words().list()[4..7].join(" ") }
 
+// The longest view: a row of the most rooms, each wall of which is one opening.
+fn check_view_along_the_longest_hall(port: net.Port) {
+  var lines = "room r0 0 0 0 10 10 3\n"
+  for n in 1..1024 {
+    x = n * 10
+    lines.add("room r{n} {x} 0 0 {x + 10} 10 3\n")
+    lines.add("door d{n} r{n - 1} r{n} {x} 9 1 20 {x} 0 0 {x} 10 3\n")
+    lines.add("ask s{n} navigation 60000 {x + 5} 1 1\n")
+  }
+
+  replies = play(net.connect("127.0.0.1", port), lines + "frame 1 1 1 0\n")
+  check(replies.size == 1023, "every cue in the hall is answered")
+  check(
+    replies.all(
+      line => line.contains(" azimuth=90.0 ") and line.contains(" muffling=0.00 door=d1 ")
+    ),
+    "they all come straight",
+  )
+}
+
 fn check_game_that_has_finished_sending_is_answered(port: net.Port) {
   game = net.connect("127.0.0.1", port)
   game.add((grid(32) + full_frame(60_000)).bytes)
@@ -192,6 +212,7 @@ fn main() {
   check_sizes_cost_little(port)
   check_beacons_on_the_doors_of_the_largest_world(port)
   check_cave_in_of_the_largest_world(port)
+  check_view_along_the_longest_hall(port)
   check_game_that_has_finished_sending_is_answered(port)
   check_cue_leaves_before_background_search(port)
   check_frame_ends_before_the_next_is_searched(port)
