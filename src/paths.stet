@@ -306,7 +306,6 @@ pub proof fn plain_view_is_loudest(world: World, listener: Place, source: Source
   require is_unobstructed(world, listener, source, straight)
   claim is_loudest(world, listener, source, straight)
 
-  acoustics.distance_alone_never_silences(straight.length)
   prove every path: DoorPath {
     if walk(world, listener, path.doors) is some(last) {
       straight.is_as_loud_as(last.to(source.at))

@@ -72,6 +72,7 @@ proof fn each_axis_holds(ear: Point, opening: Bounds, next: Point) {
         and axes.2.stretch().is_reached()
     }
   } by {
+    // A stretch that holds a share of the line is reached, on each axis alike.
     sharing_is_meeting(axes.0.stretch(), axes.1.stretch(), share)
     sharing_is_meeting(axes.1.stretch(), axes.2.stretch(), share)
     sharing_is_meeting(axes.2.stretch(), axes.0.stretch(), share)
@@ -94,11 +95,5 @@ proof fn marks_are_exact(stretch: Stretch, second: Stretch, third: Stretch, coun
   } by {
     last = Fraction { part: marks.last, whole: count }
     prove share.is_at_most(last)
-    if place.is_at_most(share) { shares_are_ordered(place, share, last) }
   }
-}
-
-pub proof fn shares_are_ordered(a: Fraction, b: Fraction, c: Fraction) {
-  require a.whole > 0, b.whole > 0, c.whole > 0, a.is_at_most(b), b.is_at_most(c)
-  claim a.is_at_most(c)
 }

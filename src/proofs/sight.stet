@@ -121,11 +121,6 @@ proof fn line_is_followed(
         }
       }
     } by {
-      crossing.shares_are_ordered(
-        crossing.share_at(listener.at, sound, done.mark),
-        share_after(earlier),
-        pass.share,
-      )
       pass_is_followed(world, listener, sound, followed, done, pass)
     }
   }
@@ -202,16 +197,7 @@ pub proof fn closing_reveals_nothing(before: World, after: World, listener: Plac
     }
   } by {
     line_was_clear(before, after, listener, source.at, line.passes)
-    line_shows(before, listener, source, Sightline {
-      passes: former_passes(before, after, line.passes),
-    })
   }
-}
-
-proof fn line_shows(world: World, listener: Place, source: Source, line: Sightline) {
-  require room_after(world, listener, source.at, line.passes) is some(room)
-    and source.rooms.has(room)
-  claim is_in_plain_view(world, listener, source)
 }
 
 // The same passes, with the ids that their doors had `before`.
