@@ -85,9 +85,14 @@ and then the background sounds, each in order of deadline.
 | `status=late` | It was worked out in this frame, but not before its deadline. |
 | `status=earlier age=…` | It was worked out this many milliseconds ago. Only a background sound gets this. |
 
-Opening any door further, or adding one, drops every earlier answer. Closing one doesn't, so an earlier
-answer can be too loud. It also keeps its loudness while the listener or the sound moves within a room.
-It keeps its door and its next stop too, but its direction is from where the listener is now.
+Opening any door further, or adding one, drops every earlier answer. Once any door is removed or left
+less open, an answer from before that, even a `silent` one, is reused for just 1,000 ms more, and can be
+too loud until then. A later change doesn't extend that. While the doors stay as they are, it has no
+greatest age. It keeps its loudness while the listener or the sound moves within a room. It keeps its
+door and its next stop too, but its direction is from where the listener is now.
+
+A sound in the listener's room, or in plain view in the next (see below), always gets a new answer,
+whatever its deadline. A background sound that's in plain view farther off may go without.
 
 **Each frame's search starts afresh.** So a background sound that's too faint for its deadline stays
 `missed`, or its earlier answer grows old, however many frames ask for it. That can begin when any door
@@ -112,11 +117,17 @@ An opening is a rectangle in a wall or a floor, edges included. It may be as thi
 and may overlap others. Both corners must be where the rooms touch (`door_not_between_rooms`), and it
 must hold the door's point (`point_outside_opening`). It keeps its size however far the door is open.
 
-A route crosses its first opening, the one that it enters the listener's room by, wherever makes the
-way shortest to its next stop: the next door's point, or else the sound. It goes straight if it can,
+A sound is **in plain view** if the straight line to it passes from room to room, however many, only
+through openings of doors that take nothing off it. Edges count, but an opening that's just a point
+doesn't. Its new answer is what it would be with no walls in between, and names the first of those doors.
+Its next stop is the sound.
+
+Any other route crosses its first opening, the one that it enters the listener's room by, wherever makes
+the way shortest to its next stop: the next door's point, or else the sound. It goes straight if it can,
 and otherwise bends around an edge or a corner. The sound comes from that crossing place, or for a
 listener who stands in the opening, from where the route goes next. **Only the first opening's size
-shapes a route.** It passes every other door at that door's point.
+shapes such a route.** It passes every other door at that door's point, so a sound that's two or more
+rooms away can jump as it goes out of view.
 
 **A player who follows a sound walks toward an opening's edge.** So make the opening narrower than the
 real doorway, by half the player's width on each side.
@@ -142,7 +153,7 @@ or change its loss, remove it and send it again:
 
 That adds a door like any other: it starts open, and drops every earlier answer.
 
-`remove` by itself leaves the earlier answers in place, so the background carries on through a cave-in.
+`remove` by itself gives the earlier answers a second more, so the background carries on through a cave-in.
 **But no answer is reused if it names the removed door,** since it would point at a wall, or if its sound
 was on that door and is now in fewer rooms. Such a sound is `missed` until a frame has time for it.
 
@@ -163,8 +174,10 @@ them are navigation cues, and every deadline is 2 ms.
 | 1,024 rooms, most doors ajar by different amounts | 1,024 | 70 ms |
 | A maze built to be slow, with a cue that can't be heard | 1,024 | 16 s, while other games carry on |
 
-Giving every door a size adds up to about 15%. The worst case that we know of has 64 windows in one
-wall of the listener's room, and 1,024 sounds behind it, out of view. That goes from 3 ms to 6 ms.
+Giving every door a doorway's size adds up to about 15%. With 64 windows in one wall of the listener's
+room, and 1,024 sounds behind it, out of view, a frame goes from 3 ms to 6 ms. A long view takes time for
+each room that it crosses, so 1,024 sounds along one open hall of 1,024 rooms take about 25 ms. With 32
+overlapping openings in each of 64 walls, they take about 70 ms.
 
 Removing a door takes about 0.03 ms in the largest world, with 1,024 earlier answers.
 
@@ -183,19 +196,21 @@ hold a core for about 100 ms at a stretch, which delays the other games on it.
 
 These rules are proved for every world, for a game that stays connected. The proofs take one command
 or one frame at a time. It's only tested that each frame is handed the world, the waiting calls and the
-earlier answers just as the lines before it left them.
+earlier answers just as the lines before it left them, and each command the time that it was read.
 
 - **Routes.** A fresh or late answer follows a real path through the doors as they are at its frame,
-  and no path is louder. It's `silent` only if no path can be heard. A bend in a path's first opening
-  is only proved to be no shorter than going straight, and no longer than going by the door's point.
+  or the straight line if it's in plain view, and no path is louder. Of those that round to the same
+  loudness, none is louder before rounding. It's `silent` only if no path can be heard. A bend in a path's
+  first opening is only proved to be no shorter than going straight, and no longer than going by the
+  door's point.
 - **Direction.** A sound that's heard from another room names a door of the listener's room, which
   for a new answer is the one that its path arrives through. Its direction leads through that door's
   opening from where the listener is now, even in an earlier answer. If the listener is in the opening,
   a new answer comes from the next point on its path. Turning that direction and the listener's facing
   into an azimuth and an elevation is only tested.
-- **Plain view.** If the straight line to a sound in the next room touches the opening of a fully open
-  door, a new answer has that line's direction and length, and no door's loss. That leaves out an
-  opening that's just a point, where the way is always two legs, each rounded up to a millimeter.
+- **Plain view.** A new answer for a sound in plain view, however many rooms away, has the straight
+  line's direction and length, and no door's loss. If it names a door, that's the first of some series
+  that the sound is in view through.
 - **Sounds on doors.** A sound is in the room that its point is in, in the rooms of every door whose
   opening holds it, and in no other. A new answer for a sound on a door of the listener's room follows
   the straight line, through no door and with no door's loss.
@@ -206,29 +221,32 @@ earlier answers just as the lines before it left them.
   the last frame's answer was worked out for, and haven't been taken into a new room.
 - **Forgetting.** Between frames, the last frame's answers are all dropped if a door opens further or
   is added. Removing a door drops just those that name it, and the rest still name the same doors.
-  Otherwise they're all kept.
+  Otherwise they're all kept. Each has the time of the first change to any door since it was worked
+  out, and isn't reused from 1,000 ms after that.
 - **Order.** A frame has one reply for each of its calls: navigation cues first, and then background
   sounds, each by deadline. It doesn't work on a background sound while a cue is waiting, and starts no
   more searching for one from 0.25 ms before its deadline.
 - **Navigation cues** are never given an earlier answer, and are never missed.
 - **Labels.** A new answer is `late` exactly if the clock had reached its deadline when it was worked
-  out. A background sound only goes without a new answer from 0.25 ms before its deadline. It then
-  gets the answer that the last frame gave it, if that's still kept and was for just the same rooms,
-  and is `missed` only if there's none. Its age is the time since that answer was worked out.
+  out. A background sound only goes without a new answer from 0.25 ms before its deadline, and never
+  if it's in the listener's room, or in plain view in the next. It then gets the answer that the last
+  frame gave it, if that's still kept, hasn't run out and was for just the same rooms, and is `missed`
+  only if there's none. Its age is the time since that answer was worked out.
 - **A search ends.** A frame searches for at most 32 million steps, each of which ends, and between
   steps holds at most 250 waiting routes for each door. That's no promise about seconds or bytes.
 - **A game that stops reading.** While a frame is being worked out, the server never waits for its game
   to read, so that can't stall a large search that others are waiting behind.
 
-The proofs take as given whether a box holds a point, and how much a sound fades with distance. Those
-are tested, and both the search and the server's replies are compared with a model that shares neither.
+The proofs take as given whether a box holds a point, whether a room is the next one, how much a sound
+fades with distance, and how a door's loss compares with that before rounding. Those are tested, and both
+the search and the server's replies are compared with a model that shares none of them.
 These are also only tested:
 
 - that a way bends at the best place in its opening, and has that place's length
 - the delay, the muffling, and writing numbers other than the loudness
 - that a sound in the listener's room has no `door` field
 - that the shorter of two equally loud routes is the one that's heard
-- that a background sound in the listener's room, or on one of its doors, always gets a new answer
+- that the choice between routes that tie doesn't depend on a frame's other calls
 - that `room` and `door` build the world that they describe, and that a valid line isn't refused
 - that after `remove`, new replies are word for word those of a world that never had the door, and
   that its name and its share of the limits are free
@@ -246,5 +264,5 @@ Each number's range is checked as it's read.
 - src/search.stet finds the loudest of the routes in src/route.stet. src/paths.stet defines what
   that means, and src/proofs/ has the longer proofs.
 - src/world.stet has the rooms and doors, src/space.stet the geometry, and src/acoustics.stet the physics.
-  src/crossing.stet finds the shortest way through an opening.
+  src/crossing.stet finds the shortest way through an opening, and src/sight.stet what's in plain view.
 - test/run.stet runs the built server on the largest worlds, and test/memory.stet on the hungriest.
