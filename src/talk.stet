@@ -136,8 +136,7 @@ fn Game.run(
     }
   }
 
-  // However a door changes, each answer that's kept has its last second running from then at
-  // latest.
+  // However a door changes, each answer that's kept knows when it was first outdated.
   claim if @world.doors != old @world.doors {
     every name, answer in @answers {
       (old @answers).get(name) is some(was) and answer.outdated == (was.outdated else now)
