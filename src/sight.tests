@@ -1,4 +1,4 @@
-import ./fixtures { Pane, box, lattice, lattice_points, new_door, point }
+import ./fixtures { Pane, box, house, lattice, lattice_points, new_door, point }
 import ./model
 import ./space { Bounds }
 import ./world { NewDoor }
@@ -32,6 +32,16 @@ test "a line along a wall can't go back for an opening that it has passed" {
 
   add_opening(edit world, "south", "north", point(5, 5, 0), point(6, 5, 2))
   expect first_door(world, ear, sound) == 2
+}
+
+test "a line through a corner names the door to its sound, and not one that goes around" {
+  var world = house([])
+  add_opening(edit world, "r3", "r4", point(10, 10), point(10, 20))
+  add_opening(edit world, "r4", "r1", point(10, 10), point(20, 10))
+  add_opening(edit world, "r1", "r0", point(10, 0), point(10, 10))
+  add_opening(edit world, "r3", "r0", point(0, 10), point(10, 10))
+  (ear, sound) = (Place { room: 3, at: point(10, 11) }, Source { rooms: [0], at: point(10, 5) })
+  expect first_door(world, ear, sound) == 3
 }
 
 test "a line across the largest world is exact to the millimeter" {
