@@ -246,6 +246,7 @@ These are also only tested:
 - the delay, the muffling, and writing numbers other than the loudness
 - that a sound in the listener's room has no `door` field
 - that the shorter of two equally loud routes is the one that's heard
+- that a line through a corner doesn't name a door that only goes around it
 - that the choice between routes that tie doesn't depend on a frame's other calls
 - that `room` and `door` build the world that they describe, and that a valid line isn't refused
 - that after `remove`, new replies are word for word those of a world that never had the door, and

@@ -105,7 +105,9 @@ test "a player who follows a sound through open doorways reaches it" (
   world = house(gaps.map(gap => Gap { ..gap, along: 1 + gap.along % 9, open: 100 }))
   var player = ear.place()
   if loudest(world, player, sound.source()) is none { return }
-  for _ in 0..5 {
+
+  // From a door's point, the best way on may be back through that door.
+  for _ in 0..2 * gaps.size {
     opening = loudest(world, player, sound.source())?.opening else break
     door = world.doors[opening.door]
     player = Place { room: door.other_side(player.room), at: door.at }

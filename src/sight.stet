@@ -49,11 +49,14 @@ pub spec fn is_seen_through(world: World, listener: Place, source: Source, first
 }
 
 // The line gets into `room` at this mark, having left the listener's room by `first_door`.
-data Entry { room: RoomId, mark: Mark, first_door: DoorId? }
+data Entry { room: RoomId, mark: Mark, door_count: Size, first_door: DoorId? }
 
+// A line through a corner passes several doors at once, and mustn't name one that only goes around.
 // Of overlapping openings, the one that was added first is named.
 fn is_sooner(a: Entry, b: Entry) -> Bool {
-  a.mark < b.mark or (a.mark == b.mark and (a.first_door else 0) < (b.first_door else 0))
+  if a.mark != b.mark { return a.mark < b.mark }
+  if a.door_count != b.door_count { return a.door_count < b.door_count }
+  (a.first_door else 0) < (b.first_door else 0)
 }
 
 // For a sound in another room, returns the first door that it's in plain view through, if any.
@@ -69,7 +72,7 @@ pub fn first_door(world: World, listener: Place, source: Source) -> DoorId? {
   // ways on, so that's the only one that's followed.
   var entries = Heap<Entry>(), is_entered = List.filled(world.rooms.size, false)
   spec var followed: List<Entry> = []
-  entries.push(Entry { room: listener.room, mark: 0, first_door: none }, is_sooner)
+  entries.push(Entry { room: listener.room, mark: 0, door_count: 0, first_door: none }, is_sooner)
   proof line_is_real(world, listener, source.at, Sightline { passes: [] }, entries.items()[0])
   loop {
     decreases (is_entered.count(is_done => not is_done), entries.size)
@@ -93,6 +96,15 @@ pub fn first_door(world: World, listener: Place, source: Source) -> DoorId? {
     is_entered[entry.room] = true
     spec followed += [entry]
     entry.follow(world, listener, source.at, is_entered, edit entries)
+
+    // A room that was entered already was entered no later.
+    prove every next: Entry {
+      if leads_to(world, listener.at, source.at, entry, next) {
+        reach(followed, next.room, next.mark) or reach(entries.items(), next.room, next.mark)
+      }
+    } by {
+      prove entry.mark <= next.mark
+    }
   }
 
   proof view_is_followed(world, listener, source, followed)
@@ -117,27 +129,30 @@ fn Entry.follow(
 
   claim every next: Entry {
     if leads_to(world, listener.at, sound, self, next) {
-      is_entered.get(next.room) == true or entries.items().has(next)
+      is_entered.get(next.room) == true or reach(entries.items(), next.room, next.mark)
     }
   }
 
   doors = world.rooms[@room].doors
   for count, id in doors {
     invariant every seen in doors[..count] {
-      if @through(seen, world.doors[seen], listener.at, sound) is some(entry) {
-        is_entered.get(entry.room) == true or entries.items().has(entry)
+      if @mark_in(world.doors[seen], listener.at, sound) is some(at) {
+        beyond = world.doors[seen].other_side(@room)
+        is_entered.get(beyond) == true or reach(entries.items(), beyond, at)
       }
     }
 
-    if is_entered[world.doors[id].other_side(@room)] { continue }
-    next = @through(id, world.doors[id], listener.at, sound) else continue
+    room = world.doors[id].other_side(@room)
+    if is_entered[room] { continue }
+    mark = @mark_in(world.doors[id], listener.at, sound) else continue
+    next = Entry { room, mark, door_count: @door_count + 1, first_door: @first_door else id }
     proof step_is_real(world, listener, sound, self, id, next)
     entries.push(next, is_sooner)
   }
 }
 
-fn Entry.through(self, id: DoorId, door: Door, ear: Point, sound: Point) -> Entry? {
+// Where the line can next pass through this door, if anywhere.
+fn Entry.mark_in(self, door: Door, ear: Point, sound: Point) -> Mark? {
   if door.opening.is_point() or door.loss() > 0 { return none }
-  mark = try crossing.first_mark_in(ear, door.opening, sound, @mark)
-  Entry { room: door.other_side(@room), mark, first_door: @first_door else id }
+  crossing.first_mark_in(ear, door.opening, sound, @mark)
 }

@@ -39,7 +39,9 @@ proof fn step_is_real(
 ) {
   require is_real(world, listener, sound, entry), id < world.doors.size
   require world.doors[id].joins(entry.room)
-  require entry.through(id, world.doors[id], listener.at, sound) == next
+  require entry.mark_in(world.doors[id], listener.at, sound) == next.mark
+  require next.room == world.doors[id].other_side(entry.room)
+  require next.first_door == (entry.first_door else id)
   claim is_real(world, listener, sound, next)
 
   pass = Pass { door: id, share: crossing.share_at(listener.at, sound, next.mark) }
@@ -52,8 +54,10 @@ proof fn step_is_real(
 
 spec fn leads_to(world: World, ear: Point, sound: Point, entry: Entry, next: Entry) -> Bool {
   opaque
-  any id, door in world.doors {
-    door.joins(entry.room) and entry.through(id, door, ear, sound) == next
+  any door in world.doors {
+    door.joins(entry.room)
+      and door.other_side(entry.room) == next.room
+      and entry.mark_in(door, ear, sound) == next.mark
   }
 }
 
@@ -149,9 +153,13 @@ proof fn pass_is_followed(
   }
 
   prove pass.share.whole > 0
-  prove done.through(pass.door, door, listener.at, sound) is some(next)
-    and crossing.share_at(listener.at, sound, next.mark).is_at_most(pass.share)
-    and leads_to(world, listener.at, sound, done, next)
+  prove done.mark_in(door, listener.at, sound) is some(mark)
+    and crossing.share_at(listener.at, sound, mark).is_at_most(pass.share)
+    and leads_to(world, listener.at, sound, done, Entry {
+      ..done,
+      room: door.other_side(done.room),
+      mark,
+    })
 }
 
 spec fn is_clear(world: World, listener: Place, sound: Point, id: DoorId) -> Bool {
