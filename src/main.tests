@@ -1,24 +1,22 @@
 // These tests run the real main on a simulated network and clock.
 import tasks
 import server/scenarios { checkpoint, send_sigterm, wait, write_bytes }
-import ./fixtures { CubeNumber, Gap, Hatch, Pane, Spot, block, house, in_cube }
+import ./fixtures { CubeNumber, Gap, Hatch, Pane, Spot, block, house, in_cube, point }
 import ./model { arrivals, rooms_of_sound, rounding }
+import ./scenes/client {
+  ask, ask_all, build, cue, door_line, expect_ok, expect_refused, field, figures, hear,
+  hear_earlier, hurried, in_meters, lines_that_build, number, question, relaxed, send,
+}
 import ./space { Point }
-import ./world { Door, Percent, Place, World }
+import ./world { Percent, Place, World }
 
 fn with_server(scenario: fn()) {
   scenarios.run(main, settings: ["--listen", "127.0.0.1:8090"], scenario)
 }
 
-// Sends lines on the named connection, which stays open, and returns the lines that come back.
-fn send(connection: Str, lines: [Str]) -> List<Text> {
-  reply = write_bytes(connection, lines.join("\n") + "\n", 1s).bytes().utf8_lossy()
-  reply.lines().map(line => "{line}")
-}
-
 test "a refused line is sent back with the reason, and the game carries on" with scenarios {
   with_server(() => {
-    expect send("game", [
+    expect send([
       "room hall 0 0 0 4 4 3",
       "room closet 1 1 0 2 2 3",
       "",
@@ -38,13 +36,12 @@ test "a refused line is sent back with the reason, and the game carries on" with
 
 test "doors are added, opened and closed by name" with scenarios {
   with_server(() => {
-    _ = send("game", ["room hall 0 0 0 4 4 3", "room den 4 0 0 8 4 3"])
-    expect send("game", ["door d hall den 4 2 1 121"])
-      == ["error bad_loss door d hall den 4 2 1 121"]
-    expect send("game", ["close d"]) == ["error unknown_door close d"]
-    expect send("game", ["door d hall den 4 2 1 20"]) == ["ok"]
-    expect send("game", ["close d", "open d 30", "open d"]) == ["ok", "ok", "ok"]
-    expect send("game", ["open d 101"]) == ["error bad_percent open d 101"]
+    expect_ok(["room hall 0 0 0 4 4 3", "room den 4 0 0 8 4 3"])
+    expect_refused("bad_loss", "door d hall den 4 2 1 121")
+    expect_refused("unknown_door", "close d")
+    expect_ok(["door d hall den 4 2 1 20"])
+    expect_ok(["close d", "open d 30", "open d"])
+    expect_refused("bad_percent", "open d 101")
   })
 }
 
@@ -58,65 +55,60 @@ const home: List<Str> = [
   "door east_arch kitchen gallery 8 6 1.5 20",
 ]
 
-const listen_for_kettle: List<Str> = ["ask kettle navigation 2 8 1 1.5", "frame 2 1 1.5 0"]
+// The replies for a sound at 8 1 1.5, in the kitchen, heard from 2 1 1.5.
+const heard_by_the_door =
+  "heard sound azimuth=45.0 elevation=0.0 loudness=-17.3 delay=21.3 muffling=0.09 door=kitchen_door"
 
-const kettle_by_the_door = "heard kettle azimuth=45.0 elevation=0.0 loudness=-17.3 delay=21.3 muffling=0.09 door=kitchen_door"
-
-const kettle_by_the_arch =
-  "heard kettle azimuth=-11.3 elevation=0.0 loudness=-24.7 delay=49.9 muffling=0.32 door=west_arch"
+const heard_by_the_arch =
+  "heard sound azimuth=-11.3 elevation=0.0 loudness=-24.7 delay=49.9 muffling=0.32 door=west_arch"
 
 test "a sound points to its doorway, and moves to another as doors close" with scenarios {
   with_server(() => {
-    _ = send("game", home)
-    expect send("game", listen_for_kettle) == ["{kettle_by_the_door} status=fresh", "done"]
+    expect_ok(home)
+    expect ask("2 1 1.5", "8 1 1.5", "navigation 2") == "{heard_by_the_door} status=fresh"
 
-    _ = send("game", ["close kitchen_door"])
-    expect send("game", listen_for_kettle) == ["{kettle_by_the_arch} status=fresh", "done"]
+    expect_ok(["close kitchen_door"])
+    expect ask("2 1 1.5", "8 1 1.5", "navigation 2") == "{heard_by_the_arch} status=fresh"
 
-    _ = send("game", ["close east_arch"])
-    expect send("game", listen_for_kettle)[0]
-      == "heard kettle azimuth=45.0 elevation=0.0 loudness=-42.3 delay=21.3 muffling=0.79 door=kitchen_door status=fresh"
+    expect_ok(["close east_arch"])
+    expect ask("2 1 1.5", "8 1 1.5", "navigation 2")
+      == "heard sound azimuth=45.0 elevation=0.0 loudness=-42.3 delay=21.3 muffling=0.79 door=kitchen_door status=fresh"
   })
 }
 
 test "a listener in a doorway hears the sound from beyond it" with scenarios {
   with_server(() => {
-    _ = send("game", home + ["close kitchen_door"])
-    expect send("game", ["ask kettle navigation 2 8 1 1.5", "frame 1 6 1.5 0"])[0]
-      .starts_with("heard kettle azimuth=90.0 elevation=0.0 ")
+    expect_ok(home + ["close kitchen_door"])
+    expect ask("1 6 1.5", "8 1 1.5").starts_with("heard sound azimuth=90.0 elevation=0.0 ")
   })
-}
-
-fn hear_beacon(listener: Str, beacon: Str = "4 3 1.5") -> Text {
-  send("game", ["ask beacon navigation 1000 {beacon}", "frame {listener} 0"])[0]
 }
 
 test "a beacon on a door comes straight from it, on either side" with scenarios {
   with_server(() => {
-    _ = send("game", home + [each("close kitchen_door", "open kitchen_door")])
+    expect_ok(home + [each("close kitchen_door", "open kitchen_door")])
     for (listener, azimuth) in [("6 3 1.5", "-90.0"), ("2 3 1.5", "90.0")] {
-      expect hear_beacon(listener)
-        == "heard beacon azimuth={azimuth} elevation=0.0 loudness=-6.0 delay=5.8 muffling=0.00 status=fresh"
+      expect ask(listener, "4 3 1.5")
+        == "heard sound azimuth={azimuth} elevation=0.0 loudness=-6.0 delay=5.8 muffling=0.00 status=fresh"
     }
   })
 }
 
 test "a beacon on a closed door reaches a third room from its louder side" with scenarios {
   with_server(() => {
-    _ = send("game", home + ["close kitchen_door"])
-    expect hear_beacon("8 7 1.5")
-      == "heard beacon azimuth=180.0 elevation=0.0 loudness=-15.6 delay=17.5 muffling=0.03 door=east_arch status=fresh"
-    expect hear_beacon("1 7 1.5")
-      == "heard beacon azimuth=180.0 elevation=0.0 loudness=-14.4 delay=15.3 muffling=0.02 door=west_arch status=fresh"
+    expect_ok(home + ["close kitchen_door"])
+    expect ask("8 7 1.5", "4 3 1.5")
+      == "heard sound azimuth=180.0 elevation=0.0 loudness=-15.6 delay=17.5 muffling=0.03 door=east_arch status=fresh"
+    expect ask("1 7 1.5", "4 3 1.5")
+      == "heard sound azimuth=180.0 elevation=0.0 loudness=-14.4 delay=15.3 muffling=0.02 door=west_arch status=fresh"
   })
 }
 
 test "a sound that's beside a door, or on its wall, is in just one room" with scenarios {
   with_server(() => {
-    _ = send("game", home + ["close kitchen_door"])
+    expect_ok(home + ["close kitchen_door"])
     for (beacon, loudness) in [("3.999 3 1.5", "-23.4"), ("4 2 1.5", "-23.9")] {
-      reply = hear_beacon("6 3 1.5", beacon)
-      expect reply.starts_with("heard beacon azimuth=33.7 elevation=0.0 loudness={loudness} ")
+      reply = ask("6 3 1.5", beacon)
+      expect reply.starts_with("heard sound azimuth=33.7 elevation=0.0 loudness={loudness} ")
       expect field(reply, "door") == "east_arch"
     }
   })
@@ -133,7 +125,7 @@ const sized_home: List<Str> = [
 
 test "an opening has to be where its rooms touch, and to hold its door's point" with scenarios {
   with_server(() => {
-    expect send("game", sized_home).all(reply => reply == "ok")
+    expect_ok(sized_home)
     refusals = [
       ("door_not_between_rooms", "4 0.5 1 4 6.001 2"),
       ("door_not_between_rooms", "3.9 0.5 1 4 1.5 2"),
@@ -144,27 +136,17 @@ test "an opening has to be where its rooms touch, and to hold its door's point" 
       ("bad_position", "4 0.5 1 4 wide 2"),
     ]
     hatch = "door hatch hall kitchen 4 1 1.5 10"
-    for (reason, corners) in refusals {
-      expect send("game", ["{hatch} {corners}"]) == ["error {reason} {hatch} {corners}"]
-    }
+    for (reason, corners) in refusals { expect_refused(reason, "{hatch} {corners}") }
 
     off_the_wall = "door hatch hall kitchen 3 1 1.5 10 4 0.5 1 4 1.5 2"
-    expect send("game", [off_the_wall]) == ["error point_outside_opening {off_the_wall}"]
-    expect send("game", ["{hatch} 4 1 1.5 4 1 1.5"]) == ["ok"]
+    expect_refused("point_outside_opening", off_the_wall)
+    expect_ok(["{hatch} 4 1 1.5 4 1 1.5"])
   })
 }
 
-// A reply's azimuth, elevation, loudness, delay, muffling and door.
-fn figures(reply: Str) -> Text {
-  names = ["azimuth", "elevation", "loudness", "delay", "muffling", "door"]
-  names.filter_map(name => field(reply, name)).join(" ")
-}
-
-fn hear(listener: Str, sound: Str) -> Text { figures(hear_beacon(listener, sound)) }
-
 test "a sound on the very corner of an opening is in both of its rooms" with scenarios {
   with_server(() => {
-    _ = send("game", sized_home + ["close kitchen_door"])
+    expect_ok(sized_home + ["close kitchen_door"])
     expect hear("6 3.5 2", "4 3.5 2") == "-90.0 0.0 -6.0 5.8 0.00"
     expect hear("2 3.5 2", "4 3.5 2") == "90.0 0.0 -6.0 5.8 0.00"
     expect hear("6 3.5 2", "4 3.501 2") == "21.8 -3.3 -22.0 36.9 0.42 east_arch"
@@ -173,7 +155,7 @@ test "a sound on the very corner of an opening is in both of its rooms" with sce
 
 test "a sound holds its direction as the listener walks through an opening" with scenarios {
   with_server(() => {
-    _ = send("game", sized_home)
+    expect_ok(sized_home)
     expect ["3.95", "3.999", "4", "4.05"].map(x => hear("{x} 3.3 1.7", "8 1 1.7")) == [
       "119.6 0.0 -13.4 13.6 0.00 kitchen_door",
       "119.9 0.0 -13.3 13.5 0.00 kitchen_door",
@@ -185,7 +167,7 @@ test "a sound holds its direction as the listener walks through an opening" with
 
 test "a sound that's out of view bends around an edge" with scenarios {
   with_server(() => {
-    _ = send("game", sized_home)
+    expect_ok(sized_home)
     expect hear("2 1 1.5", "8 1 1.5") == "53.1 0.0 -16.6 19.7 0.06 kitchen_door"
     expect hear("2 1 1.5", "8 1 0") == "53.1 -12.5 -16.8 20.2 0.05 kitchen_door"
     expect hear("3.999 2.499 1.5", "8 1 0") == "45.0 -19.3 -13.1 13.2 0.00 kitchen_door"
@@ -195,26 +177,27 @@ test "a sound that's out of view bends around an edge" with scenarios {
 
 test "an opening's size can change the loudest route" with scenarios {
   with_server(() => {
-    _ = send("game", sized_home)
+    expect_ok(sized_home)
     expect hear("3 4 1.5", "7 7 1.5") == "0.0 0.0 -15.7 17.9 0.09 west_arch"
 
-    reply = send("other", home + ["ask s navigation 1000 7 7 1.5", "frame 3 4 1.5 0"])[6]
+    expect_ok(home, "no sizes")
+    reply = ask("3 4 1.5", "7 7 1.5", game: "no sizes")
     expect field(reply, "loudness") == "-17.9" and field(reply, "door") == "kitchen_door"
   })
 }
 
 test "only the first opening shapes a route, and a closed one keeps its size" with scenarios {
   with_server(() => {
-    _ = send("game", sized_home + ["close kitchen_door"])
+    expect_ok(sized_home + ["close kitchen_door"])
     expect hear("3 2 1.5", "8 1 1.5") == "0.0 0.0 -22.9 40.8 0.32 west_arch"
-    _ = send("game", ["close west_arch"])
+    expect_ok(["close west_arch"])
     expect hear("3 3.3 1.7", "6 3.3 1.7") == "90.0 0.0 -34.5 8.7 0.76 kitchen_door"
   })
 }
 
 test "an opening can be a whole wall, or in a floor" with scenarios {
   with_server(() => {
-    _ = send("game", [
+    expect_ok([
       "room south 0 0 0 10 5 3",
       "room north 0 5 0 10 10 3",
       "room loft 0 0 3 10 5 6",
@@ -231,20 +214,19 @@ test "a sound in plain view comes straight, though a bent way is as short to the
   with_server(() => {
     beside = "door beside hall kitchen 4 {each("2 1.5 20 4 0 0 4 3 3", "3 1.5 20")}"
     in_view = "door in_view hall kitchen 4 4 1.5 20 4 3.001 0 4 6 3"
-    _ = send("game", home[..2] + each([beside[..], in_view], [in_view, beside[..]]))
+    expect_ok(home[..2] + each([beside[..], in_view], [in_view, beside[..]]))
     expect hear("3.9 3 1.5", "8 3.06 1.5") == "89.2 0.0 -12.3 12.0 0.00 in_view"
   })
 }
 
 test "a sound doesn't come by way of a door that it only passes close to" with scenarios {
   with_server(() => {
-    _ = send(
-      "game",
+    expect_ok(
       home[..3] + [
         "door passed kitchen gallery 5 6 1.5 20",
         "door wide hall kitchen 4 3 1.5 20 4 0 0 4 6 3",
         "close wide",
-      ],
+      ]
     )
     expect hear("3.5 6 1.5", "6 5.96 1.5") == "90.9 0.0 -28.0 7.3 0.69 wide"
   })
@@ -267,7 +249,7 @@ test "the louder of two doors with no size wins, though they round the same" wit
   with_server(() => {
     expect_ok(home + ["open kitchen_door 75"])
     for (listener, door) in [("2 3.5 1.5", "kitchen_door"), ("2 3.6 1.5", "west_arch")] {
-      reply = hear_beacon(listener, "8 1 1.5")
+      reply = ask(listener, "8 1 1.5")
       expect field(reply, "door") == door and field(reply, "loudness") == "-23.3"
     }
   })
@@ -287,7 +269,7 @@ test "a cue in plain view two rooms away comes straight" with scenarios {
     expect hear("3.9 1 1.5", "9 1 1.5") == "90.0 0.0 -14.2 14.9 0.00 ab"
     expect hear("4 1 1.5", "9 1 1.5") == "90.0 0.0 -14.0 14.6 0.00 ab"
     expect_ok(["remove bc"])
-    expect hear_beacon("4 1 1.5", "9 1 1.5") == "silent beacon status=fresh"
+    expect ask("4 1 1.5", "9 1 1.5") == "silent sound status=fresh"
   })
 }
 
@@ -301,20 +283,10 @@ test "plain view ends past an opening's edge, or at a door with any loss" with s
   })
 }
 
-fn hear_hurried(listener: Str, sound: Str) -> Text {
-  send("game", ["ask beacon background 0 {sound}", "frame {listener} 0"])[0]
-}
-
-fn hear_earlier(listener: Str, sound: Str) -> Text {
-  reply = hear_hurried(listener, sound)
-  expect field(reply, "status") == "earlier"
-  figures(reply)
-}
-
 test "a background sound in plain view in the next room is heard with no time" with scenarios {
   with_server(() => {
     expect_ok(sized_home)
-    reply = hear_hurried("3 3 1.5", "5 3 1.5")
+    reply = ask("3 3 1.5", "5 3 1.5", hurried)
     expect figures(reply) == "90.0 0.0 -6.0 5.8 0.00 kitchen_door"
     expect field(reply, "status") == "late"
   })
@@ -322,7 +294,8 @@ test "a background sound in plain view in the next room is heard with no time" w
 
 test "an earlier answer keeps its next stop, and crosses its opening anew" with scenarios {
   with_server(() => {
-    first = send("game", sized_home + ["ask beacon background 1000 8 1 1.5", "frame 2 1 1.5 0"])[6]
+    expect_ok(sized_home)
+    first = ask("2 1 1.5", "8 1 1.5", relaxed)
     kept = "-16.6 19.7 0.06 kitchen_door"
     expect figures(first) == "53.1 0.0 {kept}"
 
@@ -340,10 +313,9 @@ test "an earlier answer keeps its next stop, and crosses its opening anew" with 
 test "a listener in an opening, and on the next door's point, hears the stop after that"
     with scenarios {
   with_server(() => {
-    _ = send(
-      "game",
+    expect_ok(
       home[..3]
-        + ["door wide hall kitchen 4 3 1.5 0 4 0 0 4 6 3", "door corner kitchen gallery 4 6 1.5 0"],
+        + ["door wide hall kitchen 4 3 1.5 0 4 0 0 4 6 3", "door corner kitchen gallery 4 6 1.5 0"]
     )
     expect hear("4 6 1.5", "5 7 1.5") == "45.0 0.0 -3.0 4.1 0.00 wide"
     expect hear("3 6 1.5", "5 7 1.5") == "90.0 0.0 -7.7 7.0 0.04 wide"
@@ -353,20 +325,20 @@ test "a listener in an opening, and on the next door's point, hears the stop aft
 
 test "each call gets its own kind of reply" with scenarios {
   with_server(() => {
-    _ = send("game", home + ["room vault 20 0 0 24 4 3"])
-    replies = send("game", [
+    expect_ok(home + ["room vault 20 0 0 24 4 3"])
+    replies = send([
       "ask crow background 2 50 50 9",
       "ask clock background 3 2 4 1.5",
       "ask typo background soon 2 4 1.5",
       "ask coins navigation 2 22 2 1",
-      "ask kettle navigation 0 8 1 1.5",
-      "ask kettle background 9 8 1 1.5",
+      "ask sound navigation 0 8 1 1.5",
+      "ask sound background 9 8 1 1.5",
       "frame 2 1 1.5 0",
     ])
     expect replies == [
       "error bad_deadline ask typo background soon 2 4 1.5",
-      "error name_in_use ask kettle background 9 8 1 1.5",
-      "{kettle_by_the_door} status=late",
+      "error name_in_use ask sound background 9 8 1 1.5",
+      "{heard_by_the_door} status=late",
       "silent coins status=fresh",
       "outside crow",
       "heard clock azimuth=0.0 elevation=0.0 loudness=-9.5 delay=8.7 muffling=0.00 status=fresh",
@@ -378,18 +350,15 @@ test "each call gets its own kind of reply" with scenarios {
 test "an earlier answer says its age, and still points to its door as the listener turns"
     with scenarios {
   with_server(() => {
-    _ = send("game", home)
+    expect_ok(home)
     since = checkpoint()
-    _ = send("game", listen_for_kettle)
+    _ = ask("2 1 1.5", "8 1 1.5")
     wait(5s)
 
-    replies = send("game", [
-      "ask kettle background 0 8 1 1.5",
-      "ask tap background 0 9 1 1",
-      "frame 2 3 1.5 180",
-    ])
+    replies =
+      send(["ask sound background 0 8 1 1.5", "ask tap background 0 9 1 1", "frame 2 3 1.5 180"])
     (heard, age) = replies[0].cut_text(" age=")
-    expect heard == "{kettle_by_the_door.replace("=45.0", "=-90.0")} status=earlier"
+    expect heard == "{heard_by_the_door.replace("=45.0", "=-90.0")} status=earlier"
     expect replies[1..] == ["missed tap", "done"]
 
     // A send takes some time of its own, so the exact ages are in frame.tests and report.tests.
@@ -400,74 +369,75 @@ test "an earlier answer says its age, and still points to its door as the listen
 const hall_and_kitchen: List<Str> = [home[0], home[1]]
 const add_kitchen_door = home[3]
 
-// Sends these commands, and then asks about the kettle as a background sound.
-fn hear_kettle(commands: [Str], deadline_ms: Int) -> Text {
-  ask = "ask kettle background {deadline_ms} 8 1 1.5"
-  send("game", commands + [ask, "frame 2 1 1.5 0"])[commands.size]
-}
-
 test "a sound doesn't get louder as a door that had opened half closes" with scenarios {
   with_server(() => {
-    _ = send("game", hall_and_kitchen + [add_kitchen_door])
-    expect field(hear_kettle(["close kitchen_door"], 1000), "loudness") == "-42.3"
-    expect hear_kettle(["open kitchen_door"], 0) == "missed kettle"
-    expect field(hear_kettle(["open kitchen_door 50"], 1000), "loudness") == "-30.3"
+    expect_ok(hall_and_kitchen + [add_kitchen_door, "close kitchen_door"])
+    expect field(ask("2 1 1.5", "8 1 1.5", relaxed), "loudness") == "-42.3"
+    expect_ok(["open kitchen_door"])
+    expect ask("2 1 1.5", "8 1 1.5", hurried) == "missed sound"
+    expect_ok(["open kitchen_door 50"])
+    expect field(ask("2 1 1.5", "8 1 1.5", relaxed), "loudness") == "-30.3"
   })
 }
 
 test "an earlier answer survives commands that open no door any further" with scenarios {
   with_server(() => {
-    _ = send("game", hall_and_kitchen + [add_kitchen_door])
-    expect field(hear_kettle(["open kitchen_door 50"], 1000), "loudness") == "-30.3"
-    reply = hear_kettle(["open kitchen_door 50", "close kitchen_door", "open attic"], 0)
+    expect_ok(hall_and_kitchen + [add_kitchen_door, "open kitchen_door 50"])
+    expect field(ask("2 1 1.5", "8 1 1.5", relaxed), "loudness") == "-30.3"
+    expect_ok(["open kitchen_door 50", "close kitchen_door"])
+    expect_refused("unknown_door", "open attic")
+    reply = ask("2 1 1.5", "8 1 1.5", hurried)
     expect field(reply, "loudness") == "-30.3" and field(reply, "status") == "earlier"
   })
 }
 
 test "an answer from before a door opened doesn't come back when it closes" with scenarios {
   with_server(() => {
-    _ = send("game", hall_and_kitchen + [add_kitchen_door])
-    expect field(hear_kettle(["close kitchen_door"], 1000), "loudness") == "-42.3"
-    expect hear_kettle(["open kitchen_door", "close kitchen_door"], 0) == "missed kettle"
+    expect_ok(hall_and_kitchen + [add_kitchen_door, "close kitchen_door"])
+    expect field(ask("2 1 1.5", "8 1 1.5", relaxed), "loudness") == "-42.3"
+    expect_ok(["open kitchen_door", "close kitchen_door"])
+    expect ask("2 1 1.5", "8 1 1.5", hurried) == "missed sound"
   })
 }
 
 test "a silence from before a door was added isn't reused" with scenarios {
   with_server(() => {
-    expect hear_kettle(hall_and_kitchen, 1000) == "silent kettle status=fresh"
-    expect hear_kettle([add_kitchen_door], 0) == "missed kettle"
-    expect field(hear_kettle(["close kitchen_door"], 1000), "loudness") == "-42.3"
+    expect_ok(hall_and_kitchen)
+    expect ask("2 1 1.5", "8 1 1.5", relaxed) == "silent sound status=fresh"
+    expect_ok([add_kitchen_door])
+    expect ask("2 1 1.5", "8 1 1.5", hurried) == "missed sound"
+    expect_ok(["close kitchen_door"])
+    expect field(ask("2 1 1.5", "8 1 1.5", relaxed), "loudness") == "-42.3"
   })
 }
 
 test "any door that opens a little further ends reuse, even if its loss stays the same"
     with scenarios {
   with_server(() => {
-    _ = hear_kettle(home + ["open east_arch 50"], 1000)
-    expect hear_kettle(["open east_arch 51"], 0) == "missed kettle"
+    expect_ok(home + ["open east_arch 50"])
+    _ = ask("2 1 1.5", "8 1 1.5", relaxed)
+    expect_ok(["open east_arch 51"])
+    expect ask("2 1 1.5", "8 1 1.5", hurried) == "missed sound"
   })
 }
 
 test "an earlier answer is as loud as where it was worked out, until there's a new one"
     with scenarios {
   with_server(() => {
-    _ = send("game", home + ["ask kettle background 1000 8 1 1.5", "frame 0 0 1.5 0"])
-    expect field(hear_kettle([], 0), "loudness") == "-19.5"
-    expect field(hear_kettle([], 1000), "loudness") == "-17.3"
+    expect_ok(home)
+    _ = ask("0 0 1.5", "8 1 1.5", relaxed)
+    expect field(ask("2 1 1.5", "8 1 1.5", hurried), "loudness") == "-19.5"
+    expect field(ask("2 1 1.5", "8 1 1.5", relaxed), "loudness") == "-17.3"
   })
 }
 
 test "a new room takes in a listener and a sound that are on its floor" with scenarios {
   with_server(() => {
-    _ = send("game", hall_and_kitchen)
-    expect hear_beacon("3 1 3", "5 1 3") == "silent beacon status=fresh"
-    _ = send("game", ["room attic 0 0 3 10 6 5"])
-    expect field(hear_beacon("3 1 3", "5 1 3"), "loudness") == "-6.0"
+    expect_ok(hall_and_kitchen)
+    expect ask("3 1 3", "5 1 3") == "silent sound status=fresh"
+    expect_ok(["room attic 0 0 3 10 6 5"])
+    expect field(ask("3 1 3", "5 1 3"), "loudness") == "-6.0"
   })
-}
-
-fn expect_ok(lines: [Str]) {
-  expect send("game", lines) == List<Text>.filled(lines.size, "ok")
 }
 
 const the_short_way = "63.4 0.0 -14.6 15.7 0.03 kitchen_door"
@@ -480,15 +450,14 @@ test "as doors are removed, a sound goes the long way, and then stops" with scen
     expect_ok(["open kitchen_door {each(0, 50, 100)}", "remove kitchen_door"])
     expect hear("3 2 1.5", "8 1 1.5") == the_long_way
     expect_ok(["remove east_arch"])
-    expect hear_beacon("3 2 1.5", "8 1 1.5") == "silent beacon status=fresh"
+    expect ask("3 2 1.5", "8 1 1.5") == "silent sound status=fresh"
   })
 }
 
 test "a call that's waiting when a door is removed is answered without that door" with scenarios {
   with_server(() => {
     expect_ok(sized_home)
-    replies =
-      send("game", ["ask s navigation 1000 8 1 1.5", "remove kitchen_door", "frame 3 2 1.5 0"])
+    replies = send(["ask s navigation 1000 8 1 1.5", "remove kitchen_door", "frame 3 2 1.5 0"])
     expect replies[0] == "ok" and figures(replies[1]) == the_long_way and replies[2] == "done"
   })
 }
@@ -511,7 +480,7 @@ test "a door is moved by removing it and adding it, which drops earlier answers"
       "remove kitchen_door",
       "door kitchen_door hall kitchen 4 1 1.5 40 4 0.5 0 4 1.5 2",
     ])
-    expect hear_hurried("1 4 1.5", "5 7 1.5") == "missed beacon"
+    expect ask("1 4 1.5", "5 7 1.5", hurried) == "missed sound"
     expect hear("2 1 1.5", "8 1 1.5") == "90.0 0.0 -15.6 17.5 0.00 kitchen_door"
   })
 }
@@ -529,7 +498,8 @@ test "a sound on a removed door is in one room, unless another opening holds it"
 
 test "an earlier answer carries on, from its own door, as others are removed" with scenarios {
   with_server(() => {
-    first = send("game", sized_home + ["ask beacon background 1000 5 7 1.5", "frame 1 4 1.5 0"])[6]
+    expect_ok(sized_home)
+    first = ask("1 4 1.5", "5 7 1.5", relaxed)
     expect figures(first) == "45.0 0.0 -14.1 14.8 0.01 west_arch"
     for door in each(["kitchen_door", "east_arch"], ["east_arch", "kitchen_door"]) {
       expect_ok(["remove {door}"])
@@ -546,41 +516,35 @@ test "an earlier answer outlives a door farther along its route, and so does a s
     expect_ok(["remove east_arch"])
     expect hear_earlier("1 2 1.5", "8 1 1.5") == before
 
-    expect hear_beacon("1 2 1.5", "8 1 1.5") == "silent beacon status=fresh"
+    expect ask("1 2 1.5", "8 1 1.5") == "silent sound status=fresh"
     expect_ok(["remove hatch"])
-    expect hear_hurried("1 2 1.5", "8 1 1.5").starts_with("silent beacon status=earlier ")
+    expect ask("1 2 1.5", "8 1 1.5", hurried).starts_with("silent sound status=earlier ")
   })
 }
 
 test "a background sound that's sealed off stops within a second" with scenarios {
   with_server(() => {
     (ear, sound) = ("3 2 1.5", "8 1 1.5")
-    with_time = ["ask beacon background 1000 {sound}", "frame {ear} 0"].join("\n")
     expect_ok(sized_home + ["remove kitchen_door"])
-    expect figures(send("game", [with_time])[0]) == the_long_way
+    expect figures(ask(ear, sound, relaxed)) == the_long_way
     wait(1.2s)
     expect hear_earlier(ear, sound) == the_long_way
     expect_ok(["remove east_arch"])
     expect hear_earlier(ear, sound) == the_long_way
     wait(1.2s)
-    expect hear_hurried(ear, sound) == "missed beacon"
+    expect ask(ear, sound, hurried) == "missed sound"
 
-    expect send("game", [with_time])[0] == "silent beacon status=fresh"
-    expect hear_hurried(ear, sound).starts_with("silent beacon status=earlier ")
+    expect ask(ear, sound, relaxed) == "silent sound status=fresh"
+    expect ask(ear, sound, hurried).starts_with("silent sound status=earlier ")
   })
 }
 
 const bell_by_the_arch = "45.0 0.0 -14.1 14.8 0.01 west_arch"
 
-fn expect_bell_by_the_arch() {
-  replies = send("game", ["ask beacon background 1000 5 7 1.5", "frame 1 4 1.5 0"])
-  expect figures(replies[0]) == bell_by_the_arch
-}
-
 test "a second change doesn't give an earlier answer more time" with scenarios {
   with_server(() => {
     expect_ok(sized_home)
-    expect_bell_by_the_arch()
+    expect figures(ask("1 4 1.5", "5 7 1.5", relaxed)) == bell_by_the_arch
     for door in ["west_arch", "east_arch"] {
       since = checkpoint()
       expect_ok(["close {door}"])
@@ -588,15 +552,15 @@ test "a second change doesn't give an earlier answer more time" with scenarios {
       wait(600ms - (checkpoint().at - since.at) * 1ms)
     }
 
-    expect hear_hurried("1 4 1.5", "5 7 1.5") == "missed beacon"
+    expect ask("1 4 1.5", "5 7 1.5", hurried) == "missed sound"
   })
 }
 
 test "a command that leaves the doors as they were isn't a change" with scenarios {
   with_server(() => {
     expect_ok(sized_home + ["close east_arch"])
-    expect_bell_by_the_arch()
-    expect send("game", ["close east_arch", "open west_arch", "remove attic"])
+    expect figures(ask("1 4 1.5", "5 7 1.5", relaxed)) == bell_by_the_arch
+    expect send(["close east_arch", "open west_arch", "remove attic"])
       == ["ok", "ok", "error unknown_door remove attic"]
     wait(1.2s)
     expect hear_earlier("1 4 1.5", "5 7 1.5") == bell_by_the_arch
@@ -611,7 +575,7 @@ test "no earlier answer points at the wall where a door was" with scenarios {
     sound = each("1 3 1.5", "4 3 1.5")
     expect hear("6 3 1.5", sound).starts_with("-90.0 0.0 ")
     expect_ok(["remove kitchen_door"])
-    expect hear_hurried("6 3 1.5", sound) == "missed beacon"
+    expect ask("6 3 1.5", sound, hurried) == "missed sound"
   })
 }
 
@@ -623,7 +587,7 @@ test "a sound on a removed door keeps its earlier answer while it's in the same 
     expect_ok(["remove kitchen_door"])
     expect hear_earlier("7 7 1.5", "4 3 1.5") == before
     expect_ok(["remove hatch"])
-    expect hear_hurried("7 7 1.5", "4 3 1.5") == "missed beacon"
+    expect ask("7 7 1.5", "4 3 1.5", hurried) == "missed sound"
   })
 }
 
@@ -638,12 +602,12 @@ test "remove takes the name of one door, and otherwise changes nothing" with sce
       ("unknown_door", "remove hall"),
       ("unknown_door", "remove a=b"),
     ]
-    for (reason, line) in refusals { expect send("game", [line]) == ["error {reason} {line}"] }
+    for (reason, line) in refusals { expect_refused(reason, line) }
     expect hear_earlier("3 2 1.5", "8 1 1.5") == the_short_way
 
     expect_ok(["remove kitchen_door"])
     for line in ["remove kitchen_door", "open kitchen_door", "close kitchen_door"] {
-      expect send("game", [line]) == ["error unknown_door {line}"]
+      expect_refused("unknown_door", line)
     }
 
     expect hear("3 2 1.5", "8 1 1.5") == the_long_way
@@ -656,68 +620,41 @@ test "a removed door stops counting, however often it's sent again" with scenari
   with_server(() => {
     expect_ok(sized_home)
     for number in 1..=62 { expect_ok([window(number)]) }
-    expect send("game", [window(63)]) == ["error too_many_doors {window(63)}"]
+    expect_refused("too_many_doors", window(63))
     expect_ok(["remove w1", window(63)])
     for _ in 0..50 {
-      expect send("game", ["remove w63\n{window(63)}\n".repeat(100)]) == List.filled(200, "ok")
+      expect send(["remove w63\n{window(63)}\n".repeat(100)]) == List.filled(200, "ok")
     }
 
-    expect send("game", [window(1)]) == ["error too_many_doors {window(1)}"]
+    expect_refused("too_many_doors", window(1))
   })
 }
 
 test "a refused frame drops its calls, and still says that it's done" with scenarios {
   with_server(() => {
-    _ = send("game", home)
+    expect_ok(home)
     (frame, reason) =
       each(("frame 50 1 1 0", "listener_outside"), ("frame NaN 1 1 0", "bad_position"))
-    expect send("game", ["ask kettle navigation 2 8 1 1.5", frame])
-      == ["error {reason} {frame}", "done"]
-    expect send("game", ["frame 2 1 1.5 0"]) == ["done"]
+    expect send(["ask sound navigation 2 8 1 1.5", frame]) == ["error {reason} {frame}", "done"]
+    expect send(["frame 2 1 1.5 0"]) == ["done"]
   })
 }
 
 test "a command with the wrong words is refused, and changes nothing" with scenarios {
   with_server(() => {
-    _ = send("game", home)
+    expect_ok(home)
     refusals = [
       ("wrong_arguments", "door hatch hall kitchen 4 1 1"),
       ("wrong_arguments", "open kitchen_door 0 0"),
       ("wrong_arguments", "close kitchen_door 0"),
-      ("wrong_arguments", "ask kettle navigation 2 8 1"),
+      ("wrong_arguments", "ask sound navigation 2 8 1"),
       ("bad_loss", "door hatch hall kitchen 4 1 1 none"),
       ("bad_percent", "open kitchen_door 0.5"),
     ]
-    for (reason, line) in refusals { expect send("game", [line]) == ["error {reason} {line}"] }
-    expect send("game", ["frame 2 1 1.5"]) == ["error wrong_arguments frame 2 1 1.5", "done"]
-    expect send("game", listen_for_kettle) == ["{kettle_by_the_door} status=fresh", "done"]
+    for (reason, line) in refusals { expect_refused(reason, line) }
+    expect send(["frame 2 1 1.5"]) == ["error wrong_arguments frame 2 1 1.5", "done"]
+    expect ask("2 1 1.5", "8 1 1.5", "navigation 2") == "{heard_by_the_door} status=fresh"
   })
-}
-
-fn in_meters(point: Point) -> Text { "{point.x}e-3 {point.y}e-3 {point.z}e-3" }
-
-fn door_line(door: Door) -> Text {
-  (rooms, low, high) = ("r{door.rooms.0} r{door.rooms.1}", door.opening.low, door.opening.high)
-  line = "door {door.name} {rooms} {in_meters(door.at)} {door.closed_loss}"
-  if low == high { line } else { "{line} {in_meters(high)} {in_meters(low)}" }
-}
-
-fn lines_that_build(world: World) -> List<Text> {
-  var lines = world.rooms.map(
-    room => "room {room.name} {in_meters(room.bounds.low)} {in_meters(room.bounds.high)}"
-  )
-  for door in world.doors {
-    lines.push(door_line(door))
-    lines.push("open {door.name} {door.open}")
-  }
-
-  lines
-}
-
-fn field(reply: Str, name: Str) -> Str? { (try reply.cut_text(" {name}=").1).cut(' ').0 }
-
-fn number(reply: Str, name: Str) -> F64 {
-  field(reply, name)?.to_float() else panic("{name} is missing")
 }
 
 // This is off the walls, so that there's no doubt about its room.
@@ -775,13 +712,7 @@ fn expect_the_loudest_route(reply: Str, world: World, ear: Place, sound: Point) 
 // A point in each of a block's rooms, and in each wall, floor, edge and corner between them.
 fn sounds_all_over_a_block() -> List<Point> {
   steps = [-5, 0, 5]
-  List.filled_by(27, n => fixtures.point(steps[n % 3], steps[n / 3 % 3], steps[n / 9]))
-}
-
-fn hear_all(connection: Str, ear: Point, sounds: [Point], terms: Str) -> List<Text> {
-  var lines = ""
-  for n, sound in sounds { lines.add("ask s{n} {terms} {in_meters(sound)}\n") }
-  send(connection, [lines + "frame {in_meters(ear)} 0"])
+  List.filled_by(27, n => point(steps[n % 3], steps[n / 3 % 3], steps[n / 9]))
 }
 
 test "a sound on any door, wall, floor or corner is heard as the model says" (
@@ -790,10 +721,10 @@ test "a sound on any door, wall, floor or corner is heard as the model says" (
 ) with scenarios {
   with_server(() => {
     (world, ear) = (block(hatches), Place { room: cube, at: in_cube(cube, [2, 7, 4]) })
-    expect send("game", [lines_that_build(world).join("\n")]).all(reply => reply == "ok")
+    build(world)
 
     sounds = sounds_all_over_a_block()
-    replies = hear_all("game", ear.at, sounds, "navigation 900")
+    replies = ask_all(ear.at, sounds)
     for n, sound in sounds {
       stops = expect_the_loudest_route(replies[n], world, ear, sound)
       if replies[n].starts_with("heard") {
@@ -811,12 +742,12 @@ test "after each removal, every sound is no louder, and is as if the door had ne
   with_server(() => {
     (ear, sounds) = (in_cube(cube, [2, 7, 4]), sounds_all_over_a_block())
     var lines = lines_that_build(block(hatches)), names = List.filled_by(10, n => "d{n}")
-    _ = send("game", [lines.join("\n")])
-    var before = hear_all("game", ear, sounds, "navigation 900")
+    build(block(hatches))
+    var before = ask_all(ear, sounds)
     for removal in removals {
       name = names.remove(removal % names.size)
       expect_ok(["remove {name}"])
-      after = hear_all("game", ear, sounds, "navigation 900")
+      after = ask_all(ear, sounds)
       for n, reply in after {
         if reply.starts_with("heard") {
           expect number(reply, "loudness") <= number(before[n], "loudness")
@@ -824,8 +755,8 @@ test "after each removal, every sound is no louder, and is as if the door had ne
       }
 
       lines.retain(line => line.words().get(1) != name)
-      _ = send("without {name}", [lines.join("\n")])
-      expect after == hear_all("without {name}", ear, sounds, "navigation 900")
+      expect_ok(lines.map(line => line[..]), "without {name}")
+      expect after == ask_all(ear, sounds, game: "without {name}")
       before = after
     }
   })
@@ -845,8 +776,8 @@ test "a cave-in only cuts off the background sounds that named its doors, or wer
 ) with scenarios {
   with_server(() => {
     (ear, sounds, whole) = (in_cube(cube, [2, 7, 4]), sounds_all_over_a_block(), block(hatches))
-    _ = send("game", [lines_that_build(whole).join("\n")])
-    before = hear_all("game", ear, sounds, "background 900")
+    build(whole)
+    before = ask_all(ear, sounds, relaxed)
 
     var world = block(hatches)
     for removal in removals {
@@ -855,7 +786,7 @@ test "a cave-in only cuts off the background sounds that named its doors, or wer
       world.remove_door(id)
     }
 
-    after = hear_all("game", ear, sounds, "background 0")
+    after = ask_all(ear, sounds, hurried)
     for n, sound in sounds {
       fits = outlives_removals(before[n], rooms_of_sound(whole, sound), world, sound)
       if field(after[n], "status") == "earlier" {
@@ -875,12 +806,12 @@ test "rooms that are joined all along their wall sound like one room" (
   with_server(() => {
     size = fixtures.Reach { back: 5, forward: 5, is_tall: true }
     join = Gap { wall: 0, along: 5, closed_loss: 20, open: 100, size }
-    _ = send("game", [lines_that_build(house(others[..] + [join])).join("\n")])
-    _ = send("one room", ["room both 0 0 0 20 10 3"])
+    build(house(others[..] + [join]))
+    expect_ok(["room both 0 0 0 20 10 3"], "one room")
 
     (from, to) = (Spot { ..ear, room: 0 }.place().at, Spot { ..sound, room: 1 }.place().at)
-    lines = "ask s navigation 900 {in_meters(to)}\nframe {in_meters(from)} 0"
-    expect send("game", [lines])[0].starts_with(send("one room", [lines])[0].cut_text("status").0)
+    in_one_room = ask(in_meters(from), in_meters(to), game: "one room")
+    expect ask(in_meters(from), in_meters(to)).starts_with(in_one_room.cut_text("status").0)
   })
 }
 
@@ -889,11 +820,11 @@ test "every sound in plain view is heard as if there were no walls" (panes: [Pan
   with_server(() => {
     (world, sounds) = (fixtures.lattice(panes), fixtures.lattice_points())
     ear = world.locate(sounds[spot % sounds.size]) else panic("a lattice has no gaps")
-    _ = send("game", [lines_that_build(world).join("\n")])
-    _ = send("no walls", ["room all 0 0 0 6 6 4"])
+    build(world)
+    expect_ok(["room all 0 0 0 6 6 4"], "no walls")
 
-    replies = hear_all("game", ear.at, sounds, "navigation 900")
-    without_walls = hear_all("no walls", ear.at, sounds, "navigation 900")
+    replies = ask_all(ear.at, sounds)
+    without_walls = ask_all(ear.at, sounds, game: "no walls")
     for n, sound in sounds {
       rooms = rooms_of_sound(world, sound).keys()
       doors = model.doors_in_view(world, rooms, sound, ear)
@@ -918,7 +849,7 @@ test "a game that only reads the replies hears what the model does" (
   with_server(() => {
     var world = house(gaps), ear = inside(start), last_replies = Map<Text, Text>()
     var stops = Map<Text, List<Point>>()
-    expect send("game", [lines_that_build(world).join("\n")]).all(reply => reply == "ok")
+    build(world)
     for turn in turns {
       world.swing_door(turn.door, turn.open)
       if turn.walks_to is some(spot) { ear = inside(spot) }
@@ -938,7 +869,7 @@ test "a game that only reads the replies hears what the model does" (
         lines.add("ask s{n} {terms} {in_meters(inside(sounds[n]).at)}\n")
       }
 
-      replies = send("game", [lines + "frame {in_meters(ear.at)} {turn.facing}"])
+      replies = send([lines + "frame {in_meters(ear.at)} {turn.facing}"])
       expect replies.size == 4 and replies[0] == "ok" and replies[3] == "done"
       order = [0, 1].sorted_by(n => Int(turn.hurries[n]))
       for at, n in order {
@@ -1012,6 +943,15 @@ fn play_event(edit world: World, event: Event) -> (Text, Bool) {
   }
 }
 
+// The events go in the same write as the call, so that no time passes between them. Their replies
+// are left out, since some are refused on purpose.
+fn ask_after(events: Str, ear: Point, sound: Point, has_time: Bool) -> Text {
+  terms = if has_time { relaxed } else { hurried }
+  replies = send([events, question(in_meters(ear), in_meters(sound), terms)])
+  expect replies.last() == "done"
+  replies[replies.size - 2]
+}
+
 test "a player who stands still hears a sound get louder only when a door opens or is added" (
   gaps: [Gap; 10],
   start: Spot,
@@ -1022,18 +962,13 @@ test "a player who stands still hears a sound get louder only when a door opens 
     (ear, at) = (inside(start), sound.place().at)
     var world = house(gaps), last_loudness: F64? = none
     var last_reply = "", last_rooms = Set<Size>()
-    _ = send("game", [lines_that_build(world).join("\n")])
+    build(world)
     for (events, has_time) in turns {
       played = events.map(event => play_event(edit world, event))
       if played.any(((_, opens)) => opens) { last_loudness = none }
-      replies = send("game", [
-        played.map(((lines, _)) => lines).join("\n"),
-        "ask hum background {if has_time { 900 } else { 0 }} {in_meters(at)}",
-        "frame {in_meters(ear.at)} 0",
-      ])
-      reply = replies[replies.size - 2]
+      reply = ask_after(played.map(((lines, _)) => lines).join("\n"), ear.at, at, has_time)
       is_kept = last_loudness is not none and outlives_removals(last_reply, last_rooms, world, at)
-      if reply == "missed hum" {
+      if reply == "missed sound" {
         expect not has_time and not is_kept
         continue
       }
@@ -1056,7 +991,7 @@ test "an earlier answer lasts until a second after the first change to any door"
     // The sound is three rooms away, and one door always gives the search somewhere to go.
     var world = house(gaps)
     world.add_door(Gap { wall: 0, along: 5, closed_loss: 0, open: 100 }.door("fixed"))
-    _ = send("game", [lines_that_build(world).join("\n")])
+    build(world)
 
     var last_reply: Text? = none, changed_at: Int? = none
     for (event, pause, asks_again) in turns {
@@ -1065,24 +1000,22 @@ test "an earlier answer lasts until a second after the first change to any door"
       if world.doors != doors { changed_at = changed_at else now }
 
       has_time = last_reply is none or (asks_again and pause == 0)
-      ask = "ask hum background {if has_time { 900 } else { 0 }} 25 15 1"
-      replies = send("game", [lines, ask, "frame 5 5 1 0"])
-      reply = replies[replies.size - 2]
+      reply = ask_after(lines, point(5, 5), point(25, 15), has_time)
       if has_time {
         changed_at = none
       } else {
         is_kept = not opens
           and last_reply is some(last)
-          and outlives_removals(last, Set.of([5]), world, fixtures.point(25, 15))
+          and outlives_removals(last, Set.of([5]), world, point(25, 15))
         is_recent = now - (changed_at else now) < 1000
         expect if is_kept and is_recent {
           field(reply, "status") == "earlier"
         } else {
-          reply == "missed hum"
+          reply == "missed sound"
         }
       }
 
-      last_reply = if reply == "missed hum" { none } else { reply }
+      last_reply = if reply == "missed sound" { none } else { reply }
       wait(pause * 300ms)
     }
   })
@@ -1091,7 +1024,7 @@ test "an earlier answer lasts until a second after the first change to any door"
 test "a frame has a limited number of calls" with scenarios {
   with_server(() => {
     asks = List.filled_by(1025, n => "ask s{n} background 1 1 1 1").join("\n")
-    expect send("game", [asks]) == ["error too_many_calls ask s1024 background 1 1 1 1"]
+    expect send([asks]) == ["error too_many_calls ask s1024 background 1 1 1 1"]
   })
 }
 
@@ -1099,12 +1032,13 @@ test "games that play at once each hear their own world" with scenarios {
   with_server(() => {
     replies = simulate(only: [], () => tasks.map_index(3, n => {
       swing = if n == 1 { "close kitchen_door" } else { "open kitchen_door" }
+      expect_ok(home + [swing], "game-{n}")
 
       // The deadline is long because a simulation resumes tasks a little late.
-      send("game-{n}", home + [swing, "ask kettle navigation 900 8 1 1.5", "frame 2 1 1.5 0"])[7]
+      ask("2 1 1.5", "8 1 1.5", "navigation 900", game: "game-{n}")
     }))
 
-    expect replies == [kettle_by_the_door, kettle_by_the_arch, kettle_by_the_door].map(
+    expect replies == [heard_by_the_door, heard_by_the_arch, heard_by_the_door].map(
       heard => "{heard} status=fresh"
     )
   })
@@ -1122,7 +1056,7 @@ test "a line that isn't a command closes the connection" with scenarios {
 
 test "a shutdown doesn't wait for an idle game" with scenarios {
   with_server(() => {
-    expect send("game", ["room hall 0 0 0 4 4 3"]) == ["ok"]
+    expect_ok(["room hall 0 0 0 4 4 3"])
     since = checkpoint()
     send_sigterm()
     expect since.exit_codes() == [0]

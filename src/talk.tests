@@ -37,21 +37,26 @@ const coins_in_time = "silent coins status=fresh\ndone\n"
 
 fn send(game: Str, lines: Str) -> Text { write_bytes(game, lines, 1s).bytes().utf8_lossy() }
 
+fn build_large_world(game: Str) {
+  lines = large_world()
+  expect send(game, lines) == "ok\n".repeat(lines.lines().size)
+}
+
 test "a game that stops reading doesn't keep its turn, and loses no reply" with scenarios {
   scenarios.run(serve, () => {
-    for game in ["paused", "playing"] { _ = send(game, large_world()) }
+    for game in ["paused", "playing"] { build_large_world(game) }
 
     // These replies are more than a connection holds unread. They come before the large search,
     // with its cue, or at the end of the frame.
     terms = each("navigation 500", "navigation 900", "background 900")
     asks =
       ask_for_coins + List.filled_by(1000, n => "ask {n.zero_pad(64)} {terms} 0 1 1\n").join("")
-    _ = send("paused", asks)
+    expect send("paused", asks) == ""
     _ = write_bytes("paused", listen, 0s)
     wait(1s)
     expect send("playing", ask_for_coins + listen) == coins_in_time
 
-    _ = send("playing", asks)
+    expect send("playing", asks) == ""
     replies = send("playing", listen)
     expect replies.lines().size == 1002 and send("paused", "") == replies
   })
@@ -60,7 +65,7 @@ test "a game that stops reading doesn't keep its turn, and loses no reply" with 
 test "a game that leaves gives up its place in line, whatever it had asked for" with scenarios {
   scenarios.run(serve, () => {
     running = LargeSearches.join()
-    _ = send("leaving", large_world())
+    build_large_world("leaving")
 
     // The game may have sent more frames than the server has read.
     importance = each("navigation", "background")
@@ -78,7 +83,7 @@ test "a game that leaves gives up its place in line, whatever it had asked for" 
 test "a game that stays keeps its place in line, and what it sends while it waits" with scenarios {
   scenarios.run(serve, () => {
     running = LargeSearches.join()
-    _ = send("waiting", large_world())
+    build_large_world("waiting")
     for _ in 0..2 { expect send("waiting", ask_for_coins + listen) == "" }
     next = LargeSearches.join()
 
