@@ -1,86 +1,22 @@
-// These tests run the real main on a simulated network and clock.
+// The real main, on a simulated network and clock. These tests are about connections, and those in
+// scenes/ have a file for each other subject.
 import tasks
 import server/scenarios { checkpoint, send_sigterm, wait, write_bytes }
 import ./fixtures { CubeNumber, Gap, Hatch, Pane, Spot, block, house, in_cube, point }
 import ./model { arrivals, rooms_of_sound, rounding }
+import ./space { Point }
+import ./world { Percent, Place, World }
 import ./scenes/client {
   ask, ask_all, build, cue, door_line, expect_ok, expect_refused, field, figures, hear,
   hear_earlier, hurried, in_meters, lines_that_build, number, question, relaxed, send,
 }
-import ./space { Point }
-import ./world { Percent, Place, World }
+import ./scenes/levels {
+  hall_and_kitchen, heard_by_the_arch, heard_by_the_door, home, inside, kitchen_door, sized_home,
+  sounds_all_over_a_block, the_long_way, the_short_way,
+}
 
-fn with_server(scenario: fn()) {
+pub fn with_server(scenario: fn()) {
   scenarios.run(main, settings: ["--listen", "127.0.0.1:8090"], scenario)
-}
-
-test "a refused line is sent back with the reason, and the game carries on" with scenarios {
-  with_server(() => {
-    expect send([
-      "room hall 0 0 0 4 4 3",
-      "room closet 1 1 0 2 2 3",
-      "",
-      "room rug 5 5 0 6 6 0",
-      "room shed",
-      "room kitchen 4 0 0 8 4 3\r",
-    ])
-      == [
-        "ok",
-        "error rooms_overlap room closet 1 1 0 2 2 3",
-        "error flat_room room rug 5 5 0 6 6 0",
-        "error wrong_arguments room shed",
-        "ok",
-      ]
-  })
-}
-
-test "doors are added, opened and closed by name" with scenarios {
-  with_server(() => {
-    expect_ok(["room hall 0 0 0 4 4 3", "room den 4 0 0 8 4 3"])
-    expect_refused("bad_loss", "door d hall den 4 2 1 121")
-    expect_refused("unknown_door", "close d")
-    expect_ok(["door d hall den 4 2 1 20"])
-    expect_ok(["close d", "open d 30", "open d"])
-    expect_refused("bad_percent", "open d 101")
-  })
-}
-
-// The kitchen is east of the hall, and a gallery runs along the north of both.
-const home: List<Str> = [
-  "room hall 0 0 0 4 6 3",
-  "room kitchen 4 0 0 10 6 3",
-  "room gallery 0 6 0 10 8 3",
-  "door kitchen_door hall kitchen 4 3 1.5 25",
-  "door west_arch hall gallery 1 6 1.5 20",
-  "door east_arch kitchen gallery 8 6 1.5 20",
-]
-
-// The replies for a sound at 8 1 1.5, in the kitchen, heard from 2 1 1.5.
-const heard_by_the_door =
-  "heard sound azimuth=45.0 elevation=0.0 loudness=-17.3 delay=21.3 muffling=0.09 door=kitchen_door"
-
-const heard_by_the_arch =
-  "heard sound azimuth=-11.3 elevation=0.0 loudness=-24.7 delay=49.9 muffling=0.32 door=west_arch"
-
-test "a sound points to its doorway, and moves to another as doors close" with scenarios {
-  with_server(() => {
-    expect_ok(home)
-    expect ask("2 1 1.5", "8 1 1.5", "navigation 2") == "{heard_by_the_door} status=fresh"
-
-    expect_ok(["close kitchen_door"])
-    expect ask("2 1 1.5", "8 1 1.5", "navigation 2") == "{heard_by_the_arch} status=fresh"
-
-    expect_ok(["close east_arch"])
-    expect ask("2 1 1.5", "8 1 1.5", "navigation 2")
-      == "heard sound azimuth=45.0 elevation=0.0 loudness=-42.3 delay=21.3 muffling=0.79 door=kitchen_door status=fresh"
-  })
-}
-
-test "a listener in a doorway hears the sound from beyond it" with scenarios {
-  with_server(() => {
-    expect_ok(home + ["close kitchen_door"])
-    expect ask("1 6 1.5", "8 1 1.5").starts_with("heard sound azimuth=90.0 elevation=0.0 ")
-  })
 }
 
 test "a beacon on a door comes straight from it, on either side" with scenarios {
@@ -111,36 +47,6 @@ test "a sound that's beside a door, or on its wall, is in just one room" with sc
       expect reply.starts_with("heard sound azimuth=33.7 elevation=0.0 loudness={loudness} ")
       expect field(reply, "door") == "east_arch"
     }
-  })
-}
-
-const sized_home: List<Str> = [
-  home[0],
-  home[1],
-  home[2],
-  "door kitchen_door hall kitchen 4 3 1.5 25 4 2.5 0 4 3.5 2",
-  "door west_arch hall gallery 1 6 1.5 20 0 6 0 3 6 3",
-  "door east_arch kitchen gallery 8 6 1.5 20 7 6 0 9 6 3",
-]
-
-test "an opening has to be where its rooms touch, and to hold its door's point" with scenarios {
-  with_server(() => {
-    expect_ok(sized_home)
-    refusals = [
-      ("door_not_between_rooms", "4 0.5 1 4 6.001 2"),
-      ("door_not_between_rooms", "3.9 0.5 1 4 1.5 2"),
-      ("door_not_between_rooms", "4 2 1 4 7 2"),
-      ("point_outside_opening", "4 1.001 1 4 2 2"),
-      ("wrong_arguments", "4 0.5 1"),
-      ("wrong_arguments", "4 0.5 1 4 1.5 2 0"),
-      ("bad_position", "4 0.5 1 4 wide 2"),
-    ]
-    hatch = "door hatch hall kitchen 4 1 1.5 10"
-    for (reason, corners) in refusals { expect_refused(reason, "{hatch} {corners}") }
-
-    off_the_wall = "door hatch hall kitchen 3 1 1.5 10 4 0.5 1 4 1.5 2"
-    expect_refused("point_outside_opening", off_the_wall)
-    expect_ok(["{hatch} 4 1 1.5 4 1 1.5"])
   })
 }
 
@@ -214,7 +120,7 @@ test "a sound in plain view comes straight, though a bent way is as short to the
   with_server(() => {
     beside = "door beside hall kitchen 4 {each("2 1.5 20 4 0 0 4 3 3", "3 1.5 20")}"
     in_view = "door in_view hall kitchen 4 4 1.5 20 4 3.001 0 4 6 3"
-    expect_ok(home[..2] + each([beside[..], in_view], [in_view, beside[..]]))
+    expect_ok(hall_and_kitchen + each([beside[..], in_view], [in_view, beside[..]]))
     expect hear("3.9 3 1.5", "8 3.06 1.5") == "89.2 0.0 -12.3 12.0 0.00 in_view"
   })
 }
@@ -229,29 +135,6 @@ test "a sound doesn't come by way of a door that it only passes close to" with s
       ]
     )
     expect hear("3.5 6 1.5", "6 5.96 1.5") == "90.9 0.0 -28.0 7.3 0.69 wide"
-  })
-}
-
-test "a cue changes doors just where the other way becomes louder" with scenarios {
-  with_server(() => {
-    expect_ok(sized_home + ["open kitchen_door 75"])
-    expect hear("2 0.85 1.5", "8 1 1.5") == "11.0 0.0 -23.7 44.5 0.30 west_arch"
-    expect hear("2 1.5 1.5", "8 1 1.5") == "63.4 0.0 -23.3 19.0 0.36 kitchen_door"
-
-    steps = List.filled_by(41, n => "2 {500 + n * 50}e-3 1.5")
-    there = steps.map(step => hear(step, "8 1 1.5"))
-    expect there.chunks_by(heard => heard.ends_with("west_arch")).size == 3
-    expect steps.reversed().map(step => hear(step, "8 1 1.5")) == there.reversed()
-  })
-}
-
-test "the louder of two doors with no size wins, though they round the same" with scenarios {
-  with_server(() => {
-    expect_ok(home + ["open kitchen_door 75"])
-    for (listener, door) in [("2 3.5 1.5", "kitchen_door"), ("2 3.6 1.5", "west_arch")] {
-      reply = ask(listener, "8 1 1.5")
-      expect field(reply, "door") == door and field(reply, "loudness") == "-23.3"
-    }
   })
 }
 
@@ -323,30 +206,6 @@ test "a listener in an opening, and on the next door's point, hears the stop aft
   })
 }
 
-test "each call gets its own kind of reply" with scenarios {
-  with_server(() => {
-    expect_ok(home + ["room vault 20 0 0 24 4 3"])
-    replies = send([
-      "ask crow background 2 50 50 9",
-      "ask clock background 3 2 4 1.5",
-      "ask typo background soon 2 4 1.5",
-      "ask coins navigation 2 22 2 1",
-      "ask sound navigation 0 8 1 1.5",
-      "ask sound background 9 8 1 1.5",
-      "frame 2 1 1.5 0",
-    ])
-    expect replies == [
-      "error bad_deadline ask typo background soon 2 4 1.5",
-      "error name_in_use ask sound background 9 8 1 1.5",
-      "{heard_by_the_door} status=late",
-      "silent coins status=fresh",
-      "outside crow",
-      "heard clock azimuth=0.0 elevation=0.0 loudness=-9.5 delay=8.7 muffling=0.00 status=fresh",
-      "done",
-    ]
-  })
-}
-
 test "an earlier answer says its age, and still points to its door as the listener turns"
     with scenarios {
   with_server(() => {
@@ -366,12 +225,9 @@ test "an earlier answer says its age, and still points to its door as the listen
   })
 }
 
-const hall_and_kitchen: List<Str> = [home[0], home[1]]
-const add_kitchen_door = home[3]
-
 test "a sound doesn't get louder as a door that had opened half closes" with scenarios {
   with_server(() => {
-    expect_ok(hall_and_kitchen + [add_kitchen_door, "close kitchen_door"])
+    expect_ok(hall_and_kitchen + [kitchen_door, "close kitchen_door"])
     expect field(ask("2 1 1.5", "8 1 1.5", relaxed), "loudness") == "-42.3"
     expect_ok(["open kitchen_door"])
     expect ask("2 1 1.5", "8 1 1.5", hurried) == "missed sound"
@@ -382,7 +238,7 @@ test "a sound doesn't get louder as a door that had opened half closes" with sce
 
 test "an earlier answer survives commands that open no door any further" with scenarios {
   with_server(() => {
-    expect_ok(hall_and_kitchen + [add_kitchen_door, "open kitchen_door 50"])
+    expect_ok(hall_and_kitchen + [kitchen_door, "open kitchen_door 50"])
     expect field(ask("2 1 1.5", "8 1 1.5", relaxed), "loudness") == "-30.3"
     expect_ok(["open kitchen_door 50", "close kitchen_door"])
     expect_refused("unknown_door", "open attic")
@@ -393,7 +249,7 @@ test "an earlier answer survives commands that open no door any further" with sc
 
 test "an answer from before a door opened doesn't come back when it closes" with scenarios {
   with_server(() => {
-    expect_ok(hall_and_kitchen + [add_kitchen_door, "close kitchen_door"])
+    expect_ok(hall_and_kitchen + [kitchen_door, "close kitchen_door"])
     expect field(ask("2 1 1.5", "8 1 1.5", relaxed), "loudness") == "-42.3"
     expect_ok(["open kitchen_door", "close kitchen_door"])
     expect ask("2 1 1.5", "8 1 1.5", hurried) == "missed sound"
@@ -404,7 +260,7 @@ test "a silence from before a door was added isn't reused" with scenarios {
   with_server(() => {
     expect_ok(hall_and_kitchen)
     expect ask("2 1 1.5", "8 1 1.5", relaxed) == "silent sound status=fresh"
-    expect_ok([add_kitchen_door])
+    expect_ok([kitchen_door])
     expect ask("2 1 1.5", "8 1 1.5", hurried) == "missed sound"
     expect_ok(["close kitchen_door"])
     expect field(ask("2 1 1.5", "8 1 1.5", relaxed), "loudness") == "-42.3"
@@ -439,9 +295,6 @@ test "a new room takes in a listener and a sound that are on its floor" with sce
     expect field(ask("3 1 3", "5 1 3"), "loudness") == "-6.0"
   })
 }
-
-const the_short_way = "63.4 0.0 -14.6 15.7 0.03 kitchen_door"
-const the_long_way = "0.0 0.0 -22.9 40.8 0.32 west_arch"
 
 test "as doors are removed, a sound goes the long way, and then stops" with scenarios {
   with_server(() => {
@@ -630,38 +483,6 @@ test "a removed door stops counting, however often it's sent again" with scenari
   })
 }
 
-test "a refused frame drops its calls, and still says that it's done" with scenarios {
-  with_server(() => {
-    expect_ok(home)
-    (frame, reason) =
-      each(("frame 50 1 1 0", "listener_outside"), ("frame NaN 1 1 0", "bad_position"))
-    expect send(["ask sound navigation 2 8 1 1.5", frame]) == ["error {reason} {frame}", "done"]
-    expect send(["frame 2 1 1.5 0"]) == ["done"]
-  })
-}
-
-test "a command with the wrong words is refused, and changes nothing" with scenarios {
-  with_server(() => {
-    expect_ok(home)
-    refusals = [
-      ("wrong_arguments", "door hatch hall kitchen 4 1 1"),
-      ("wrong_arguments", "open kitchen_door 0 0"),
-      ("wrong_arguments", "close kitchen_door 0"),
-      ("wrong_arguments", "ask sound navigation 2 8 1"),
-      ("bad_loss", "door hatch hall kitchen 4 1 1 none"),
-      ("bad_percent", "open kitchen_door 0.5"),
-    ]
-    for (reason, line) in refusals { expect_refused(reason, line) }
-    expect send(["frame 2 1 1.5"]) == ["error wrong_arguments frame 2 1 1.5", "done"]
-    expect ask("2 1 1.5", "8 1 1.5", "navigation 2") == "{heard_by_the_door} status=fresh"
-  })
-}
-
-// This is off the walls, so that there's no doubt about its room.
-fn inside(spot: Spot) -> Place {
-  Spot { ..spot, x: 1 + spot.x % 9, y: 1 + spot.y % 9 }.place()
-}
-
 fn expect_to_point_at_its_door(
   reply: Str,
   world: World,
@@ -707,12 +528,6 @@ fn expect_the_loudest_route(reply: Str, world: World, ear: Place, sound: Point) 
   all
     .filter(arrival => arrival.door == door and arrival.loudness >= loudest - 2.0 * rounding)
     .filter_map(arrival => arrival.next_stop)
-}
-
-// A point in each of a block's rooms, and in each wall, floor, edge and corner between them.
-fn sounds_all_over_a_block() -> List<Point> {
-  steps = [-5, 0, 5]
-  List.filled_by(27, n => point(steps[n % 3], steps[n / 3 % 3], steps[n / 9]))
 }
 
 test "a sound on any door, wall, floor or corner is heard as the model says" (
@@ -835,6 +650,7 @@ test "every sound in plain view is heard as if there were no walls" (panes: [Pan
 }
 
 type DoorNumber = Int where 0 <= it < 10
+
 type Hurry = cue | hurried | relaxed
 
 // A door moves, and the player listens to two sounds, after walking somewhere else or not.
@@ -1018,13 +834,6 @@ test "an earlier answer lasts until a second after the first change to any door"
       last_reply = if reply == "missed sound" { none } else { reply }
       wait(pause * 300ms)
     }
-  })
-}
-
-test "a frame has a limited number of calls" with scenarios {
-  with_server(() => {
-    asks = List.filled_by(1025, n => "ask s{n} background 1 1 1 1").join("\n")
-    expect send([asks]) == ["error too_many_calls ask s1024 background 1 1 1 1"]
   })
 }
 
