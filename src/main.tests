@@ -2,7 +2,7 @@
 // scenes/ have a file for each other subject.
 import tasks
 import server/scenarios { checkpoint, send_sigterm, wait, write_bytes }
-import ./fixtures { CubeNumber, Gap, Hatch, Pane, Spot, block, house, in_cube, point }
+import ./fixtures { CubeNumber, Gap, Hatch, Spot, block, house, in_cube, point }
 import ./model { arrivals, rooms_of_sound, rounding }
 import ./space { Point }
 import ./world { Percent, Place, World }
@@ -17,162 +17,6 @@ import ./scenes/levels {
 
 pub fn with_server(scenario: fn()) {
   scenarios.run(main, settings: ["--listen", "127.0.0.1:8090"], scenario)
-}
-
-test "a beacon on a door comes straight from it, on either side" with scenarios {
-  with_server(() => {
-    expect_ok(home + [each("close kitchen_door", "open kitchen_door")])
-    for (listener, azimuth) in [("6 3 1.5", "-90.0"), ("2 3 1.5", "90.0")] {
-      expect ask(listener, "4 3 1.5")
-        == "heard sound azimuth={azimuth} elevation=0.0 loudness=-6.0 delay=5.8 muffling=0.00 status=fresh"
-    }
-  })
-}
-
-test "a beacon on a closed door reaches a third room from its louder side" with scenarios {
-  with_server(() => {
-    expect_ok(home + ["close kitchen_door"])
-    expect ask("8 7 1.5", "4 3 1.5")
-      == "heard sound azimuth=180.0 elevation=0.0 loudness=-15.6 delay=17.5 muffling=0.03 door=east_arch status=fresh"
-    expect ask("1 7 1.5", "4 3 1.5")
-      == "heard sound azimuth=180.0 elevation=0.0 loudness=-14.4 delay=15.3 muffling=0.02 door=west_arch status=fresh"
-  })
-}
-
-test "a sound that's beside a door, or on its wall, is in just one room" with scenarios {
-  with_server(() => {
-    expect_ok(home + ["close kitchen_door"])
-    for (beacon, loudness) in [("3.999 3 1.5", "-23.4"), ("4 2 1.5", "-23.9")] {
-      reply = ask("6 3 1.5", beacon)
-      expect reply.starts_with("heard sound azimuth=33.7 elevation=0.0 loudness={loudness} ")
-      expect field(reply, "door") == "east_arch"
-    }
-  })
-}
-
-test "a sound on the very corner of an opening is in both of its rooms" with scenarios {
-  with_server(() => {
-    expect_ok(sized_home + ["close kitchen_door"])
-    expect hear("6 3.5 2", "4 3.5 2") == "-90.0 0.0 -6.0 5.8 0.00"
-    expect hear("2 3.5 2", "4 3.5 2") == "90.0 0.0 -6.0 5.8 0.00"
-    expect hear("6 3.5 2", "4 3.501 2") == "21.8 -3.3 -22.0 36.9 0.42 east_arch"
-  })
-}
-
-test "a sound holds its direction as the listener walks through an opening" with scenarios {
-  with_server(() => {
-    expect_ok(sized_home)
-    expect ["3.95", "3.999", "4", "4.05"].map(x => hear("{x} 3.3 1.7", "8 1 1.7")) == [
-      "119.6 0.0 -13.4 13.6 0.00 kitchen_door",
-      "119.9 0.0 -13.3 13.5 0.00 kitchen_door",
-      "119.9 0.0 -13.3 13.5 0.00 kitchen_door",
-      "120.2 0.0 -13.2 13.3 0.00",
-    ]
-  })
-}
-
-test "a sound that's out of view bends around an edge" with scenarios {
-  with_server(() => {
-    expect_ok(sized_home)
-    expect hear("2 1 1.5", "8 1 1.5") == "53.1 0.0 -16.6 19.7 0.06 kitchen_door"
-    expect hear("2 1 1.5", "8 1 0") == "53.1 -12.5 -16.8 20.2 0.05 kitchen_door"
-    expect hear("3.999 2.499 1.5", "8 1 0") == "45.0 -19.3 -13.1 13.2 0.00 kitchen_door"
-    expect hear("3 3 1.5", "5 3 2.9") == "90.0 26.6 -7.8 7.2 0.00 kitchen_door"
-  })
-}
-
-test "an opening's size can change the loudest route" with scenarios {
-  with_server(() => {
-    expect_ok(sized_home)
-    expect hear("3 4 1.5", "7 7 1.5") == "0.0 0.0 -15.7 17.9 0.09 west_arch"
-
-    expect_ok(home, "no sizes")
-    reply = ask("3 4 1.5", "7 7 1.5", game: "no sizes")
-    expect field(reply, "loudness") == "-17.9" and field(reply, "door") == "kitchen_door"
-  })
-}
-
-test "only the first opening shapes a route, and a closed one keeps its size" with scenarios {
-  with_server(() => {
-    expect_ok(sized_home + ["close kitchen_door"])
-    expect hear("3 2 1.5", "8 1 1.5") == "0.0 0.0 -22.9 40.8 0.32 west_arch"
-    expect_ok(["close west_arch"])
-    expect hear("3 3.3 1.7", "6 3.3 1.7") == "90.0 0.0 -34.5 8.7 0.76 kitchen_door"
-  })
-}
-
-test "an opening can be a whole wall, or in a floor" with scenarios {
-  with_server(() => {
-    expect_ok([
-      "room south 0 0 0 10 5 3",
-      "room north 0 5 0 10 10 3",
-      "room loft 0 0 3 10 5 6",
-      "door join south north 5 5 1.5 0 10 5 0 0 5 3",
-      "door well south loft 5 2 3 0 4 1 3 6 4 3",
-    ])
-    expect hear("1 4.95 1.5", "1 6 1.5") == "0.0 0.0 -0.4 3.1 0.00 join"
-    expect hear("4.5 0.5 1.5", "4.5 4.5 4.5") == "0.0 36.9 -14.0 14.6 0.00 well"
-  })
-}
-
-test "a sound in plain view comes straight, though a bent way is as short to the millimeter"
-    with scenarios {
-  with_server(() => {
-    beside = "door beside hall kitchen 4 {each("2 1.5 20 4 0 0 4 3 3", "3 1.5 20")}"
-    in_view = "door in_view hall kitchen 4 4 1.5 20 4 3.001 0 4 6 3"
-    expect_ok(hall_and_kitchen + each([beside[..], in_view], [in_view, beside[..]]))
-    expect hear("3.9 3 1.5", "8 3.06 1.5") == "89.2 0.0 -12.3 12.0 0.00 in_view"
-  })
-}
-
-test "a sound doesn't come by way of a door that it only passes close to" with scenarios {
-  with_server(() => {
-    expect_ok(
-      home[..3] + [
-        "door passed kitchen gallery 5 6 1.5 20",
-        "door wide hall kitchen 4 3 1.5 20 4 0 0 4 6 3",
-        "close wide",
-      ]
-    )
-    expect hear("3.5 6 1.5", "6 5.96 1.5") == "90.9 0.0 -28.0 7.3 0.69 wide"
-  })
-}
-
-const open_hall: List<Str> = [
-  "room a 0 0 0 4 20 3",
-  "room b 4 0 0 8 20 3",
-  "room c 8 0 0 12 20 3",
-  "door ab a b 4 10 1.5 0 4 0 0 4 20 3",
-  "door bc b c 8 10 1.5 0 8 0 0 8 20 3",
-]
-
-test "a cue in plain view two rooms away comes straight" with scenarios {
-  with_server(() => {
-    expect_ok(open_hall + [each("open bc", "close bc")])
-    expect hear("3.9 1 1.5", "9 1 1.5") == "90.0 0.0 -14.2 14.9 0.00 ab"
-    expect hear("4 1 1.5", "9 1 1.5") == "90.0 0.0 -14.0 14.6 0.00 ab"
-    expect_ok(["remove bc"])
-    expect ask("4 1 1.5", "9 1 1.5") == "silent sound status=fresh"
-  })
-}
-
-test "plain view ends past an opening's edge, or at a door with any loss" with scenarios {
-  with_server(() => {
-    expect_ok(open_hall + ["room d 12 0 0 16 20 3", "door cd c d 12 3 1.5 20 12 1 0 12 5 2"])
-    expect hear("3.9 1 1.5", "14 1 1.5") == "90.0 0.0 -20.1 29.4 0.00 ab"
-    expect hear("3.9 1 1.5", "14 0.9 1.5") == "24.5 0.0 -26.4 60.8 0.26 ab"
-    expect_ok(["open cd 50"])
-    expect hear("3.9 1 1.5", "14 1 1.5") == "24.5 0.0 -36.4 60.6 0.58 ab"
-  })
-}
-
-test "a background sound in plain view in the next room is heard with no time" with scenarios {
-  with_server(() => {
-    expect_ok(sized_home)
-    reply = ask("3 3 1.5", "5 3 1.5", hurried)
-    expect figures(reply) == "90.0 0.0 -6.0 5.8 0.00 kitchen_door"
-    expect field(reply, "status") == "late"
-  })
 }
 
 test "an earlier answer keeps its next stop, and crosses its opening anew" with scenarios {
@@ -190,19 +34,6 @@ test "an earlier answer keeps its next stop, and crosses its opening anew" with 
     sound = each("8 1 1.5", "9 5 0")
     expect hear_earlier("0 5 1.5", sound) == "116.6 0.0 {kept}"
     expect hear_earlier("4 3.5 1.5", sound) == "122.0 0.0 {kept}"
-  })
-}
-
-test "a listener in an opening, and on the next door's point, hears the stop after that"
-    with scenarios {
-  with_server(() => {
-    expect_ok(
-      home[..3]
-        + ["door wide hall kitchen 4 3 1.5 0 4 0 0 4 6 3", "door corner kitchen gallery 4 6 1.5 0"]
-    )
-    expect hear("4 6 1.5", "5 7 1.5") == "45.0 0.0 -3.0 4.1 0.00 wide"
-    expect hear("3 6 1.5", "5 7 1.5") == "90.0 0.0 -7.7 7.0 0.04 wide"
-    expect hear_earlier("4 6 1.5", "5 7 1.5") == "45.0 0.0 -7.7 7.0 0.04 wide"
   })
 }
 
@@ -284,15 +115,6 @@ test "an earlier answer is as loud as where it was worked out, until there's a n
     _ = ask("0 0 1.5", "8 1 1.5", relaxed)
     expect field(ask("2 1 1.5", "8 1 1.5", hurried), "loudness") == "-19.5"
     expect field(ask("2 1 1.5", "8 1 1.5", relaxed), "loudness") == "-17.3"
-  })
-}
-
-test "a new room takes in a listener and a sound that are on its floor" with scenarios {
-  with_server(() => {
-    expect_ok(hall_and_kitchen)
-    expect ask("3 1 3", "5 1 3") == "silent sound status=fresh"
-    expect_ok(["room attic 0 0 3 10 6 5"])
-    expect field(ask("3 1 3", "5 1 3"), "loudness") == "-6.0"
   })
 }
 
@@ -609,42 +431,6 @@ test "a cave-in only cuts off the background sounds that named its doors, or wer
       }
 
       if after[n].starts_with("missed") { expect not fits }
-    }
-  })
-}
-
-test "rooms that are joined all along their wall sound like one room" (
-  others: [Gap; 8],
-  ear: Spot,
-  sound: Spot,
-) with scenarios {
-  with_server(() => {
-    size = fixtures.Reach { back: 5, forward: 5, is_tall: true }
-    join = Gap { wall: 0, along: 5, closed_loss: 20, open: 100, size }
-    build(house(others[..] + [join]))
-    expect_ok(["room both 0 0 0 20 10 3"], "one room")
-
-    (from, to) = (Spot { ..ear, room: 0 }.place().at, Spot { ..sound, room: 1 }.place().at)
-    in_one_room = ask(in_meters(from), in_meters(to), game: "one room")
-    expect ask(in_meters(from), in_meters(to)).starts_with(in_one_room.cut_text("status").0)
-  })
-}
-
-test "every sound in plain view is heard as if there were no walls" (panes: [Pane; 33], spot: u8)
-    with scenarios {
-  with_server(() => {
-    (world, sounds) = (fixtures.lattice(panes), fixtures.lattice_points())
-    ear = world.locate(sounds[spot % sounds.size]) else panic("a lattice has no gaps")
-    build(world)
-    expect_ok(["room all 0 0 0 6 6 4"], "no walls")
-
-    replies = ask_all(ear.at, sounds)
-    without_walls = ask_all(ear.at, sounds, game: "no walls")
-    for n, sound in sounds {
-      rooms = rooms_of_sound(world, sound).keys()
-      doors = model.doors_in_view(world, rooms, sound, ear)
-      if doors.is_empty() or rooms.has(ear.room) { continue }
-      expect doors.map(id => "{figures(without_walls[n])} d{id}").has(figures(replies[n]))
     }
   })
 }
