@@ -35,6 +35,7 @@ pub fn corridor(room_count: Int) -> World {
 pub type Offset = Int where 0 <= it <= 10
 pub type RoomNumber = Int where 0 <= it < 6
 pub type WallNumber = Int where 0 <= it < 7
+pub type DoorNumber = Int where 0 <= it < 10  // for a house with ten doors
 
 const walls = [(0, 1), (1, 2), (3, 4), (4, 5), (0, 3), (1, 4), (2, 5)]
 

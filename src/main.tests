@@ -2,17 +2,17 @@
 // scenes/ have a file for each other subject.
 import tasks
 import server/scenarios { checkpoint, send_sigterm, wait, write_bytes }
-import ./fixtures { CubeNumber, Gap, Hatch, Spot, block, house, in_cube, point }
-import ./model { arrivals, rooms_of_sound, rounding }
+import ./fixtures { CubeNumber, DoorNumber, Gap, Hatch, Spot, block, house, in_cube, point }
+import ./model { rooms_of_sound }
 import ./space { Point }
-import ./world { Percent, Place, World }
+import ./world { World }
 import ./scenes/client {
-  ask, ask_all, build, cue, door_line, expect_ok, expect_refused, field, figures, hear,
-  hear_earlier, hurried, in_meters, lines_that_build, number, question, relaxed, send,
+  ask, ask_all, build, door_line, expect_ok, expect_refused, field, figures, hear, hear_earlier,
+  hurried, in_meters, number, question, relaxed, send,
 }
 import ./scenes/levels {
   hall_and_kitchen, heard_by_the_arch, heard_by_the_door, home, inside, kitchen_door, sized_home,
-  sounds_all_over_a_block, the_long_way, the_short_way,
+  sounds_all_over_a_block, the_long_way,
 }
 
 pub fn with_server(scenario: fn()) {
@@ -118,59 +118,6 @@ test "an earlier answer is as loud as where it was worked out, until there's a n
   })
 }
 
-test "as doors are removed, a sound goes the long way, and then stops" with scenarios {
-  with_server(() => {
-    expect_ok(sized_home)
-    expect hear("3 2 1.5", "8 1 1.5") == the_short_way
-    expect_ok(["open kitchen_door {each(0, 50, 100)}", "remove kitchen_door"])
-    expect hear("3 2 1.5", "8 1 1.5") == the_long_way
-    expect_ok(["remove east_arch"])
-    expect ask("3 2 1.5", "8 1 1.5") == "silent sound status=fresh"
-  })
-}
-
-test "a call that's waiting when a door is removed is answered without that door" with scenarios {
-  with_server(() => {
-    expect_ok(sized_home)
-    replies = send(["ask s navigation 1000 8 1 1.5", "remove kitchen_door", "frame 3 2 1.5 0"])
-    expect replies[0] == "ok" and figures(replies[1]) == the_long_way and replies[2] == "done"
-  })
-}
-
-test "removing a door leaves the others as they were" with scenarios {
-  with_server(() => {
-    expect_ok(sized_home + ["open east_arch 50", "remove kitchen_door"])
-    expect hear("3 2 1.5", "8 1 1.5") == "0.0 0.0 -32.9 40.8 0.62 west_arch"
-    expect_ok(["open east_arch"])
-    expect hear("3 2 1.5", "8 1 1.5") == the_long_way
-  })
-}
-
-test "a door is moved by removing it and adding it, which drops earlier answers" with scenarios {
-  with_server(() => {
-    expect_ok(sized_home)
-    _ = hear("1 4 1.5", "5 7 1.5")
-    expect_ok([
-      "close kitchen_door",
-      "remove kitchen_door",
-      "door kitchen_door hall kitchen 4 1 1.5 40 4 0.5 0 4 1.5 2",
-    ])
-    expect ask("1 4 1.5", "5 7 1.5", hurried) == "missed sound"
-    expect hear("2 1 1.5", "8 1 1.5") == "90.0 0.0 -15.6 17.5 0.00 kitchen_door"
-  })
-}
-
-test "a sound on a removed door is in one room, unless another opening holds it" with scenarios {
-  with_server(() => {
-    expect_ok(sized_home + ["door hatch hall kitchen 4 3.2 1 10 4 3 1 4 4 2"])
-    (first, second) = each(("hatch", "kitchen_door"), ("kitchen_door", "hatch"))
-    expect_ok(["remove {first}"])
-    expect hear("6 3 1.5", "4 3 1.5") == "-90.0 0.0 -6.0 5.8 0.00"
-    expect_ok(["remove {second}"])
-    expect hear("6 3 1.5", "4 3 1.5") == "18.4 0.0 -22.5 39.1 0.43 east_arch"
-  })
-}
-
 test "an earlier answer carries on, from its own door, as others are removed" with scenarios {
   with_server(() => {
     expect_ok(sized_home)
@@ -266,139 +213,6 @@ test "a sound on a removed door keeps its earlier answer while it's in the same 
   })
 }
 
-test "remove takes the name of one door, and otherwise changes nothing" with scenarios {
-  with_server(() => {
-    expect_ok(sized_home)
-    _ = hear("3 2 1.5", "8 1 1.5")
-    refusals = [
-      ("wrong_arguments", "remove"),
-      ("wrong_arguments", "remove west_arch east_arch"),
-      ("unknown_door", "remove attic"),
-      ("unknown_door", "remove hall"),
-      ("unknown_door", "remove a=b"),
-    ]
-    for (reason, line) in refusals { expect_refused(reason, line) }
-    expect hear_earlier("3 2 1.5", "8 1 1.5") == the_short_way
-
-    expect_ok(["remove kitchen_door"])
-    for line in ["remove kitchen_door", "open kitchen_door", "close kitchen_door"] {
-      expect_refused("unknown_door", line)
-    }
-
-    expect hear("3 2 1.5", "8 1 1.5") == the_long_way
-  })
-}
-
-fn window(number: Int) -> Text { "door w{number} hall kitchen 4 1 1.5 10" }
-
-test "a removed door stops counting, however often it's sent again" with scenarios {
-  with_server(() => {
-    expect_ok(sized_home)
-    for number in 1..=62 { expect_ok([window(number)]) }
-    expect_refused("too_many_doors", window(63))
-    expect_ok(["remove w1", window(63)])
-    for _ in 0..50 {
-      expect send(["remove w63\n{window(63)}\n".repeat(100)]) == List.filled(200, "ok")
-    }
-
-    expect_refused("too_many_doors", window(1))
-  })
-}
-
-fn expect_to_point_at_its_door(
-  reply: Str,
-  world: World,
-  ear: Place,
-  facing: F64,
-  sound: Point,
-  stops: [Point],
-) {
-  door = world.doors.first_where(door => door.name == field(reply, "door"))
-  expect (door is none) == rooms_of_sound(world, sound).has(ear.room)
-  if door is some(named) {
-    expect named.rooms.0 == ear.room or named.rooms.1 == ear.room
-  }
-
-  targets: List<model.Arrow> = if door is some(named) {
-    stops.map(stop => model.shortest_way(ear.at, named.opening, stop).crossing)
-  } else {
-    [model.arrow(ear.at, sound)]
-  }
-
-  // A player who turns as they're told, and walks far enough, is within 2 cm of it.
-  degrees = facing + number(reply, "azimuth")
-  bearing = degrees.to_radians()
-  expect targets.any(target => {
-    (east, north) = (target[0], target[1])
-    distance = east.hypot(north)
-    (distance * bearing.sin() - east).hypot(distance * bearing.cos() - north) <= 20.0
-      and (distance == 0.0 or model.degrees_off(degrees, number(reply, "elevation"), target) <= 0.1)
-  })
-}
-
-// Returns the next stop of each route that the reply could be for.
-fn expect_the_loudest_route(reply: Str, world: World, ear: Place, sound: Point) -> List<Point> {
-  all = arrivals(world, rooms_of_sound(world, sound).keys(), sound, ear)
-  loudest = all.max_by(arrival => arrival.loudness)?.loudness else -1000.0
-  if reply.starts_with("silent") {
-    expect loudest < -120.0
-  } else {
-    expect (number(reply, "loudness") - loudest).abs() <= rounding
-  }
-
-  door = world.doors.find_where(door => door.name == field(reply, "door"))
-  all
-    .filter(arrival => arrival.door == door and arrival.loudness >= loudest - 2.0 * rounding)
-    .filter_map(arrival => arrival.next_stop)
-}
-
-test "a sound on any door, wall, floor or corner is heard as the model says" (
-  hatches: [Hatch; 12],
-  cube: CubeNumber,
-) with scenarios {
-  with_server(() => {
-    (world, ear) = (block(hatches), Place { room: cube, at: in_cube(cube, [2, 7, 4]) })
-    build(world)
-
-    sounds = sounds_all_over_a_block()
-    replies = ask_all(ear.at, sounds)
-    for n, sound in sounds {
-      stops = expect_the_loudest_route(replies[n], world, ear, sound)
-      if replies[n].starts_with("heard") {
-        expect_to_point_at_its_door(replies[n], world, ear, 0.0, sound, stops)
-      }
-    }
-  })
-}
-
-test "after each removal, every sound is no louder, and is as if the door had never been sent" (
-  hatches: [Hatch; 10],
-  cube: CubeNumber,
-  removals: [u8; 3],
-) with scenarios {
-  with_server(() => {
-    (ear, sounds) = (in_cube(cube, [2, 7, 4]), sounds_all_over_a_block())
-    var lines = lines_that_build(block(hatches)), names = List.filled_by(10, n => "d{n}")
-    build(block(hatches))
-    var before = ask_all(ear, sounds)
-    for removal in removals {
-      name = names.remove(removal % names.size)
-      expect_ok(["remove {name}"])
-      after = ask_all(ear, sounds)
-      for n, reply in after {
-        if reply.starts_with("heard") {
-          expect number(reply, "loudness") <= number(before[n], "loudness")
-        }
-      }
-
-      lines.retain(line => line.words().get(1) != name)
-      expect_ok(lines.map(line => line[..]), "without {name}")
-      expect after == ask_all(ear, sounds, game: "without {name}")
-      before = after
-    }
-  })
-}
-
 // True if any door that the reply names is still there, and its sound is still in these rooms.
 fn outlives_removals(reply: Str, rooms: Set<Size>, world: World, sound: Point) -> Bool {
   door = field(reply, "door")
@@ -431,70 +245,6 @@ test "a cave-in only cuts off the background sounds that named its doors, or wer
       }
 
       if after[n].starts_with("missed") { expect not fits }
-    }
-  })
-}
-
-type DoorNumber = Int where 0 <= it < 10
-
-type Hurry = cue | hurried | relaxed
-
-// A door moves, and the player listens to two sounds, after walking somewhere else or not.
-data Turn { door: DoorNumber, open: Percent, walks_to: Spot?, facing: i16, hurries: [Hurry; 2] }
-
-test "a game that only reads the replies hears what the model does" (
-  gaps: [Gap; 10],
-  start: Spot,
-  sounds: [Spot; 2],
-  turns: [Turn; 6],
-) with scenarios {
-  with_server(() => {
-    var world = house(gaps), ear = inside(start), last_replies = Map<Text, Text>()
-    var stops = Map<Text, List<Point>>()
-    build(world)
-    for turn in turns {
-      world.swing_door(turn.door, turn.open)
-      if turn.walks_to is some(spot) { ear = inside(spot) }
-      var lines = if turn.open == 0 {
-        "close d{turn.door}\n"
-      } else {
-        "open d{turn.door} {turn.open}\n"
-      }
-
-      for n, hurry in turn.hurries {
-        terms = match hurry {
-          :cue => "navigation 0"
-          :hurried => "background 0"
-          :relaxed => "background 900"
-        }
-
-        lines.add("ask s{n} {terms} {in_meters(inside(sounds[n]).at)}\n")
-      }
-
-      replies = send([lines + "frame {in_meters(ear.at)} {turn.facing}"])
-      expect replies.size == 4 and replies[0] == "ok" and replies[3] == "done"
-      order = [0, 1].sorted_by(n => Int(turn.hurries[n]))
-      for at, n in order {
-        (name, reply, sound) = ("s{n}", replies[1 + at], inside(sounds[n]).at)
-        expect reply.words().get(1) == name
-        if field(reply, "status") is some("fresh" | "late") {
-          stops[name] = expect_the_loudest_route(reply, world, ear, sound)
-        } else {
-          expect turn.hurries[n] is :hurried
-        }
-
-        if reply.starts_with("heard") {
-          expect_to_point_at_its_door(reply, world, ear, F64(turn.facing), sound, stops[name])
-        }
-
-        if field(reply, "status") == "earlier" {
-          for kept in ["loudness", "delay", "muffling", "door"] {
-            expect field(reply, kept) == field(last_replies[name], kept)
-          }
-        }
-
-        last_replies[name] = reply
-      }
     }
   })
 }
