@@ -1,5 +1,4 @@
-// What `remove` does to a world and to new answers. forgetting.tests has what it does to earlier
-// ones.
+// What `remove` does to a world and to new answers. For the rest, see earlier_answers.tests.
 import server/scenarios
 import ../fixtures { CubeNumber, Hatch, block, in_cube }
 import ../main { with_server }
