@@ -5,7 +5,7 @@ import ../main { with_server }
 import ../model { arrivals, rooms_of_sound, rounding }
 import ../space { Point }
 import ../world { Percent, Place, World }
-import ./client { ask_all, build, cue, field, hurried, in_meters, number, relaxed, send }
+import ./client { ask_all, build, field, in_meters, number, send }
 import ./levels { inside, sounds_all_over_a_block }
 
 // Returns the next stop of each route that the reply could be for.

@@ -44,6 +44,25 @@ test "a sound on the very corner of an opening is in both of its rooms" with sce
   })
 }
 
+test "a listener on a wall is in the room that was sent first" with scenarios {
+  with_server(() => {
+    expect_ok(sized_home + ["close kitchen_door"])
+    expect hear("4.001 1 1.5", "6 1 1.5") == "90.0 0.0 -6.0 5.8 0.00"
+    expect hear("4 1 1.5", "6 1 1.5") == "-11.3 0.0 -23.8 45.1 0.44 west_arch"
+  })
+}
+
+test "a sound on a ceiling is in the room above, once there is one" with scenarios {
+  with_server(() => {
+    overhead = "0.0 36.9 -8.0 7.3 0.00"
+    expect_ok(sized_home)
+    expect hear("2 1 1.5", "2 3 3") == overhead
+    expect_ok(["room loft 0 0 3 4 6 6"])
+    expect ask("2 1 1.5", "2 3 3") == "silent sound status=fresh"
+    expect hear("2 1 1.5", "2 3 2.999") == overhead
+  })
+}
+
 test "a new room takes in a listener and a sound that are on its floor" with scenarios {
   with_server(() => {
     expect_ok(hall_and_kitchen)

@@ -58,6 +58,22 @@ test "an earlier answer is as loud as where it was worked out, until there's a n
   })
 }
 
+// A frame goes by.
+
+const around_the_edge = "53.1 0.0 -16.6 19.7 0.06 kitchen_door"
+
+test "an earlier answer outlives a refused frame, but not an empty one" with scenarios {
+  with_server(() => {
+    (ear, sound) = ("2 1 1.5", "8 1 1.5")
+    expect_ok(sized_home)
+    expect figures(ask(ear, sound, relaxed)) == around_the_edge
+    expect ask("50 1 1.5", sound, hurried) == "error listener_outside frame 50 1 1.5 0"
+    expect hear_earlier(ear, sound, facing: 90) == around_the_edge.replace("53.1", "-36.9")
+    expect send(["frame {ear} 0"]) == ["done"]
+    expect ask(ear, sound, hurried) == "missed sound"
+  })
+}
+
 // A door opens further, or is added.
 
 test "a sound doesn't get louder as a door that had opened half closes" with scenarios {
@@ -139,6 +155,22 @@ test "a command that leaves the doors as they were isn't a change" with scenario
       == ["ok", "ok", "error unknown_door remove attic"]
     wait(1.2s)
     expect hear_earlier("1 4 1.5", "5 7 1.5") == bell_by_the_arch
+  })
+}
+
+test "a new room isn't a change, but a door that barely moves is" with scenarios {
+  with_server(() => {
+    (ear, sound) = ("2 1 1.5", "8 1 1.5")
+    expect_ok(sized_home + ["open east_arch 54"])
+    expect figures(ask(ear, sound, relaxed)) == around_the_edge
+    expect_ok(["room shed 20 0 0 24 4 3"])
+    wait(1.2s)
+    expect hear_earlier(ear, sound) == around_the_edge
+
+    expect_ok(["open east_arch 53"])  // Its loss is still 10 dB.
+    expect hear_earlier(ear, sound) == around_the_edge
+    wait(1.2s)
+    expect ask(ear, sound, hurried) == "missed sound"
   })
 }
 
