@@ -1,11 +1,12 @@
 // Spends one frame's time on its calls, navigation cues first. The caller supplies the time at each
 // step, and sends the replies.
-import ./paths { Walk }
+import ./answers { Answer, Answers }
 import ./route { Route }
 import ./search { Search }
 import ./sight
 import ./space { Point }
-import ./world { Door, DoorId, Place, Source, World }
+import ./world { Place, Source, World }
+import ./paths
 
 // How many leads are followed between two looks at the clock.
 const leads_per_step = 8
@@ -20,76 +21,6 @@ pub type Importance = navigation | background
 
 // A game's question about one source.
 pub data Call { name: Text, importance: Importance, deadline: MonotonicTime, at: Point }
-
-// What was worked out for a source. It has no route if it can't be heard.
-pub data Answer {
-  listener: Place,
-  source: Source,
-  route: Route?,
-  made: MonotonicTime,
-  outdated: MonotonicTime? = none,  // when a door first changed after that
-}
-
-// The latest answer for each sound, by its name.
-pub type Answers = Map<Text, Answer>
-
-// A door has changed. That gives no more time to an answer that was outdated already.
-pub fn outdate(edit answers: Answers, now: MonotonicTime) {
-  claim only_outdates(old answers, answers, now)
-
-  for _, edit answer in answers {
-    invariant every name, was in old answers {
-      answers.get(name) == if _rest.has(name) { was } else { was.after_change(now) }
-    }
-
-    answer.outdated = answer.outdated else now
-  }
-}
-
-spec fn Answer.after_change(self, now: MonotonicTime) -> Answer {
-  Answer { ..self, outdated: @outdated else now }
-}
-
-pub spec fn only_outdates(before: Answers, after: Answers, now: MonotonicTime) -> Bool {
-  every name: Text { after.get(name) == before.get(name)?.after_change(now) }
-}
-
-// An answer that names a removed door would point at what's now wall. Every other answer stays, but
-// is outdated.
-pub fn forget_door(edit answers: Answers, removed: DoorId, now: MonotonicTime) {
-  claim only_forgets_door(old answers, answers, removed, now)
-
-  answers.retain((_, answer) => answer.route?.opening?.door != removed)
-  spec kept = answers
-  for _, edit answer in answers {
-    invariant every name, was in kept {
-      answers.get(name) == if _rest.has(name) { was } else { was.after_removing(removed) }
-    }
-
-    answer.route = answer.route?.after_removing(removed)
-  }
-
-  outdate(edit answers, now)
-}
-
-spec fn Answer.after_removing(self, removed: DoorId) -> Answer {
-  Answer { ..self, route: @route?.after_removing(removed) }
-}
-
-pub spec fn only_forgets_door(
-  before: Answers,
-  after: Answers,
-  removed: DoorId,
-  now: MonotonicTime,
-) -> Bool {
-  every name: Text {
-    if before.get(name) is some(was) and was.route?.opening?.door != removed {
-      after.get(name) == was.after_removing(removed).after_change(now)
-    } else {
-      not after.has(name)
-    }
-  }
-}
 
 pub type Outcome =
   | fresh(answer: Answer, is_late: Bool)
@@ -179,7 +110,7 @@ pub spec fn is_fair(
     :earlier(answer, age) => {
       may_go_without
         and earlier.get(call.name) == answer
-        and answer.has_rooms_of(world, listener, call)
+        and answer.fits_rooms(world, listener, call.at)
         and answer.is_recent_enough(now)
         and age == now - answer.made
     }
@@ -187,7 +118,7 @@ pub spec fn is_fair(
       may_go_without
         and world.rooms.any(room => room.bounds.holds(call.at))
         and not (earlier.get(call.name) is some(answer)
-          and answer.has_rooms_of(world, listener, call)
+          and answer.fits_rooms(world, listener, call.at)
           and answer.is_recent_enough(now))
     }
     :outside => not world.rooms.any(room => room.bounds.holds(call.at))
@@ -202,50 +133,6 @@ spec fn is_near_and_clear(world: World, listener: Place, at: Point) -> Bool {
     or (world.is_next_door(listener, source) and sight.is_in_plain_view(world, listener, source))
 }
 
-pub spec fn Answer.heard(self) -> Walk? { @route.map(route => route.walk()) }
-
-pub spec fn Answer.door(self, world: World) -> Door? { world.doors.get(try @route?.opening?.door) }
-
-pub spec fn Answer.is_right(self, world: World) -> Bool {
-  heard = @heard()
-  straight = paths.start(@listener).to(@source.at)
-  world.are_rooms_of_sound(@source.rooms, @source.at)
-    and paths.is_loudest(world, @listener, @source, heard)
-    and (not @source.rooms.has(@listener.room) or heard is none or heard == straight)
-    and (@source.rooms.has(@listener.room)
-      or not sight.is_in_plain_view(world, @listener, @source)
-      or (heard is some(walk) and paths.is_unobstructed(world, @listener, @source, walk)))
-}
-
-// True if working the sound out again, for the same places, couldn't make it louder.
-pub spec fn Answer.is_loud_enough(self, world: World) -> Bool {
-  paths.none_is_louder(world, @listener, @source, @heard())
-}
-
-pub proof fn renumbering_keeps_loudness(
-  world: World,
-  answers: Answers,
-  removed: DoorId,
-  now: MonotonicTime,
-) {
-  claim every _, answer in answers {
-    if answer.is_loud_enough(world) {
-      answer.after_removing(removed).after_change(now).is_loud_enough(world)
-    }
-  }
-}
-
-// True if a sound from another room has a door of the listener's room as its opening, and no other
-// sound has one. Unlike `is_right`, this stays true as the world changes.
-pub spec fn Answer.has_real_opening(self, world: World) -> Bool {
-  route = @route else return true
-  if @source.rooms.has(@listener.room) {
-    route.opening is none
-  } else {
-    paths.enters_by_door(world, @listener, route.walk()) and route.walk().is_decided()
-  }
-}
-
 pub proof fn fresh_answer_has_real_opening(world: World, outcome: Outcome) {
   require if outcome is :fresh(answer, _) { answer.is_right(world) }
   claim if outcome is :fresh(answer, _) { answer.has_real_opening(world) }
@@ -255,17 +142,6 @@ pub proof fn fresh_answer_has_real_opening(world: World, outcome: Outcome) {
       and not answer.source.rooms.has(answer.listener.room) {
     paths.arrives_through_a_door(world, answer.listener, answer.source, route.walk())
   }
-}
-
-// True if the listener and the source are in the rooms that this was worked out for.
-pub spec fn Answer.has_rooms_of(self, world: World, listener: Place, call: Call) -> Bool {
-  @listener.room == listener.room and world.are_rooms_of_sound(@source.rooms, call.at)
-}
-
-// True unless a door changed after this was worked out, and a second or more ago.
-spec fn Answer.is_recent_enough(self, now: MonotonicTime) -> Bool {
-  changed = @outdated else return true
-  now - changed < 1000ms
 }
 
 // Replies to the next call, or else searches a little further for it. Given `max_routes`, it only

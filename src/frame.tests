@@ -199,8 +199,8 @@ test "an outdated answer ends at just a second, even partway through a frame" {
   var game = Game {}
   rain = ask("rain", :background, 0, 39)
   _ = game.play([Call { ..rain, deadline: time(50) }])
-  outdate(edit game.answers, time(5000))
-  outdate(edit game.answers, time(5500))
+  answers.outdate(edit game.answers, time(5000))
+  answers.outdate(edit game.answers, time(5500))
   expect game.play([rain], 5999)[0].outcome is :earlier(_, _)
 
   // This cue takes one step.

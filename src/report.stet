@@ -1,7 +1,8 @@
 // Words the reply to a call.
 import ./acoustics
+import ./answers { Answer, Answers }
 import ./crossing
-import ./frame { Answer, Answers, Call, Outcome }
+import ./frame { Call, Outcome }
 import ./paths
 import ./route { Route }
 import ./sight
@@ -168,7 +169,7 @@ pub proof fn closing_sends_nothing_louder(
     frame.is_fair(it.world, listener, it.earlier, it.call, it.outcome, it.now)
   }
 
-  require every _, answer in before.earlier { answer.is_loud_enough(before.world) }
+  require every _, answer in before.earlier { answer.cannot_get_louder(before.world) }
 
   require paths.only_closes_or_removes(before.world, after.world)
   require before.outcome.answer() == was

@@ -2,7 +2,8 @@
 import net
 import tasks
 import server/listener { Connection }
-import ./frame { Answers, Call, Frame, goes_before, is_fair, fresh_answer_has_real_opening }
+import ./answers { Answers }
+import ./frame { Call, Frame, goes_before, is_fair, fresh_answer_has_real_opening }
 import ./line { LargeSearches, Line, Ticket }
 import ./parse
 import ./paths
@@ -44,7 +45,7 @@ type Game {
   claim every name, call in @calls { call.name == name }
   claim every _, answer in @answers { answer.has_real_opening(@world) }
   // Reusing a quieter answer would make its sound jump up later, when no door had opened.
-  claim every _, answer in @answers { answer.is_loud_enough(@world) }
+  claim every _, answer in @answers { answer.cannot_get_louder(@world) }
 
 type Command = room | door | open | close | remove | ask | frame
 
@@ -98,8 +99,8 @@ fn Game.run(
   claim if command is :remove {
     if arguments.size == 1 and door is some(id) {
       @world.doors == (old @world).doors.without(id)
-        and @world.has_rooms_of(old @world)
-        and frame.only_forgets_door(old @answers, @answers, id, now)
+        and @world.has_same_rooms_as(old @world)
+        and answers.only_forgets_door(old @answers, @answers, id, now)
     } else {
       fails Refusal and identical(self, old self)
     }
@@ -130,7 +131,7 @@ fn Game.run(
     if @world.doors == old @world.doors {
       identical(@answers, old @answers)
     } else if paths.only_closes(old @world, @world) {
-      frame.only_outdates(old @answers, @answers, now)
+      answers.only_outdates(old @answers, @answers, now)
     } else {
       @answers.is_empty()
     }
@@ -160,7 +161,7 @@ fn Game.run(
     :room => {
       room = parse.room(arguments)
       @world.add_room(room.name, room.bounds)
-      proof answers_stay_loud_enough(old @world, @world, @answers)
+      proof closing_makes_no_answer_louder(old @world, @world, @answers)
     }
     :door => {
       @world.add_door(parse.door(arguments))
@@ -191,24 +192,24 @@ spec fn percent_asked_for(command: Command, arguments: [Str]) -> Percent? {
 fn Game.swing_door(edit self, swing: parse.Swing, now: MonotonicTime) {
   door = @world.door_named(swing.door)
   if swing.open > @world.doors[door].open { @answers.clear() }
-  if swing.open < @world.doors[door].open { frame.outdate(edit @answers, now) }
+  if swing.open < @world.doors[door].open { answers.outdate(edit @answers, now) }
   @world.swing_door(door, swing.open)
-  proof answers_stay_loud_enough(old @world, @world, @answers)
+  proof closing_makes_no_answer_louder(old @world, @world, @answers)
 }
 
 fn Game.remove_door(edit self, id: DoorId, now: MonotonicTime) {
   require id < @world.doors.size
 
   @world.remove_door(id)
-  proof answers_stay_loud_enough(old @world, @world, @answers)
-  proof frame.renumbering_keeps_loudness(@world, @answers, id, now)
-  frame.forget_door(edit @answers, id, now)
+  proof closing_makes_no_answer_louder(old @world, @world, @answers)
+  proof answers.renumbering_keeps_loudness(@world, @answers, id, now)
+  answers.forget_door(edit @answers, id, now)
 }
 
-proof fn answers_stay_loud_enough(before: World, after: World, answers: Answers) {
+proof fn closing_makes_no_answer_louder(before: World, after: World, answers: Answers) {
   claim every _, answer in answers {
-    if paths.only_closes_or_removes(before, after) and answer.is_loud_enough(before) {
-      answer.is_loud_enough(after)
+    if paths.only_closes_or_removes(before, after) and answer.cannot_get_louder(before) {
+      answer.cannot_get_louder(after)
     }
   } by {
     paths.closing_is_never_louder(before, after, answer.listener, answer.source, answer.heard())
@@ -284,7 +285,7 @@ fn Game.run_frame(edit self, edit connection: Connection, arguments: [Str]) -> L
   loop {
     invariant every name, answer in frame.given {
       answer.has_real_opening(@world)
-        and answer.is_loud_enough(@world)
+        and answer.cannot_get_louder(@world)
         and any call in ordered[..frame.answered] { call.name == name }
     }
 

@@ -117,7 +117,7 @@ pub fn World.swing_door(edit self, id: DoorId, open: Percent) {
 pub fn World.remove_door(edit self, id: DoorId) {
   require id < @doors.size
 
-  claim @doors == (old @doors).without(id) and @has_rooms_of(old self)
+  claim @doors == (old @doors).without(id) and @has_same_rooms_as(old self)
 
   @doors.remove(id)
   for edit room in @rooms { room.remove_door(id) }
@@ -136,7 +136,7 @@ fn Room.remove_door(edit self, id: DoorId) {
 }
 
 // True if the rooms are the same, apart from the doors that they list.
-pub spec fn World.has_rooms_of(self, other: World) -> Bool {
+pub spec fn World.has_same_rooms_as(self, other: World) -> Bool {
   @rooms.size == other.rooms.size and every id, room in @rooms {
     room.name == other.rooms[id].name and room.bounds == other.rooms[id].bounds
   }
