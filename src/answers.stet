@@ -1,11 +1,17 @@
-// What was worked out for each sound, and what becomes of it as the doors change.
+// What was worked out for each sound, and how long that may be reused as an earlier answer. All of
+// the rules for keeping, outdating and dropping answers are here.
+part proofs/answers
+
 import ./paths { Walk }
 import ./route { Route }
 import ./sight
 import ./space { Point }
-import ./world { Door, DoorId, Place, Source, World }
+import ./world { Door, DoorId, Percent, Place, Source, World }
 
-// It has no route if it can't be heard.
+// How long an answer may still be reused after a door closes any further, or is removed.
+const reuse_after_change = 1s
+
+// What was worked out for a source. It has no route if it can't be heard.
 pub data Answer {
   listener: Place,
   source: Source,
@@ -57,76 +63,104 @@ pub spec fn Answer.is_recent_enough(self, now: MonotonicTime) -> Bool {
   now - changed < 1000ms
 }
 
-// The latest answer for each sound, by its name.
-pub type Answers = Map<Text, Answer>
+// The answer that one frame gave each sound.
+pub type Answers { pub readonly by_name: Map<Text, Answer> = Map() }
 
-// A door has changed. That gives no more time to an answer that was outdated already.
-pub fn outdate(edit answers: Answers, now: MonotonicTime) {
-  claim only_outdates(old answers, answers, now)
+pub fn Answers.new() -> Answers { Answers {} }
 
-  for _, edit answer in answers {
-    invariant every name, was in old answers {
-      answers.get(name) == if _rest.has(name) { was } else { was.after_change(now) }
+pub fn Answers.keep(edit self, name: Str, answer: Answer) { @by_name.put(name, answer) }
+
+// A sound's answer can't be reused if a door changed too long ago. Nor can it once the listener or
+// the source has changed rooms, since it would name the wrong door.
+pub fn Answers.reusable(
+  self,
+  name: Str,
+  listener: Place,
+  source: Source,
+  now: MonotonicTime,
+) -> read Answer? {
+  answer = try @by_name.get(name)
+  if answer.outdated is some(since) and now - since >= reuse_after_change { return none }
+
+  fits = answer.listener.room == listener.room
+    and answer.source.rooms.all(room => source.rooms.has(room))
+    and source.rooms.all(room => answer.source.rooms.has(room))
+  if fits { answer } else { none }
+}
+
+// A new way through may make any sound louder. Reusing a quieter answer would make its sound jump
+// up later, when no door had opened.
+pub fn Answers.note_door_added(edit self) { @by_name.clear() }
+
+// A door that opens further is a new way through too.
+pub fn Answers.note_door_swung(edit self, from: Percent, to: Percent, now: MonotonicTime) {
+  if to > from { @by_name.clear() }
+  if to < from { @outdate(now) }
+}
+
+// An answer that names a removed door would point at what's now wall. The others stay.
+pub fn Answers.note_door_removed(edit self, removed: DoorId, now: MonotonicTime) {
+  claim are_left_by_removal(old self, self, removed, now)
+
+  @by_name.retain((_, answer) => answer.route?.opening?.door != removed)
+  @renumber(removed)
+  @outdate(now)
+}
+
+fn Answers.outdate(edit self, now: MonotonicTime) {
+  claim are_outdated(old self, self, now)
+
+  for _, edit answer in @by_name {
+    invariant every name, was in old @by_name {
+      @by_name.get(name) == if _rest.has(name) { was } else { was.after_change(now) }
     }
 
     answer.outdated = answer.outdated else now
   }
 }
 
-spec fn Answer.after_change(self, now: MonotonicTime) -> Answer {
-  Answer { ..self, outdated: @outdated else now }
-}
+fn Answers.renumber(edit self, removed: DoorId) {
+  claim every name: Text {
+    @by_name.get(name) == (old @by_name).get(name)?.renumbered(removed)
+  }
 
-pub spec fn only_outdates(before: Answers, after: Answers, now: MonotonicTime) -> Bool {
-  every name: Text { after.get(name) == before.get(name)?.after_change(now) }
-}
-
-// An answer that names a removed door would point at what's now wall. Every other answer stays, but
-// is outdated.
-pub fn forget_door(edit answers: Answers, removed: DoorId, now: MonotonicTime) {
-  claim only_forgets_door(old answers, answers, removed, now)
-
-  answers.retain((_, answer) => answer.route?.opening?.door != removed)
-  spec kept = answers
-  for _, edit answer in answers {
-    invariant every name, was in kept {
-      answers.get(name) == if _rest.has(name) { was } else { was.after_removing(removed) }
+  for _, edit answer in @by_name {
+    invariant every name, was in old @by_name {
+      @by_name.get(name) == if _rest.has(name) { was } else { was.renumbered(removed) }
     }
 
     answer.route = answer.route?.after_removing(removed)
   }
-
-  outdate(edit answers, now)
 }
 
-spec fn Answer.after_removing(self, removed: DoorId) -> Answer {
+// An answer has the time of the first change to any door, so a later one gives it no more time.
+spec fn Answer.after_change(self, now: MonotonicTime) -> Answer {
+  Answer { ..self, outdated: @outdated else now }
+}
+
+spec fn Answer.renumbered(self, removed: DoorId) -> Answer {
   Answer { ..self, route: @route?.after_removing(removed) }
 }
 
-pub spec fn only_forgets_door(
+// True if every answer is kept, and knows of a change.
+pub spec fn are_outdated(before: Answers, after: Answers, now: MonotonicTime) -> Bool {
+  every name: Text {
+    after.by_name.get(name) == before.by_name.get(name)?.after_change(now)
+  }
+}
+
+// True if just the answers that don't name the removed door are kept, renumbered and outdated.
+pub spec fn are_left_by_removal(
   before: Answers,
   after: Answers,
   removed: DoorId,
   now: MonotonicTime,
 ) -> Bool {
   every name: Text {
-    if before.get(name) is some(was) and was.route?.opening?.door != removed {
-      after.get(name) == was.after_removing(removed).after_change(now)
+    if before.by_name.get(name) is some(was) and was.route?.opening?.door != removed {
+      after.by_name.get(name) == was.renumbered(removed).after_change(now)
     } else {
-      not after.has(name)
-    }
-  }
-}
-
-pub proof fn renumbering_keeps_loudness(
-  world: World,
-  answers: Answers,
-  removed: DoorId,
-  now: MonotonicTime,
-) {
-  claim every _, answer in answers {
-    if answer.cannot_get_louder(world) {
-      answer.after_removing(removed).after_change(now).cannot_get_louder(world)
+      not after.by_name.has(name)
     }
   }
 }

@@ -14,9 +14,6 @@ const leads_per_step = 8
 // The search for a background sound stops this long before its deadline, to leave time to reply.
 const time_to_reply = 250us
 
-// How long an answer may still be reused after a door closes any further, or is removed.
-const reuse_after_change = 1s
-
 pub type Importance = navigation | background
 
 // A game's question about one source.
@@ -43,7 +40,7 @@ pub type Frame {
   pub readonly calls: List<Call>,  // in the order that they're answered
   pub readonly answered: Size = 0,
   pub readonly earlier: Answers,  // what the last frame gave
-  pub readonly given: Answers = Map(),
+  pub readonly given: Answers = Answers(),
   has_begun_call: Bool = false,  // whether the next call to be answered has had a step already
 }
   claim @answered <= @calls.size
@@ -70,7 +67,7 @@ pub fn Frame.new(
   claim identical(result.search.world, world) and result.search.listener == listener
   claim result.search.work_left() <= 32_000_000
   claim keeps_ties(result.calls, old calls, goes_before)
-  claim identical(result.earlier, old earlier) and result.given.is_empty()
+  claim identical(result.earlier, old earlier) and result.given.by_name.is_empty()
 
   calls.sort_by(call => (call.importance is :background, call.deadline))
   Frame { search: Search(world, listener), calls, earlier }
@@ -109,7 +106,7 @@ pub spec fn is_fair(
     }
     :earlier(answer, age) => {
       may_go_without
-        and earlier.get(call.name) == answer
+        and earlier.by_name.get(call.name) == answer
         and answer.fits_rooms(world, listener, call.at)
         and answer.is_recent_enough(now)
         and age == now - answer.made
@@ -117,7 +114,7 @@ pub spec fn is_fair(
     :missed => {
       may_go_without
         and world.rooms.any(room => room.bounds.holds(call.at))
-        and not (earlier.get(call.name) is some(answer)
+        and not (earlier.by_name.get(call.name) is some(answer)
           and answer.fits_rooms(world, listener, call.at)
           and answer.is_recent_enough(now))
     }
@@ -177,11 +174,11 @@ pub fn Frame.step(edit self, now: MonotonicTime, max_routes: Size? = none) -> St
 
   // What's kept for the next frame is exactly the answers that were replied with.
   claim every name: Text {
-    @given.get(name)
+    @given.by_name.get(name)
       == if result is :replied(call, outcome) and call.name == name {
-        outcome.answer() else (old @given).get(name)
+        outcome.answer() else (old @given.by_name).get(name)
       } else {
-        (old @given).get(name)
+        (old @given.by_name).get(name)
       }
   }
 
@@ -201,7 +198,7 @@ pub fn Frame.step(edit self, now: MonotonicTime, max_routes: Size? = none) -> St
     return :searched
   }
 
-  if outcome is :fresh(answer, _) | :earlier(answer, _) { @given.put(call.name, answer) }
+  if outcome is :fresh(answer, _) | :earlier(answer, _) { @given.keep(call.name, answer) }
   @answered += 1
   @has_begun_call = false
   :replied(call, outcome)
@@ -230,21 +227,13 @@ fn Frame.outcome(self, call: Call, now: MonotonicTime) -> Outcome? {
     :heard(loudest) => loudest
     :silent => none
     :unknown if has_time => return none
-    :unknown => return @fall_back(call.name, source, now)
+    :unknown => {
+      answer = @earlier.reusable(call.name, @search.listener, source, now) else return :missed
+      return :earlier(answer, now - answer.made)
+    }
   }
 
   :fresh(Answer { listener: @search.listener, source, route, made: now }, now >= call.deadline)
-}
-
-// Once the listener or the source has changed rooms, an earlier answer would name the wrong door.
-fn Frame.fall_back(self, name: Str, source: Source, now: MonotonicTime) -> Outcome {
-  answer = @earlier.get(name) else return :missed
-  if answer.outdated is some(since) and now - since >= reuse_after_change { return :missed }
-
-  fits = answer.listener.room == @search.listener.room
-    and answer.source.rooms.all(room => source.rooms.has(room))
-    and source.rooms.all(room => answer.source.rooms.has(room))
-  if fits { :earlier(answer, now - answer.made) } else { :missed }
 }
 
 fn Call.may_search(self, now: MonotonicTime) -> Bool {

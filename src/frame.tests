@@ -35,7 +35,7 @@ fn summary(replies: [Reply]) -> List<Text> {
   })
 }
 
-data Game { world: World = corridor(40), answers: Answers = Map() }
+data Game { world: World = corridor(40), answers: Answers = Answers() }
 
 fn Game.play(edit self, calls: [Call], start_ms: Int = 0, listener: Place = ear) -> List<Reply> {
   var frame = Frame(@world, listener, copy calls, @answers)
@@ -109,7 +109,7 @@ test "a cue in plain view takes no searching, even after a call that did" {
   world.add_room("side", box(10, 10, 20, 20))
   world.add_door(new_door("side", "r1", "side", point(15, 10)))
   hidden = Call { ..ask("hidden", :navigation, 1, 0), at: point(15, 15) }
-  var frame = Frame(world, ear, [hidden, ask("exit", :navigation, 2, 39)], Map())
+  var frame = Frame(world, ear, [hidden, ask("exit", :navigation, 2, 39)], Answers())
   expect frame.step(time(0)) is :searched
   while frame.answered == 0 { _ = frame.step(time(0)) }
   expect frame.step(time(0)) is :replied(_, :fresh(_, false))
@@ -131,7 +131,7 @@ test "with no time, a far sound in plain view goes without, or else comes straig
 test "a search that's too large waits, and background sounds still get their replies in time" {
   world = corridor(40)
   calls: List<Call> = [ask("exit", :navigation, 1, 20), ask("wind", :background, 50, 39)]
-  var frame = Frame(world, ear, calls, Map())
+  var frame = Frame(world, ear, calls, Answers())
   expect frame.step(time(0), 2) is :searched
   expect frame.step(time(1), 2) is :needs_memory and frame.step(time(20), 2) is :needs_memory
 
@@ -199,8 +199,8 @@ test "an outdated answer ends at just a second, even partway through a frame" {
   var game = Game {}
   rain = ask("rain", :background, 0, 39)
   _ = game.play([Call { ..rain, deadline: time(50) }])
-  answers.outdate(edit game.answers, time(5000))
-  answers.outdate(edit game.answers, time(5500))
+  game.answers.note_door_swung(100, 50, time(5000))
+  game.answers.note_door_swung(50, 0, time(5500))
   expect game.play([rain], 5999)[0].outcome is :earlier(_, _)
 
   // This cue takes one step.
@@ -238,5 +238,5 @@ test "a sound that a frame leaves out is forgotten" {
   var game = Game {}
   _ = game.play([ask("rain", :background, 5, 2), ask("bang", :background, 5, 2)])
   _ = game.play([ask("rain", :background, 0, 2)], 16)
-  expect game.answers.keys() == ["rain"]
+  expect game.answers.by_name.keys() == ["rain"]
 }

@@ -169,11 +169,11 @@ pub proof fn closing_sends_nothing_louder(
     frame.is_fair(it.world, listener, it.earlier, it.call, it.outcome, it.now)
   }
 
-  require every _, answer in before.earlier { answer.cannot_get_louder(before.world) }
+  require every _, answer in before.earlier.by_name { answer.cannot_get_louder(before.world) }
 
   require paths.only_closes_or_removes(before.world, after.world)
   require before.outcome.answer() == was
-  require if after.earlier.get(after.call.name) is some(kept) {
+  require if after.earlier.by_name.get(after.call.name) is some(kept) {
     kept.route?.attenuation == was.route?.attenuation
   }
 

@@ -40,12 +40,11 @@ pub fn line_for_large_searches(memory_limit: Size) -> Line {
 type Game {
   world: World = World(),
   calls: Map<Text, Call> = Map(),  // by name, waiting for the next frame
-  answers: Answers = Map(),        // from the last frame, while they may be reused
+  answers: Answers = Answers(),    // from the last frame, while they may be reused
 }
   claim every name, call in @calls { call.name == name }
-  claim every _, answer in @answers { answer.has_real_opening(@world) }
-  // Reusing a quieter answer would make its sound jump up later, when no door had opened.
-  claim every _, answer in @answers { answer.cannot_get_louder(@world) }
+  claim every _, answer in @answers.by_name { answer.has_real_opening(@world) }
+  claim every _, answer in @answers.by_name { answer.cannot_get_louder(@world) }
 
 type Command = room | door | open | close | remove | ask | frame
 
@@ -100,7 +99,7 @@ fn Game.run(
     if arguments.size == 1 and door is some(id) {
       @world.doors == (old @world).doors.without(id)
         and @world.has_same_rooms_as(old @world)
-        and answers.only_forgets_door(old @answers, @answers, id, now)
+        and answers.are_left_by_removal(old @answers, @answers, id, now)
     } else {
       fails Refusal and identical(self, old self)
     }
@@ -121,8 +120,8 @@ fn Game.run(
 
   // An answer that's kept names the same door as it did.
   claim if command is :remove {
-    every name, answer in @answers {
-      (old @answers).get(name) is some(was) and answer.door(@world) == was.door(old @world)
+    every name, answer in @answers.by_name {
+      (old @answers.by_name).get(name) is some(was) and answer.door(@world) == was.door(old @world)
     }
   }
 
@@ -131,16 +130,16 @@ fn Game.run(
     if @world.doors == old @world.doors {
       identical(@answers, old @answers)
     } else if paths.only_closes(old @world, @world) {
-      answers.only_outdates(old @answers, @answers, now)
+      answers.are_outdated(old @answers, @answers, now)
     } else {
-      @answers.is_empty()
+      @answers.by_name.is_empty()
     }
   }
 
   // However a door changes, each answer that's kept knows when it was first outdated.
   claim if @world.doors != old @world.doors {
-    every name, answer in @answers {
-      (old @answers).get(name) is some(was) and answer.outdated == (was.outdated else now)
+    every name, answer in @answers.by_name {
+      (old @answers.by_name).get(name) is some(was) and answer.outdated == (was.outdated else now)
     }
   }
 
@@ -161,11 +160,11 @@ fn Game.run(
     :room => {
       room = parse.room(arguments)
       @world.add_room(room.name, room.bounds)
-      proof closing_makes_no_answer_louder(old @world, @world, @answers)
+      proof answers.closing_makes_none_louder(old @world, @world, @answers)
     }
     :door => {
       @world.add_door(parse.door(arguments))
-      @answers.clear()
+      @answers.note_door_added()
     }
     :open => @swing_door(parse.open(arguments), now)
     :close => @swing_door(parse.close(arguments), now)
@@ -191,29 +190,18 @@ spec fn percent_asked_for(command: Command, arguments: [Str]) -> Percent? {
 
 fn Game.swing_door(edit self, swing: parse.Swing, now: MonotonicTime) {
   door = @world.door_named(swing.door)
-  if swing.open > @world.doors[door].open { @answers.clear() }
-  if swing.open < @world.doors[door].open { answers.outdate(edit @answers, now) }
+  @answers.note_door_swung(@world.doors[door].open, swing.open, now)
   @world.swing_door(door, swing.open)
-  proof closing_makes_no_answer_louder(old @world, @world, @answers)
+  proof answers.closing_makes_none_louder(old @world, @world, @answers)
 }
 
 fn Game.remove_door(edit self, id: DoorId, now: MonotonicTime) {
   require id < @world.doors.size
 
   @world.remove_door(id)
-  proof closing_makes_no_answer_louder(old @world, @world, @answers)
+  proof answers.closing_makes_none_louder(old @world, @world, @answers)
   proof answers.renumbering_keeps_loudness(@world, @answers, id, now)
-  answers.forget_door(edit @answers, id, now)
-}
-
-proof fn closing_makes_no_answer_louder(before: World, after: World, answers: Answers) {
-  claim every _, answer in answers {
-    if paths.only_closes_or_removes(before, after) and answer.cannot_get_louder(before) {
-      answer.cannot_get_louder(after)
-    }
-  } by {
-    paths.closing_is_never_louder(before, after, answer.listener, answer.source, answer.heard())
-  }
+  @answers.note_door_removed(id, now)
 }
 
 fn Game.add_call(edit self, call: Call) {
@@ -253,8 +241,8 @@ fn Game.run_frame(edit self, edit connection: Connection, arguments: [Str]) -> L
   // What's kept is the answer that each of this frame's sounds got, and nothing else.
   claim if succeeds {
     (every report.line(_, _, call, outcome) returned _ {
-      @answers.get(call.name) == outcome.answer()
-    }) and every name, _ in @answers { (old @calls).has(name) }
+      @answers.by_name.get(call.name) == outcome.answer()
+    }) and every name, _ in @answers.by_name { (old @calls).has(name) }
   }
 
   claim if fails Refusal(_) {
@@ -276,21 +264,21 @@ fn Game.run_frame(edit self, edit connection: Connection, arguments: [Str]) -> L
   place = @world.locate(pose.at) else fail Refusal.listener_outside
 
   // Replies are sent in batches, but none waits for a search, and no cue for a background sound.
-  var frame = Frame(@world, place, calls, replace(edit @answers, Map())), replies = List<u8>()
+  var frame = Frame(@world, place, calls, replace(edit @answers, Answers())), replies = List<u8>()
   var max_routes: Size? = small_search_routes, ticket: Ticket? = none
   spec ordered = frame.calls
   prove every call in ordered { (old @calls).get(call.name) == call }
   prove ordered.all_distinct(call => call.name)
   prove every _, asked in old @calls { ordered.has(asked) }
   loop {
-    invariant every name, answer in frame.given {
+    invariant every name, answer in frame.given.by_name {
       answer.has_real_opening(@world)
         and answer.cannot_get_louder(@world)
         and any call in ordered[..frame.answered] { call.name == name }
     }
 
     invariant every report.line(_, _, call, outcome) returned _ {
-      ordered[..frame.answered].has(call) and frame.given.get(call.name) == outcome.answer()
+      ordered[..frame.answered].has(call) and frame.given.by_name.get(call.name) == outcome.answer()
     }
 
     invariant every asked in ordered[..frame.answered] {
