@@ -133,14 +133,6 @@ pub proof fn fewer_rooms_are_never_louder(
   claim none_is_louder(world, listener, b, heard)
 }
 
-// True if the worlds differ only in that some doors are less open `after`.
-pub spec fn only_closes(before: World, after: World) -> Bool {
-  after.doors.size == before.doors.size and every id, door in before.doors {
-    after.doors[id].open <= door.open
-      and after.doors[id] == Door { ..door, open: after.doors[id].open }
-  }
-}
-
 // True if each door that's there `after` was there before, and was at least as open.
 pub spec fn only_closes_or_removes(before: World, after: World) -> Bool {
   every door in after.doors { before.doors.any(was => closes_to(was, door)) }

@@ -1,4 +1,6 @@
 // Handles one game's connection: it reads each line, carries it out, and sends the reply.
+part commands
+
 import net
 import tasks
 import server/listener { Connection }
@@ -9,7 +11,7 @@ import ./parse
 import ./paths
 import ./refusal { Refusal }
 import ./report
-import ./world { Door, DoorId, Percent, World }
+import ./world { Door, DoorId, NewDoor, Percent, World }
 
 const max_line_size = 512
 const max_calls_per_frame = 1024
@@ -46,8 +48,6 @@ type Game {
   claim every _, answer in @answers.by_name { answer.has_real_opening(@world) }
   claim every _, answer in @answers.by_name { answer.cannot_get_louder(@world) }
 
-type Command = room | door | open | close | remove | ask | frame
-
 pub fn handle_connection(edit connection: Connection) {
   claim never uses LargeSearches.join except [Game.run_frame]
 
@@ -74,140 +74,6 @@ pub fn handle_connection(edit connection: Connection) {
       connection.flush()
     }
   }
-}
-
-fn Game.run(
-  edit self,
-  edit connection: Connection,
-  command: Command,
-  arguments: [Str],
-  now: MonotonicTime,
-) {
-  // `open` and `close` move the door that they name, and no other, to where they say.
-  spec door = (old @world).doors.find_where(door => door.name == arguments.first())
-  spec percent = percent_asked_for(command, arguments)
-  claim if door is some(id) and percent is some(open) {
-    @world.doors == (old @world).doors.with_item_at(id, Door { ..(old @world).doors[id], open })
-  }
-
-  claim if command is :open | :close and (door is none or percent is none) {
-    fails Refusal and @world.doors == old @world.doors
-  }
-
-  // `remove` takes out the door that it names, and no other.
-  claim if command is :remove {
-    if arguments.size == 1 and door is some(id) {
-      @world.doors == (old @world).doors.without(id)
-        and @world.has_same_rooms_as(old @world)
-        and answers.are_left_by_removal(old @answers, @answers, id, now)
-    } else {
-      fails Refusal and identical(self, old self)
-    }
-  }
-
-  // So these are what `report.closing_sends_nothing_louder` is about.
-  claim if command is :close
-      or (door is some(id) and percent is some(open) and open <= (old @world).doors[id].open) {
-    paths.only_closes(old @world, @world)
-  }
-
-  claim if command is :remove or paths.only_closes(old @world, @world) {
-    paths.only_closes_or_removes(old @world, @world)
-  }
-
-  claim if command is not :room | :door | :remove { @world.rooms == old @world.rooms }
-  claim if command is :ask | :frame { identical(@world, old @world) }
-
-  // An answer that's kept names the same door as it did.
-  claim if command is :remove {
-    every name, answer in @answers.by_name {
-      (old @answers.by_name).get(name) is some(was) and answer.door(@world) == was.door(old @world)
-    }
-  }
-
-  // Otherwise, the last frame's answers are forgotten just when a door opens further or is added.
-  claim if command is not :frame | :remove {
-    if @world.doors == old @world.doors {
-      identical(@answers, old @answers)
-    } else if paths.only_closes(old @world, @world) {
-      answers.are_outdated(old @answers, @answers, now)
-    } else {
-      @answers.by_name.is_empty()
-    }
-  }
-
-  // However a door changes, each answer that's kept knows when it was first outdated.
-  claim if @world.doors != old @world.doors {
-    every name, answer in @answers.by_name {
-      (old @answers.by_name).get(name) is some(was) and answer.outdated == (was.outdated else now)
-    }
-  }
-
-  claim if command is :room | :ask or fails Refusal(_) { identical(@answers, old @answers) }
-
-  // A call that's accepted waits, as it was read, until a frame answers it.
-  claim if command is :ask and succeeds {
-    last parse.ask(arguments, _) returned call and @calls.get(call.name) == call
-  }
-
-  claim if command is not :frame {
-    every name, call in old @calls { @calls.get(name) == call }
-  }
-
-  claim Game.run_frame.calls.size == Int(command is :frame)
-
-  match command {
-    :room => {
-      room = parse.room(arguments)
-      @world.add_room(room.name, room.bounds)
-      proof answers.closing_makes_none_louder(old @world, @world, @answers)
-    }
-    :door => {
-      @world.add_door(parse.door(arguments))
-      @answers.note_door_added()
-    }
-    :open => @swing_door(parse.open(arguments), now)
-    :close => @swing_door(parse.close(arguments), now)
-    :remove => @remove_door(@world.door_named(parse.remove(arguments)), now)
-    :ask => return @add_call(parse.ask(arguments, now))
-    :frame => {
-      unsent = @run_frame(edit connection, arguments)
-      return connection.send(unsent)
-    }
-  }
-
-  connection.send("ok\n")
-}
-
-spec fn percent_asked_for(command: Command, arguments: [Str]) -> Percent? {
-  match (command, arguments) {
-    (:close, [_]) => 0
-    (:open, [_]) => 100
-    (:open, [_, word]) if parsed_int(word) is some(number) and 0 <= number <= 100 => number
-    else => none
-  }
-}
-
-fn Game.swing_door(edit self, swing: parse.Swing, now: MonotonicTime) {
-  door = @world.door_named(swing.door)
-  @answers.note_door_swung(@world.doors[door].open, swing.open, now)
-  @world.swing_door(door, swing.open)
-  proof answers.closing_makes_none_louder(old @world, @world, @answers)
-}
-
-fn Game.remove_door(edit self, id: DoorId, now: MonotonicTime) {
-  require id < @world.doors.size
-
-  @world.remove_door(id)
-  proof answers.closing_makes_none_louder(old @world, @world, @answers)
-  proof answers.renumbering_keeps_loudness(@world, @answers, id, now)
-  @answers.note_door_removed(id, now)
-}
-
-fn Game.add_call(edit self, call: Call) {
-  if @calls.has(call.name) { fail Refusal.name_in_use }
-  if @calls.size >= max_calls_per_frame { fail Refusal.too_many_calls }
-  @calls.put(call.name, call)
 }
 
 // Returns the replies that it hasn't sent yet.
