@@ -2,7 +2,7 @@
 // step, and sends the replies.
 import ./answers { Answer, Answers }
 import ./route { Route }
-import ./search { Search }
+import ./search { Finding, Search }
 import ./sight
 import ./space { Point }
 import ./world { Place, Source, World }
@@ -41,9 +41,12 @@ pub type Frame {
   pub readonly answered: Size = 0,
   pub readonly earlier: Answers,  // what the last frame gave
   pub readonly given: Answers = Answers(),
-  has_begun_call: Bool = false,  // whether the next call to be answered has had a step already
+  has_looked: Bool = false,  // whether the next call's sound has been looked for, and not seen
 }
   claim @answered <= @calls.size
+  claim if @has_looked {
+    @calls.get(@answered) is some(call) and is_out_of_view(@search.world, @search.listener, call.at)
+  }
   claim every later, call in @calls {
     every sooner in 0..later { not goes_before(call, @calls[sooner]) }
   }
@@ -130,6 +133,11 @@ spec fn is_near_and_clear(world: World, listener: Place, at: Point) -> Bool {
     or (world.is_next_door(listener, source) and sight.is_in_plain_view(world, listener, source))
 }
 
+spec fn is_out_of_view(world: World, listener: Place, at: Point) -> Bool {
+  source = world.locate_source(at) else return false
+  not sight.is_in_plain_view(world, listener, source)
+}
+
 pub proof fn fresh_answer_has_real_opening(world: World, outcome: Outcome) {
   require if outcome is :fresh(answer, _) { answer.is_right(world) }
   claim if outcome is :fresh(answer, _) { answer.has_real_opening(world) }
@@ -187,7 +195,7 @@ pub fn Frame.step(edit self, now: MonotonicTime, max_routes: Size? = none) -> St
 
   call = @calls.get(@answered) else return :finished
   outcome = @outcome(call, now) else {
-    @has_begun_call = true
+    @has_looked = true
     if max_routes is some(limit) and @search.route_count() >= limit { return :needs_memory }
     for count in 0..leads_per_step {
       invariant @search.work_left() <= old @search.work_left() - Int(count > 0)
@@ -200,30 +208,26 @@ pub fn Frame.step(edit self, now: MonotonicTime, max_routes: Size? = none) -> St
 
   if outcome is :fresh(answer, _) | :earlier(answer, _) { @given.keep(call.name, answer) }
   @answered += 1
-  @has_begun_call = false
+  @has_looked = false
   :replied(call, outcome)
 }
 
 // Returns none if the call needs more searching, and may have it. An answer that the search has
 // already reached is given even after its deadline, since that costs nothing more.
 fn Frame.outcome(self, call: Call, now: MonotonicTime) -> Outcome? {
+  proved require @calls.get(@answered) == call
   claim if result is some(outcome) {
     is_fair(@search.world, @search.listener, @earlier, call, outcome, now)
   }
 
-  claim if result is none { @search.has_leads() }
+  claim if result is none {
+    @search.has_leads() and is_out_of_view(@search.world, @search.listener, call.at)
+  }
 
   source = @search.world.locate_source(call.at) else return :outside
 
-  // With no time left, only a sound in the next room is worth looking for.
   has_time = call.may_search(now)
-  looks_first = if has_time {
-    not @has_begun_call
-  } else {
-    @search.world.is_next_door(@search.listener, source)
-  }
-
-  route: Route? = match @search.find(source, looks_first) {
+  route: Route? = match @find(source, has_time) {
     :heard(loudest) => loudest
     :silent => none
     :unknown if has_time => return none
@@ -234,6 +238,33 @@ fn Frame.outcome(self, call: Call, now: MonotonicTime) -> Outcome? {
   }
 
   :fresh(Answer { listener: @search.listener, source, route, made: now }, now >= call.deadline)
+}
+
+// This is where a frame decides whether to look for a sound in plain view. A look can take as long
+// as several steps of the search, but a sound that it sees needs no searching at all.
+fn Frame.find(self, source: Source, has_time: Bool) -> Finding {
+  (world, listener) = (@search.world, @search.listener)
+
+  // A sound in the listener's room needs no look, and no call needs a second.
+  if source.rooms.has(listener.room) or @has_looked { return @search.find(source) }
+
+  // The look comes first if there's time. Next door, it's quick enough even if there isn't.
+  if has_time or world.is_next_door(listener, source) {
+    return if sight.look(world, listener, source) is some(route) {
+      :heard(route)
+    } else {
+      @search.find(source)
+    }
+  }
+
+  // Any other sound goes without, unless the search has passed it. Its answer is then a new one,
+  // which has to be straight if it's in view.
+  finding = @search.find(source)
+  if finding is not :unknown and sight.look(world, listener, source) is some(route) {
+    :heard(route)
+  } else {
+    finding
+  }
 }
 
 fn Call.may_search(self, now: MonotonicTime) -> Bool {

@@ -143,21 +143,22 @@ pub spec fn Search.is_loudest(self, source: Source, route: Route?) -> Bool {
   paths.is_loudest(@world, @listener, source, heard)
 }
 
-// Looking for a sound in plain view can take as long as several steps of the search. So unless
-// `looks_first`, that's left until the search has settled.
-pub fn Search.find(self, source: Source, looks_first: Bool = true) -> Finding {
-  claim if result is :heard(route) { @is_loudest(source, route) }
+// The loudest way to a source by the doors. One in another room may still be in plain view, which
+// beats all of those (see `Frame.find`).
+pub fn Search.find(self, source: Source) -> Finding {
+  claim if source.rooms.has(@listener.room)
+      or not sight.is_in_plain_view(@world, @listener, source) {
+    match result {
+      :heard(route) => @is_loudest(source, route)
+      :silent => @is_loudest(source, none)
+      :unknown => true
+    }
+  }
+
   claim if result is :heard(route) and source.rooms.has(@listener.room) {
     route.walk() == paths.start(@listener).to(source.at)
   }
 
-  claim if sight.is_in_plain_view(@world, @listener, source)
-      and not source.rooms.has(@listener.room)
-      and (looks_first or result is not :unknown) {
-    result is :heard(route) and paths.is_unobstructed(@world, @listener, source, route.walk())
-  }
-
-  claim if result is :silent { @is_loudest(source, none) }
   claim if result is :unknown { @has_leads() and not source.rooms.has(@listener.room) }
 
   // Nothing beats a straight line, so a sound in the listener's room takes no searching.
@@ -167,11 +168,8 @@ pub fn Search.find(self, source: Source, looks_first: Bool = true) -> Finding {
     return if direct is some(route) { :heard(route) } else { :silent }
   }
 
-  if looks_first and @in_plain_view(source) is some(route) { return :heard(route) }
-
   best = @best_so_far(source)
   if @may_improve_on(best) { return :unknown }
-  if not looks_first and @in_plain_view(source) is some(route) { return :heard(route) }
 
   proof settled_is_loudest(self, source, best)
   if best is some(route) { :heard(route) } else { :silent }
@@ -181,22 +179,6 @@ pub fn Search.find(self, source: Source, looks_first: Bool = true) -> Finding {
 fn Search.may_improve_on(self, best: Route?) -> Bool {
   lead = @progress.leads.peek() else return false
   not (best is some(route) and route.is_heard_over(lead.route))
-}
-
-// The doors after the first don't shape this route, so it goes from there straight to the source.
-fn Search.in_plain_view(self, source: Source) -> Route? {
-  proved require not source.rooms.has(@listener.room)
-  claim if result is some(route) {
-    @is_loudest(source, route) and paths.is_unobstructed(@world, @listener, source, route.walk())
-  } else {
-    not sight.is_in_plain_view(@world, @listener, source)
-  }
-
-  id = try sight.first_door(@world, @listener, source)
-  proof sight.first_door_is_clear(@world, @listener, source, id)
-  route = Route.start(@listener).through(id, @world.doors[id]).to(source.at)
-  proof paths.plain_view_is_loudest(@world, @listener, source, route.walk())
-  route
 }
 
 fn Search.best_so_far(self, source: Source) -> Route? {

@@ -2,7 +2,16 @@ import ./fixtures { Gap, Offset, RoomNumber, Spot, house, point }
 import ./model { arrivals, rounding }
 import ./world { Percent }
 
+// What a cue would get.
 fn loudest(world: World, listener: Place, source: Source) -> Route? {
+  if not source.rooms.has(listener.room) and sight.look(world, listener, source) is some(route) {
+    return route
+  }
+
+  loudest_by_doors(world, listener, source)
+}
+
+fn loudest_by_doors(world: World, listener: Place, source: Source) -> Route? {
   var search = Search(world, listener)
   while search.find(source) is :unknown { search.advance() }
   if search.find(source) is :heard(route) { route } else { none }
@@ -93,7 +102,7 @@ test "dropping beaten leads leaves the others, and changes no loudness" (
   }
 
   heard: Int? = if search.find(sound.source()) is :heard(route) { route.attenuation } else { none }
-  expect heard == loudest(world, ear.place(), sound.source())?.attenuation
+  expect heard == loudest_by_doors(world, ear.place(), sound.source())?.attenuation
 }
 
 test "a player who follows a sound through open doorways reaches it" (

@@ -4,6 +4,7 @@ part proofs/sight
 
 import ./crossing { Fraction, Mark }
 import ./paths
+import ./route { Route }
 import ./space { Point }
 import ./world { Door, DoorId, Place, RoomId, Source, World }
 
@@ -48,6 +49,24 @@ pub spec fn is_seen_through(world: World, listener: Place, source: Source, first
   }
 }
 
+// For a sound in another room, returns its route if it's in plain view. The doors after the first
+// don't shape that route, so it goes from there straight to the source.
+pub fn look(world: World, listener: Place, source: Source) -> Route? {
+  proved require not source.rooms.has(listener.room)
+  claim if result is some(route) {
+    paths.is_loudest(world, listener, source, route.walk())
+      and paths.is_unobstructed(world, listener, source, route.walk())
+  } else {
+    not is_in_plain_view(world, listener, source)
+  }
+
+  id = try first_door(world, listener, source)
+  proof first_door_is_clear(world, listener, source, id)
+  route = Route.start(listener).through(id, world.doors[id]).to(source.at)
+  proof paths.plain_view_is_loudest(world, listener, source, route.walk())
+  route
+}
+
 // The line gets into `room` at this mark, having left the listener's room by `first_door`.
 data Entry { room: RoomId, mark: Mark, door_count: Size, first_door: DoorId? }
 
@@ -60,7 +79,7 @@ fn is_sooner(a: Entry, b: Entry) -> Bool {
 }
 
 // For a sound in another room, returns the first door that it's in plain view through, if any.
-pub fn first_door(world: World, listener: Place, source: Source) -> DoorId? {
+fn first_door(world: World, listener: Place, source: Source) -> DoorId? {
   proved require not source.rooms.has(listener.room)
   claim terminates
   claim match result {

@@ -186,8 +186,10 @@ proof fn no_path_is_louder(search: Search, source: Source, best: Route?, doors: 
 
 proof fn settled_is_loudest(search: Search, source: Source, best: Route?) {
   require search.is_best_so_far(best, source), search.reaches(best, source)
-  require not sight.is_in_plain_view(search.world, search.listener, source)
-  claim if search.is_settled(best) { search.is_loudest(source, best) }
+  claim if search.is_settled(best)
+      and not sight.is_in_plain_view(search.world, search.listener, source) {
+    search.is_loudest(source, best)
+  }
 
   if search.is_settled(best) {
     prove every path: DoorPath {
