@@ -1,4 +1,12 @@
-// The shortest way from a listener's ear, through a flat opening, to the next stop of a route.
+// How a route gets from a listener's ear, through a flat opening, to its next stop.
+//
+// `is_straight` says whether the straight line meets the opening, and `first_mark_in` says where.
+// Both are proved against `is_in_opening_at`, so they agree. Plain view needs the place, to pass
+// openings in order. The search only needs a yes or no, for every sound at every first opening, and
+// asking for the place there takes 128-bit numbers and about 5% more work in a room with many
+// windows.
+//
+// A way that isn't straight bends at an edge. `length` and `heading` cover both kinds.
 part proofs/crossing
 
 import ./space { Bounds, Offset, Point, ticks_per_mm }
@@ -65,16 +73,18 @@ fn Stretch.meets(self, other: Stretch) -> Bool {
 }
 
 // A place on the straight line, counted in equal steps from the ear. The number of steps is the
-// product of the line's spans, so that there's a mark wherever it reaches a whole millimeter.
+// product of the line's extents, so that there's a mark wherever it reaches a whole millimeter.
 pub type Mark = i128
 
 pub spec fn share_at(ear: Point, next: Point, mark: Int) -> Fraction {
   claim result.part == mark and result.whole > 0
 
-  Fraction { part: mark, whole: span(ear.x, next.x) * span(ear.y, next.y) * span(ear.z, next.z) }
+  whole = extent(ear.x, next.x) * extent(ear.y, next.y) * extent(ear.z, next.z)
+  Fraction { part: mark, whole }
 }
 
-spec fn span(from: Int, to: Int) -> Int { max(max(to - from, from - to), 1) }
+// How far the line goes along one axis. One that it doesn't move along counts as 1 mm.
+spec fn extent(from: Int, to: Int) -> Int { max(max(to - from, from - to), 1) }
 
 // The first mark, from `from` on, at which the straight line is in the opening.
 pub fn first_mark_in(ear: Point, opening: Bounds, next: Point, from: Mark) -> Mark? {

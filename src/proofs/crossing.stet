@@ -54,6 +54,9 @@ proof fn sharing_is_meeting(a: Stretch, b: Stretch, share: Fraction) {
   claim a.is_reached() and a.meets(b)
 }
 
+// Why `first_mark_in` is exact. The line is in the opening just where it's in all three stretches,
+// and each of those begins and ends on a mark.
+
 proof fn each_axis_holds(ear: Point, opening: Bounds, next: Point) {
   spec axes = spans(ear, opening, next)
   claim every share: Fraction {
