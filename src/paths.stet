@@ -1,5 +1,7 @@
 // What "the loudest way from a source to the listener" means, in terms of every possible sequence
 // of doors. The search's claims are stated in these terms, and none of this is ever run.
+part proofs/paths, proofs/closing
+
 import ./acoustics
 import ./crossing
 import ./route { Opening }
@@ -120,19 +122,6 @@ spec fn is_no_quieter(heard: Walk?, other: Walk) -> Bool {
   not other.is_audible() or (heard is some(best) and best.is_as_loud_as(other))
 }
 
-// A sound that's in fewer rooms, such as one whose door was removed, is no louder.
-pub proof fn fewer_rooms_are_never_louder(
-  world: World,
-  listener: Place,
-  a: Source,
-  b: Source,
-  heard: Walk?,
-) {
-  require a.at == b.at, every room in b.rooms { a.rooms.has(room) }
-  require none_is_louder(world, listener, a, heard)
-  claim none_is_louder(world, listener, b, heard)
-}
-
 // True if each door that's there `after` was there before, and was at least as open.
 pub spec fn only_closes_or_removes(before: World, after: World) -> Bool {
   every door in after.doors { before.doors.any(was => closes_to(was, door)) }
@@ -142,81 +131,11 @@ pub spec fn closes_to(was: Door, door: Door) -> Bool {
   door.open <= was.open and door == Door { ..was, open: door.open }
 }
 
-// Whatever is heard after doors close or are removed was heard before, and at least as loudly.
-pub proof fn closing_is_never_louder(
-  before: World,
-  after: World,
-  listener: Place,
-  source: Source,
-  was: Walk?,
-) {
-  require only_closes_or_removes(before, after), none_is_louder(before, listener, source, was)
-  claim none_is_louder(after, listener, source, was)
-
-  sight.closing_reveals_nothing(before, after, listener, source)
-  prove every path: DoorPath {
-    if arrival(after, listener, path, source) is some(closed) {
-      same = DoorPath { doors: former_ids(before, after, path.doors) }
-      arrival(before, listener, same, source) is some(open) and open.is_as_loud_as(closed)
-    }
-  } by {
-    closing_only_adds_loss(before, after, listener, path.doors)
-  }
-}
-
-// The ids that these doors had `before`.
-spec fn former_ids(before: World, after: World, doors: [DoorId]) -> [DoorId] {
-  id = doors.last() else return []
-  door = after.doors.get(id) else return []
-  former = before.doors.find_where(was => closes_to(was, door)) else return []
-  former_ids(before, after, doors[..doors.size - 1]) + [former]
-}
-
-proof fn closing_only_adds_loss(before: World, after: World, listener: Place, doors: [DoorId]) {
-  require only_closes_or_removes(before, after)
-  claim if walk(after, listener, doors) is some(closed) {
-    walk(before, listener, former_ids(before, after, doors)) is some(open)
-      and open.end == closed.end
-      and open.opening?.onward == closed.opening?.onward
-      and open.length == closed.length
-      and open.loss <= closed.loss
-  }
-
-  if doors.size > 0 {
-    closing_only_adds_loss(before, after, listener, doors[..doors.size - 1])
-  }
-}
-
-// A sound from another room has an opening, which is a door of the listener's room.
-pub proof fn arrives_through_a_door(world: World, listener: Place, source: Source, heard: Walk) {
-  require is_loudest(world, listener, source, heard), not source.rooms.has(listener.room)
-  claim enters_by_door(world, listener, heard)
-
-  if heard.opening is some(first) {
-    sight.first_door_is_clear(world, listener, source, first.door)
-  }
-
-  prove every path: DoorPath {
-    if arrival(world, listener, path, source) is some(whole) {
-      enters_by_door(world, listener, whole)
-    }
-  } by {
-    keeps_its_opening(world, listener, path.doors)
-  }
-}
-
+// True if the first door of `heard` is one of the listener's room.
 pub spec fn enters_by_door(world: World, listener: Place, heard: Walk) -> Bool {
   heard.opening is some(first)
     and world.doors.get(first.door) is some(door)
     and door.joins(listener.room)
-}
-
-proof fn keeps_its_opening(world: World, listener: Place, doors: [DoorId]) {
-  claim if walk(world, listener, doors) is some(last) {
-    last == start(listener) or enters_by_door(world, listener, last)
-  }
-
-  if doors.size > 0 { keeps_its_opening(world, listener, doors[..doors.size - 1]) }
 }
 
 // The first point that isn't `skipped`, of a path's doors after its first.
@@ -242,91 +161,4 @@ pub spec fn goes_on_to(
       and next == (first_stop(world, none, path.doors) else source.at)
       and beyond == (first_stop(world, next, path.doors) else source.at)
   }
-}
-
-// The stops that a sound's direction is worked out from are where its path goes next. In plain
-// view, both are the sound.
-pub proof fn stops_are_on_the_path(world: World, listener: Place, source: Source, heard: Walk) {
-  require is_loudest(world, listener, source, heard)
-  claim if heard.opening is some(first) and not is_unobstructed(world, listener, source, heard) {
-    first.onward is :stops(next, beyond)
-      and goes_on_to(world, listener, source, heard, next, beyond)
-  }
-
-  prove every path: DoorPath {
-    if arrival(world, listener, path, source) == heard and heard.opening is some(first) {
-      first.onward is :stops(next, beyond)
-        and goes_on_to(world, listener, source, heard, next, beyond)
-    }
-  } by {
-    keeps_its_stops(world, listener, path.doors)
-  }
-}
-
-proof fn keeps_its_stops(world: World, listener: Place, doors: [DoorId]) {
-  claim if walk(world, listener, doors) is some(last) {
-    match last.opening?.onward {
-      none => doors.size == 0
-      some(:undecided(_, _)) => doors.size == 1
-      some(:stops(next, beyond)) => {
-        other = first_stop(world, next, doors)
-        first_stop(world, none, doors) == next and other != next and beyond == (other else next)
-      }
-    }
-  }
-
-  if doors.size > 0 { keeps_its_stops(world, listener, doors[..doors.size - 1]) }
-}
-
-pub proof fn straight_is_loudest(world: World, listener: Place, source: Source) {
-  require source.rooms.has(listener.room)
-
-  spec straight = start(listener).to(source.at)
-  claim is_loudest(world, listener, source, if straight.is_audible() { straight } else { none })
-
-  prove arrival(world, listener, DoorPath { doors: [] }, source) == straight
-  prove every path: DoorPath {
-    if walk(world, listener, path.doors) is some(last) {
-      straight.is_as_loud_as(last.to(source.at))
-    }
-  } by {
-    is_no_shortcut(world, listener, path.doors, source.at)
-  }
-}
-
-pub proof fn plain_view_is_loudest(world: World, listener: Place, source: Source, straight: Walk) {
-  require is_unobstructed(world, listener, source, straight)
-  claim is_loudest(world, listener, source, straight)
-
-  prove every path: DoorPath {
-    if walk(world, listener, path.doors) is some(last) {
-      straight.is_as_loud_as(last.to(source.at))
-    }
-  } by {
-    is_no_shortcut(world, listener, path.doors, source.at)
-  }
-}
-
-pub proof fn is_no_shortcut(world: World, listener: Place, doors: [DoorId], point: Point) {
-  claim if walk(world, listener, doors) is some(last) {
-    last.loss >= 0 and listener.at.distance_to(point) <= last.to(point).length
-  }
-
-  if doors.size > 0 and walk(world, listener, doors) is some(last) {
-    is_no_shortcut(world, listener, doors[..doors.size - 1], last.end.at)
-    space.detour_is_no_shorter(listener.at, last.end.at, point)
-  }
-}
-
-// A way through a first door is between the straight line and the way by the door's point. It's
-// just the latter if the door has no size.
-pub proof fn first_door_is_between(listener: Place, id: DoorId, door: Door, point: Point) {
-  require door.opening.holds(door.at)
-
-  spec length = start(listener).through(id, door).to(point).length
-  spec by_its_point = listener.at.distance_to(door.at) + door.at.distance_to(point)
-  claim listener.at.distance_to(point) <= length <= by_its_point
-  claim if door.opening.is_point() { length == by_its_point }
-
-  space.detour_is_no_shorter(listener.at, door.at, point)
 }
