@@ -22,7 +22,7 @@ pub data Answer {
 
 pub spec fn Answer.heard(self) -> Walk? { @route.map(route => route.walk()) }
 
-pub spec fn Answer.door(self, world: World) -> Door? { world.doors.get(try @route?.opening?.door) }
+pub spec fn Answer.door(self, world: World) -> Door? { world.doors.get(try @route?.entrance?.door) }
 
 // What a new answer promises.
 pub spec fn Answer.is_right(self, world: World) -> Bool {
@@ -41,12 +41,12 @@ pub spec fn Answer.cannot_get_louder(self, world: World) -> Bool {
   paths.none_is_louder(world, @listener, @source, @heard())
 }
 
-// True if a sound from another room has a door of the listener's room as its opening, and no other
+// True if a sound from another room has a door of the listener's room as its entrance, and no other
 // sound has one. Unlike `is_right`, this stays true as the world changes.
-pub spec fn Answer.has_real_opening(self, world: World) -> Bool {
+pub spec fn Answer.has_real_entrance(self, world: World) -> Bool {
   route = @route else return true
   if @source.rooms.has(@listener.room) {
-    route.opening is none
+    route.entrance is none
   } else {
     paths.enters_by_door(world, @listener, route.walk()) and route.walk().is_decided()
   }
@@ -102,7 +102,7 @@ pub fn Answers.note_door_swung(edit self, from: Percent, to: Percent, now: Monot
 pub fn Answers.note_door_removed(edit self, removed: DoorId, now: MonotonicTime) {
   claim are_left_by_removal(old self, self, removed, now)
 
-  @by_name.retain((_, answer) => answer.route?.opening?.door != removed)
+  @by_name.retain((_, answer) => answer.route?.entrance?.door != removed)
   @renumber(removed)
   @outdate(now)
 }
@@ -157,7 +157,7 @@ pub spec fn are_left_by_removal(
   now: MonotonicTime,
 ) -> Bool {
   every name: Text {
-    if before.by_name.get(name) is some(was) and was.route?.opening?.door != removed {
+    if before.by_name.get(name) is some(was) and was.route?.entrance?.door != removed {
       after.by_name.get(name) == was.renumbered(removed).after_change(now)
     } else {
       not after.by_name.has(name)

@@ -138,9 +138,9 @@ spec fn is_out_of_view(world: World, listener: Place, at: Point) -> Bool {
   not sight.is_in_plain_view(world, listener, source)
 }
 
-pub proof fn fresh_answer_has_real_opening(world: World, outcome: Outcome) {
+pub proof fn fresh_answer_has_real_entrance(world: World, outcome: Outcome) {
   require if outcome is :fresh(answer, _) { answer.is_right(world) }
-  claim if outcome is :fresh(answer, _) { answer.has_real_opening(world) }
+  claim if outcome is :fresh(answer, _) { answer.has_real_entrance(world) }
 
   if outcome is :fresh(answer, _)
       and answer.route is some(route)

@@ -130,7 +130,7 @@ test "with no time, a far sound in plain view goes without, or else comes straig
   game.world.swing_door(game.world.door_named("gap30"), 0)
   replies = game.play([fan, ask("exit", :navigation, 0, 30)])
   expect replies[1].outcome is :fresh(answer, true)
-    and answer.route?.opening?.onward == :stops(fan.at, fan.at)
+    and answer.route?.entrance?.onward == :stops(fan.at, fan.at)
 }
 
 test "a search that's too large waits, and background sounds still get their replies in time" {

@@ -4,7 +4,7 @@ part proofs/paths, proofs/closing
 
 import ./acoustics
 import ./crossing
-import ./route { Opening }
+import ./route { Entrance }
 import ./sight
 import ./space { Point }
 import ./world { Door, DoorId, Place, RoomId, Source, World, hearing_range }
@@ -12,20 +12,20 @@ import ./world { Door, DoorId, Place, RoomId, Source, World, hearing_range }
 // The doors that a sound passes through, starting with the one nearest the listener.
 pub spec data DoorPath { doors: List<DoorId> }
 
-// Where a path has got to, and what that cost. `opening` is its first door.
-pub spec data Walk { end: Place, length: Int, loss: Int, opening: Opening? }
+// Where a path has got to, and what that cost. `entrance` is its first door.
+pub spec data Walk { end: Place, length: Int, loss: Int, entrance: Entrance? }
 
-spec fn Walk.opening_on_to(self, point: Point) -> Opening? {
-  Opening { door, onward } = try @opening
-  :stops(next, beyond) = onward else return Opening { door, onward: :stops(point, point) }
-  Opening { door, onward: :stops(next, if beyond == next { point } else { beyond }) }
+spec fn Walk.entrance_on_to(self, point: Point) -> Entrance? {
+  Entrance { door, onward } = try @entrance
+  :stops(next, beyond) = onward else return Entrance { door, onward: :stops(point, point) }
+  Entrance { door, onward: :stops(next, if beyond == next { point } else { beyond }) }
 }
 
 // The way through a first opening that has a size takes the place of the way up to it.
 spec fn Walk.leg_to(self, point: Point) -> Int {
   claim result >= 0
 
-  if @opening?.onward is some(:undecided(ear, bounds)) and bounds.low != bounds.high {
+  if @entrance?.onward is some(:undecided(ear, bounds)) and bounds.low != bounds.high {
     crossing.length(ear, bounds, @end.at, point) - bounds.distance_from(ear)
   } else {
     @end.at.distance_to(point)
@@ -33,7 +33,7 @@ spec fn Walk.leg_to(self, point: Point) -> Int {
 }
 
 pub spec fn start(listener: Place) -> Walk {
-  Walk { end: listener, length: 0, loss: 0, opening: none }
+  Walk { end: listener, length: 0, loss: 0, entrance: none }
 }
 
 pub spec fn Walk.to(self, point: Point) -> Walk {
@@ -41,22 +41,22 @@ pub spec fn Walk.to(self, point: Point) -> Walk {
     end: Place { room: @end.room, at: point },
     length: @length + @leg_to(point),
     loss: @loss,
-    opening: @opening_on_to(point),
+    entrance: @entrance_on_to(point),
   }
 }
 
 pub spec fn Walk.through(self, id: DoorId, door: Door) -> Walk {
-  leg = if @opening is none { door.opening.distance_from(@end.at) } else { @leg_to(door.at) }
-  first = Opening { door: id, onward: :undecided(@end.at, door.opening) }
+  leg = if @entrance is none { door.opening.distance_from(@end.at) } else { @leg_to(door.at) }
+  first = Entrance { door: id, onward: :undecided(@end.at, door.opening) }
   Walk {
     end: Place { room: door.other_side(@end.room), at: door.at },
     length: @length + leg,
     loss: @loss + door.loss(),
-    opening: @opening_on_to(door.at) else first,
+    entrance: @entrance_on_to(door.at) else first,
   }
 }
 
-pub spec fn Walk.is_decided(self) -> Bool { @opening?.onward is some(:stops(_, _)) }
+pub spec fn Walk.is_decided(self) -> Bool { @entrance?.onward is some(:stops(_, _)) }
 
 pub spec fn Walk.attenuation(self) -> Int { acoustics.fading(@length) + @loss * 10 }
 
@@ -87,7 +87,7 @@ pub spec fn arrival(world: World, listener: Place, path: DoorPath, source: Sourc
 pub spec fn is_unobstructed(world: World, listener: Place, source: Source, heard: Walk) -> Bool {
   heard.length == listener.at.distance_to(source.at)
     and heard.loss == 0
-    and heard.opening is some(first)
+    and heard.entrance is some(first)
     and first.onward == :stops(source.at, source.at)
     and sight.is_seen_through(world, listener, source, first.door)
 }
@@ -133,7 +133,7 @@ pub spec fn closes_to(was: Door, door: Door) -> Bool {
 
 // True if the first door of `heard` is one of the listener's room.
 pub spec fn enters_by_door(world: World, listener: Place, heard: Walk) -> Bool {
-  heard.opening is some(first)
+  heard.entrance is some(first)
     and world.doors.get(first.door) is some(door)
     and door.joins(listener.room)
 }

@@ -13,7 +13,7 @@ pub type Loudness = Decimal(1)  // in decibels
 
 pub fn line(world: World, pose: Pose, call: Call, outcome: Outcome) -> Text {
   // A sound is sent with the direction of the door that it names, and with its route's loudness.
-  claim if outcome.answer() is some(answer) and answer.has_real_opening(world) {
+  claim if outcome.answer() is some(answer) and answer.has_real_entrance(world) {
     if answer.route is some(route) {
       direction = pose.direction_of(aim(world, pose.at, call.at, route))
       (azimuth, elevation) = (fixed(direction.azimuth, 1), fixed(direction.elevation, 1))
@@ -51,8 +51,8 @@ pub fn line(world: World, pose: Pose, call: Call, outcome: Outcome) -> Text {
 // The direction is always from where the listener is now, even if the answer is an earlier one.
 fn describe(world: World, pose: Pose, call: Call, answer: Answer) -> Text {
   claim if answer.route is none { result == "silent {call.name}" }
-  claim if answer.route?.opening is some(opening) {
-    result.ends_with(" door={world.doors[opening.door].name}")
+  claim if answer.route?.entrance is some(entrance) {
+    result.ends_with(" door={world.doors[entrance.door].name}")
   }
 
   route = answer.route else return "silent {call.name}"
@@ -64,13 +64,13 @@ fn describe(world: World, pose: Pose, call: Call, answer: Answer) -> Text {
   text.add(" azimuth={fixed(direction.azimuth, 1)} elevation={fixed(direction.elevation, 1)}")
   text.add(" loudness={loudness(route).text()}")
   text.add(" delay={fixed(acoustics.delay_ms(route.length), 1)} muffling={fixed(muffling, 2)}")
-  if route.opening is some(opening) { text.add(" door={world.doors[opening.door].name}") }
+  if route.entrance is some(entrance) { text.add(" door={world.doors[entrance.door].name}") }
   text
 }
 
 // The place that a sound's direction has to lead to.
 spec fn aim(world: World, ear: Point, source: Point, route: Route) -> Offset {
-  if route.opening is some(first)
+  if route.entrance is some(first)
       and first.onward is :stops(next, beyond)
       and world.doors.get(first.door) is some(door) {
     if door.opening.holds(ear) {
@@ -102,7 +102,7 @@ pub proof fn sound_on_a_door_comes_straight(world: World, answer: Answer, door: 
     door.joins(answer.listener.room),
     door.opening.holds(answer.source.at)
   claim if answer.route is some(route) {
-    route.opening is none
+    route.entrance is none
       and route.door_loss == 0
       and route.length == answer.listener.at.distance_to(answer.source.at)
   } else {
@@ -115,7 +115,7 @@ pub proof fn sound_on_a_door_comes_straight(world: World, answer: Answer, door: 
 // A sound from another room points through the opening of the door that it names, and never at the
 // wall beside it, wherever the listener has moved to since it was worked out.
 pub proof fn sound_points_through_its_door(world: World, route: Route, ear: Point, source: Point) {
-  claim if route.opening is some(first)
+  claim if route.entrance is some(first)
       and first.onward is :stops(next, _)
       and world.doors.get(first.door) is some(door) {
     place = route.apparent_position(world, ear, source)
@@ -141,7 +141,7 @@ pub proof fn plain_view_is_like_no_wall(world: World, answer: Answer) {
   acoustics.distance_alone_never_silences(ear.distance_to(sound))
   if answer.source.rooms.has(answer.listener.room) {
     paths.straight_is_loudest(world, answer.listener, answer.source)
-  } else if answer.route?.opening is some(first) {
+  } else if answer.route?.entrance is some(first) {
     sight.first_door_is_clear(world, answer.listener, answer.source, first.door)
   }
 }

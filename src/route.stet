@@ -9,11 +9,11 @@ import ./paths { Walk }
 import ./space { Bounds, Offset, Point }
 import ./world { Door, DoorId, Place, World, renumbered }
 
-// The door through which a sound enters the listener's room.
-pub data Opening { door: DoorId, onward: Onward }
+// A route's first door, through which its sound enters the listener's room.
+pub data Entrance { door: DoorId, onward: Onward }
 
 pub type Onward =
-  // The route has only reached the opening, and where it crosses depends on where it goes next.
+  // The route has only reached the door, and where it crosses depends on where it goes next.
   // Until then, its length is the least that it can be: to the nearest point of `bounds`.
   | undecided(ear: Point, bounds: Bounds)
   // `beyond` is the first other point after the next stop, and is `next` until there is one.
@@ -24,12 +24,12 @@ pub type Route {
   pub readonly length: Size,     // in millimeters
   pub readonly door_loss: Size,  // in decibels
   pub readonly attenuation: Int,
-  pub readonly opening: Opening?,
+  pub readonly entrance: Entrance?,
 }
   claim @attenuation == acoustics.fading(@length) + @door_loss * 10
 
 pub spec fn Route.walk(self) -> Walk {
-  Walk { end: @end, length: @length, loss: @door_loss, opening: @opening }
+  Walk { end: @end, length: @length, loss: @door_loss, entrance: @entrance }
 }
 
 pub fn Route.start(listener: Place) -> Route {
@@ -40,7 +40,7 @@ pub fn Route.start(listener: Place) -> Route {
     length: 0,
     door_loss: 0,
     attenuation: acoustics.attenuation(0, 0),
-    opening: none,
+    entrance: none,
   }
 }
 
@@ -48,7 +48,7 @@ pub fn Route.start(listener: Place) -> Route {
 pub fn Route.to(self, point: Point) -> Route {
   claim result.walk() == @walk().to(point)
 
-  @extended(Place { room: @end.room, at: point }, @leg_to(point), 0, @opening?.continued_to(point))
+  @extended(Place { room: @end.room, at: point }, @leg_to(point), 0, @entrance?.continued_to(point))
 }
 
 // Continues through a door of the room where the route ends.
@@ -56,55 +56,55 @@ pub fn Route.through(self, id: DoorId, door: Door) -> Route {
   claim result.walk() == @walk().through(id, door)
 
   end = Place { room: door.other_side(@end.room), at: door.at }
-  if @opening is some(first) {
+  if @entrance is some(first) {
     @extended(end, @leg_to(door.at), door.loss(), first.continued_to(door.at))
   } else {
-    first = Opening { door: id, onward: :undecided(@end.at, door.opening) }
+    first = Entrance { door: id, onward: :undecided(@end.at, door.opening) }
     @extended(end, door.opening.distance_from(@end.at), door.loss(), first)
   }
 }
 
 // True if where the route crosses its first opening still depends on where it goes next.
 pub fn Route.is_undecided(self) -> Bool {
-  @opening?.onward is some(:undecided(_, bounds)) and not bounds.is_point()
+  @entrance?.onward is some(:undecided(_, bounds)) and not bounds.is_point()
 }
 
 // How much longer the route gets by going on to `point`.
 fn Route.leg_to(self, point: Point) -> Size {
-  if @opening?.onward is some(:undecided(ear, bounds)) and not bounds.is_point() {
+  if @entrance?.onward is some(:undecided(ear, bounds)) and not bounds.is_point() {
     crossing.length(ear, bounds, @end.at, point) - bounds.distance_from(ear)
   } else {
     @end.at.distance_to(point)
   }
 }
 
-fn Route.extended(self, end: Place, leg: Size, loss: Size, opening: Opening?) -> Route {
+fn Route.extended(self, end: Place, leg: Size, loss: Size, entrance: Entrance?) -> Route {
   length = @length + leg
   door_loss = @door_loss + loss
-  Route { end, length, door_loss, attenuation: acoustics.attenuation(length, door_loss), opening }
+  Route { end, length, door_loss, attenuation: acoustics.attenuation(length, door_loss), entrance }
 }
 
-fn Opening.continued_to(self, point: Point) -> Opening {
+fn Entrance.continued_to(self, point: Point) -> Entrance {
   match @onward {
-    :undecided(_, _) => Opening { ..self, onward: :stops(point, point) }
-    :stops(next, beyond) if beyond == next => Opening { ..self, onward: :stops(next, point) }
+    :undecided(_, _) => Entrance { ..self, onward: :stops(point, point) }
+    :stops(next, beyond) if beyond == next => Entrance { ..self, onward: :stops(next, point) }
     :stops(_, _) => self
   }
 }
 
-// The same route, once a door other than its opening has been removed.
+// The same route, once a door other than its entrance has been removed.
 pub fn Route.after_removing(self, removed: DoorId) -> Route {
-  claim result.walk() == Walk { ..@walk(), opening: result.opening }
-  claim result.opening?.onward == @opening?.onward
+  claim result.walk() == Walk { ..@walk(), entrance: result.entrance }
+  claim result.entrance?.onward == @entrance?.onward
 
-  first = @opening else return self
-  Route { ..self, opening: Opening { ..first, door: renumbered(first.door, removed) } }
+  first = @entrance else return self
+  Route { ..self, entrance: Entrance { ..first, door: renumbered(first.door, removed) } }
 }
 
 // Where a sound on this route seems to be, from an ear that may have moved since it was found. A
 // listener who stands in the opening hears it from where the route goes next.
 pub fn Route.apparent_position(self, world: World, ear: Point, source: Point) -> Offset {
-  first = @opening else return ear.offset_to(source)
+  first = @entrance else return ear.offset_to(source)
   :stops(next, beyond) = first.onward else panic("a route that's heard has reached its source")
   door = world.doors[first.door]
   if door.opening.holds(ear) {

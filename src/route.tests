@@ -14,7 +14,7 @@ test "a route adds up its legs and doors, and keeps the door nearest the listene
     .to(point(6, 6))
   expect route.end == Place { room: 2, at: point(6, 6) }
   expect (route.length, route.door_loss, route.attenuation) == (10_000, 15, 350)
-  expect route.opening == Opening { door: 7, onward: :stops(point(3, 6), point(6, 6)) }
+  expect route.entrance == Entrance { door: 7, onward: :stops(point(3, 6), point(6, 6)) }
 }
 
 test "a shortcut through a closed door wins nearby, and an open detour wins far away" {

@@ -217,7 +217,7 @@ inline fn better(best: Route?, route: Route, source: Source) -> Route? {
 
   // A route that leaves the source's room and comes back can round to the same length as one that
   // doesn't. Its next stop mustn't decide where the opening is crossed.
-  wins_ties = route.is_undecided() and route.opening?.door == other.opening?.door
+  wins_ties = route.is_undecided() and route.entrance?.door == other.entrance?.door
   if whole.is_heard_over(other) or (wins_ties and not other.is_heard_over(whole)) {
     whole
   } else {

@@ -32,7 +32,7 @@ test "the search finds the loudest route, and the door that it arrives through" 
   loudness = F64(-route.attenuation) / 10.0
   expect all.all(arrival => arrival.loudness <= loudness + rounding)
   expect all.any(
-    arrival => arrival.door == route.opening?.door
+    arrival => arrival.door == route.entrance?.door
       and (arrival.loudness - loudness).abs() <= rounding
   )
 }
@@ -53,7 +53,7 @@ test "a sound comes through the door that's loudest before rounding" (
   for n in 0..121 {
     sound = Spot { room, x: n % 11, y: n / 11 }.source()
     all = arrivals(world, [room], sound.at, ear.place())
-    door = loudest(world, ear.place(), sound)?.opening?.door
+    door = loudest(world, ear.place(), sound)?.entrance?.door
     best = all.max_by(arrival => arrival.loudness) else panic("every room has doors")
 
     // The ticket allows 0.001 dB, and each of up to six legs is rounded up to a millimeter.
@@ -117,8 +117,8 @@ test "a player who follows a sound through open doorways reaches it" (
 
   // From a door's point, the best way on may be back through that door.
   for _ in 0..2 * gaps.size {
-    opening = loudest(world, player, sound.source())?.opening else break
-    door = world.doors[opening.door]
+    entrance = loudest(world, player, sound.source())?.entrance else break
+    door = world.doors[entrance.door]
     player = Place { room: door.other_side(player.room), at: door.at }
   }
 
@@ -132,8 +132,8 @@ test "the route that's quieter at a door can be the louder one beyond it" {
     Gap { wall: 1, along: 0, closed_loss: 0, open: 100 },
   ])
   ear = Place { room: 0, at: point(9, 0) }
-  expect loudest(world, ear, Source { rooms: [2], at: point(21, 0) })?.opening?.door == 0
-  expect loudest(world, ear, Source { rooms: [2], at: point(30, 10) })?.opening?.door == 1
+  expect loudest(world, ear, Source { rooms: [2], at: point(21, 0) })?.entrance?.door == 0
+  expect loudest(world, ear, Source { rooms: [2], at: point(30, 10) })?.entrance?.door == 1
 }
 
 test "of two routes that are equally loud, the shorter one gives the door" {
@@ -141,7 +141,7 @@ test "of two routes that are equally loud, the shorter one gives the door" {
   gaps = offsets.map(along => Gap { wall: 0, along, closed_loss: 0, open: 100 })
   (ear, sound) = (Place { room: 0, at: point(0, 5) }, Source { rooms: [1], at: point(19, 5) })
   expect gaps.all(gap => loudest(house([gap]), ear, sound)?.attenuation == 256)
-  expect loudest(house(gaps), ear, sound)?.opening?.door == offsets.find(5)
+  expect loudest(house(gaps), ear, sound)?.entrance?.door == offsets.find(5)
 }
 
 test "of two equally loud routes from a door's two sides, the shorter one gives the door" {
@@ -155,7 +155,7 @@ test "of two equally loud routes from a door's two sides, the shorter one gives 
   (ear, at) = (Place { room: 0, at: point(1, 9) }, point(20, 10))
   rooms: List<Size> = each([1, 4], [4, 1])
   expect rooms.all(room => loudest(world, ear, Source { rooms: [room], at })?.attenuation == 256)
-  expect loudest(world, ear, Source { rooms, at })?.opening?.door == 1
+  expect loudest(world, ear, Source { rooms, at })?.entrance?.door == 1
 }
 
 test "a room with no doors is silent from outside" {

@@ -5,7 +5,7 @@ import net
 import tasks
 import server/listener { Connection }
 import ./answers { Answers }
-import ./frame { Call, Frame, goes_before, is_fair, fresh_answer_has_real_opening }
+import ./frame { Call, Frame, goes_before, is_fair, fresh_answer_has_real_entrance }
 import ./line { LargeSearches, Line, Ticket }
 import ./parse
 import ./paths
@@ -45,7 +45,7 @@ type Game {
   answers: Answers = Answers(),    // from the last frame, while they may be reused
 }
   claim every name, call in @calls { call.name == name }
-  claim every _, answer in @answers.by_name { answer.has_real_opening(@world) }
+  claim every _, answer in @answers.by_name { answer.has_real_entrance(@world) }
   claim every _, answer in @answers.by_name { answer.cannot_get_louder(@world) }
 
 pub fn handle_connection(edit connection: Connection) {
@@ -88,7 +88,7 @@ fn Game.run_frame(edit self, edit connection: Connection, arguments: [Str]) -> L
       and world.locate(pose.at) is some(place)
       and last Clock.monotonic returned now
       and is_fair(world, place, old @answers, call, outcome, now)
-      and (if outcome.answer() is some(answer) { answer.has_real_opening(world) } else { true })
+      and (if outcome.answer() is some(answer) { answer.has_real_entrance(world) } else { true })
   }
 
   // Each call gets one reply, in order of importance and deadline.
@@ -138,7 +138,7 @@ fn Game.run_frame(edit self, edit connection: Connection, arguments: [Str]) -> L
   prove every _, asked in old @calls { ordered.has(asked) }
   loop {
     invariant every name, answer in frame.given.by_name {
-      answer.has_real_opening(@world)
+      answer.has_real_entrance(@world)
         and answer.cannot_get_louder(@world)
         and any call in ordered[..frame.answered] { call.name == name }
     }
@@ -153,7 +153,7 @@ fn Game.run_frame(edit self, edit connection: Connection, arguments: [Str]) -> L
 
     match frame.step(Clock.monotonic(), max_routes) {
       :replied(call, outcome) => {
-        proof fresh_answer_has_real_opening(@world, outcome)
+        proof fresh_answer_has_real_entrance(@world, outcome)
         replies.extend(report.line(@world, pose, call, outcome))
         was_last_cue = call.importance is :navigation and not frame.has_cue_waiting()
         if was_last_cue { send_what_fits(connection, edit replies) }

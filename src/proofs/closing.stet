@@ -38,7 +38,7 @@ proof fn closing_only_adds_loss(before: World, after: World, listener: Place, do
   claim if walk(after, listener, doors) is some(closed) {
     walk(before, listener, former_ids(before, after, doors)) is some(open)
       and open.end == closed.end
-      and open.opening?.onward == closed.opening?.onward
+      and open.entrance?.onward == closed.entrance?.onward
       and open.length == closed.length
       and open.loss <= closed.loss
   }

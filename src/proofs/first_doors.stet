@@ -27,13 +27,13 @@ spec fn come_straight_to_first_doors(found: [List<Route>], world: World, listene
 proof fn real_is_no_shortcut(world: World, listener: Place, walk: Walk, door: Door) {
   require is_real(world, listener, walk)
   claim walk.loss >= 0 and listener.at.distance_to(door.at) <= walk.to(door.at).length
-  claim walk.opening is not none or walk == paths.start(listener)
+  claim walk.entrance is not none or walk == paths.start(listener)
 
   prove every path: DoorPath {
     if paths.walk(world, listener, path.doors) == walk {
       walk.loss >= 0
         and listener.at.distance_to(door.at) <= walk.to(door.at).length
-        and (walk.opening is not none or walk == paths.start(listener))
+        and (walk.entrance is not none or walk == paths.start(listener))
     }
   } by {
     paths.is_no_shortcut(world, listener, path.doors, door.at)
@@ -65,7 +65,7 @@ proof fn stays_as_short(search: Search, doors: [DoorId], walk: Walk, route: Rout
   require is_first_or_decided(search.world, search.listener, doors[doors.size - 1], route.walk())
   require is_as_good(route, walk)
   claim route.walk().to(point).length <= walk.to(point).length
-  claim route.opening is not none and walk.opening is not none
+  claim route.entrance is not none and walk.entrance is not none
 
   (id, earlier) = (doors[doors.size - 1], doors[..doors.size - 1])
   door = search.world.doors[id]

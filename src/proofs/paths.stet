@@ -3,12 +3,12 @@ part of paths
 // What's true of every path: it enters by a door of the listener's room, its stops are on it, and
 // it's no shorter than the straight line.
 
-// A sound from another room has an opening, which is a door of the listener's room.
+// A sound from another room has an entrance, which is a door of the listener's room.
 pub proof fn arrives_through_a_door(world: World, listener: Place, source: Source, heard: Walk) {
   require is_loudest(world, listener, source, heard), not source.rooms.has(listener.room)
   claim enters_by_door(world, listener, heard)
 
-  if heard.opening is some(first) {
+  if heard.entrance is some(first) {
     sight.first_door_is_clear(world, listener, source, first.door)
   }
 
@@ -17,29 +17,29 @@ pub proof fn arrives_through_a_door(world: World, listener: Place, source: Sourc
       enters_by_door(world, listener, whole)
     }
   } by {
-    keeps_its_opening(world, listener, path.doors)
+    keeps_its_entrance(world, listener, path.doors)
   }
 }
 
-proof fn keeps_its_opening(world: World, listener: Place, doors: [DoorId]) {
+proof fn keeps_its_entrance(world: World, listener: Place, doors: [DoorId]) {
   claim if walk(world, listener, doors) is some(last) {
     last == start(listener) or enters_by_door(world, listener, last)
   }
 
-  if doors.size > 0 { keeps_its_opening(world, listener, doors[..doors.size - 1]) }
+  if doors.size > 0 { keeps_its_entrance(world, listener, doors[..doors.size - 1]) }
 }
 
 // The stops that a sound's direction is worked out from are where its path goes next. In plain
 // view, both are the sound.
 pub proof fn stops_are_on_the_path(world: World, listener: Place, source: Source, heard: Walk) {
   require is_loudest(world, listener, source, heard)
-  claim if heard.opening is some(first) and not is_unobstructed(world, listener, source, heard) {
+  claim if heard.entrance is some(first) and not is_unobstructed(world, listener, source, heard) {
     first.onward is :stops(next, beyond)
       and goes_on_to(world, listener, source, heard, next, beyond)
   }
 
   prove every path: DoorPath {
-    if arrival(world, listener, path, source) == heard and heard.opening is some(first) {
+    if arrival(world, listener, path, source) == heard and heard.entrance is some(first) {
       first.onward is :stops(next, beyond)
         and goes_on_to(world, listener, source, heard, next, beyond)
     }
@@ -50,7 +50,7 @@ pub proof fn stops_are_on_the_path(world: World, listener: Place, source: Source
 
 proof fn keeps_its_stops(world: World, listener: Place, doors: [DoorId]) {
   claim if walk(world, listener, doors) is some(last) {
-    match last.opening?.onward {
+    match last.entrance?.onward {
       none => doors.size == 0
       some(:undecided(_, _)) => doors.size == 1
       some(:stops(next, beyond)) => {
