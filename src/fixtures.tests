@@ -32,27 +32,25 @@ pub fn corridor(room_count: Int) -> World {
 // Generated houses have two rows of three rooms, and each room is 10 m square:
 //     3 4 5
 //     0 1 2
-pub type Offset = Int where 0 <= it <= 10
+pub type HouseMeters = Int where 0 <= it <= 10
 pub type RoomNumber = Int where 0 <= it < 6
 pub type WallNumber = Int where 0 <= it < 7
 pub type DoorNumber = Int where 0 <= it < 10  // for a house with ten doors
 
 const walls = [(0, 1), (1, 2), (3, 4), (4, 5), (0, 3), (1, 4), (2, 5)]
 
-pub data Spot { room: RoomNumber, x: Offset, y: Offset }
+pub data Spot { room: RoomNumber, x: HouseMeters, y: HouseMeters }
 
 pub data Gap {
   wall: WallNumber,
-  along: Offset,
+  along: HouseMeters,
   closed_loss: Decibels,
   open: Percent,
   size: Reach? = none,
 }
 
 // How many meters an opening goes to either side of its point, up to the ends of its wall.
-pub data Reach { back: Offset, forward: Offset, is_tall: Bool }
-
-pub fn Gap.without_size(self) -> Gap { Gap { ..self, size: none } }
+pub data Reach { back: HouseMeters, forward: HouseMeters, is_tall: Bool }
 
 fn Gap.point(self, along: Int, height: Int) -> Point {
   (a, b) = walls[@wall]
@@ -136,8 +134,8 @@ pub fn block(hatches: [Hatch]) -> World {
 
 // A lattice is 3 by 3 by 2 rooms, each a 2 m cube, with a pane in each of the 33 sides that they
 // share. Everything is on whole meters, so straight lines often run along walls and touch edges.
-pub type Meters = Int where 0 <= it <= 2
-pub type Pane = whole | part(corners: [Meters; 4]) | shut(loss: Meters)
+pub type LatticeMeters = Int where 0 <= it <= 2
+pub type Pane = whole | part(corners: [LatticeMeters; 4]) | shut(loss: LatticeMeters)
 
 pub fn lattice(panes: [Pane]) -> World {
   var world = World(), count = 0
@@ -146,7 +144,12 @@ pub fn lattice(panes: [Pane]) -> World {
     world.add_room("r{n}", Bounds.around(moved(low, 0, [0, 0, 0]), moved(low, 0, [2, 2, 2])))
     for axis in 0..3 {
       if low[axis] == 0 { continue }
-      reach: [Meters; 4] = if panes[count] is :part(corners) { corners } else { [0, 0, 2, 2] }
+      reach: [LatticeMeters; 4] = if panes[count] is :part(corners) {
+        corners
+      } else {
+        [0, 0, 2, 2]
+      }
+
       at = moved(low, axis, [0, reach[0], reach[1]])
       opening = Bounds.around(at, moved(low, axis, [0, reach[2], reach[3]]))
       loss = if panes[count] is :shut(decibels) { decibels } else { 20 }

@@ -1,4 +1,4 @@
-import ./fixtures { Gap, Offset, RoomNumber, Spot, house, point }
+import ./fixtures { Gap, HouseMeters, RoomNumber, Spot, house, point }
 import ./model { arrivals, rounding }
 import ./world { Percent }
 
@@ -39,7 +39,7 @@ test "the search finds the loudest route, and the door that it arrives through" 
 
 // Every wall has two doors with small losses, so that many routes nearly tie.
 test "a sound comes through the door that's loudest before rounding" (
-  doors: [(Offset, Offset); 14],
+  doors: [(HouseMeters, HouseMeters); 14],
   ear: Spot,
   room: RoomNumber,
 ) {
@@ -56,7 +56,7 @@ test "a sound comes through the door that's loudest before rounding" (
     door = loudest(world, ear.place(), sound)?.entrance?.door
     best = all.max_by(arrival => arrival.loudness) else panic("every room has doors")
 
-    // The ticket allows 0.001 dB, and each of up to six legs is rounded up to a millimeter.
+    // NOTES.md allows 0.001 dB, and each of up to six legs is rounded up to a millimeter.
     slack = 0.001 + 20.0 * (1.0 + 0.006 / max(best.meters, 1.0)).log10()
     expect all.any(arrival => arrival.door == door and arrival.loudness >= best.loudness - slack)
   }

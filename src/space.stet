@@ -36,11 +36,6 @@ pub fn Point.offset_to(self, other: Point) -> Offset {
   }
 }
 
-pub fn Offset.distance_to(self, other: Offset) -> F64 {
-  (east, north, up) = (F64(other.east - @east), F64(other.north - @north), F64(other.up - @up))
-  (east * east + north * north + up * up).sqrt()
-}
-
 // Where a listener's head is. `facing` is a compass bearing, in degrees clockwise from north.
 pub data Pose { at: Point, facing: F64 }
 
