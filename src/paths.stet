@@ -7,7 +7,7 @@ import ./crossing
 import ./route { Entrance }
 import ./sight
 import ./space { Point }
-import ./world { Door, DoorId, Place, RoomId, Source, World, hearing_range }
+import ./world { Door, DoorId, Place, Source, World, hearing_range }
 
 // The doors that a sound passes through, starting with the one nearest the listener.
 pub spec data DoorPath { doors: List<DoorId> }

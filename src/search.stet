@@ -10,7 +10,6 @@ import ./route { Route }
 import ./sight
 import ./space { Point }
 import ./world { Door, DoorId, Place, Source, World }
-import ./acoustics
 
 // A door keeps at most 242 routes, one for each side and each loss. So once there are more leads
 // than this for each door, some have been beaten while they waited, and are worth dropping.
