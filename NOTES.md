@@ -24,10 +24,10 @@
 
 ### Rooms and doors
 - A point on a floor between two rooms is in the upper one. On a wall, it's in the room with the higher
-  floor, or else the one that was sent first. So a new room can take in a listener or a sound.
+  floor, or else the one that was sent first. A listener is in just that room, even in an opening. A new
+  room can take in a listener or a sound that's on its floor or its wall.
 - A door's loss is in proportion to how far it's closed, rounded up to a whole decibel.
 - A door whose corners are where its rooms touch, but whose point isn't, is `point_outside_opening`.
-- Rooms can't be moved. A game connects again for a new level.
 
 ### Routes and directions
 - A sound fades by 6 dB each time that its route doubles in length, beyond the first meter.
@@ -54,11 +54,9 @@
 - The second after a change runs from when the server reads that line to when it words the reply. At
   exactly 1,000 ms, the answer is no longer reused.
 - A refused frame doesn't count as the last frame, so the answers from before it can still be reused.
-- An earlier answer keeps its next stop even if that stop was a sound that has since moved.
 
 ### Sharing the server
 - The line for large searches doesn't put one game's cues ahead of another's background sounds.
 - A game that has just connected is served like any other, however busy its core is.
-- A cue that's held up before it's read can still say `fresh`.
 - A game that leaves with over about 100 KB of commands unread may keep its place in line until it's
   next sent a reply, since TCP holds its close back behind them.
