@@ -1,12 +1,12 @@
 // Spends one frame's time on its calls, navigation cues first. The caller supplies the time at each
 // step, and sends the replies.
 import ./answers { Answer, Answers }
+import ./paths
 import ./route { Route }
 import ./search { Finding, Search }
 import ./sight
 import ./space { Point }
 import ./world { Place, Source, World }
-import ./paths
 
 // How many leads are followed between two looks at the clock.
 const leads_per_step = 8
